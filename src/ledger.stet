@@ -1,0 +1,105 @@
+// What one customer was billed and has paid, and the balances that follow from that.
+import time { Date }
+import ./money { Amount, Money, Total }
+
+pub data Invoice {
+  number: Text,
+  due: Date,
+  amount: Amount,
+  paid: Total = 0,  // Only the payments that name this invoice, which may be more than its amount.
+}
+
+pub data Payment { date: Date, amount: Amount, invoice: Text? = none }
+
+// What's left to pay on one invoice.
+pub data Balance { invoice: Text, due: Date, payable: Total }
+
+// The open invoices, with the earliest due first, and the money that no invoice needed.
+pub data Statement { balances: List<Balance>, credit: Total }
+
+pub type Refusal = duplicate_invoice(Text) | unknown_invoice(Text) | too_much_money
+
+Refusal is Shown {
+  fn text(self) -> Text {
+    match self {
+      :duplicate_invoice(number) => "this customer already has an invoice {number}"
+      :unknown_invoice(number) => "this customer has no invoice {number} by that date"
+      :too_much_money => "this customer's amounts are too large to add up"
+    }
+  }
+}
+
+pub type Ledger {
+  pub readonly invoices: List<Invoice> = [],  // The earliest due is first.
+  pub readonly payments: List<Payment> = [],
+  numbers: Set<Text> = Set(),
+  unassigned: Total = 0,  // The payments that name no invoice.
+  turnover: Total = 0,    // Every amount so far. While this fits, so does any sum of them.
+}
+  // Each payment is counted once.
+  claim @invoices.sum(invoice => invoice.paid) + @unassigned
+    == @payments.sum(payment => payment.amount)
+
+pub fn Ledger.new() -> Ledger { Ledger {} }
+
+pub fn Ledger.bill(edit self, number: Str, amount: Amount, due: Date) {
+  if @numbers.has(number) { fail Refusal.duplicate_invoice(number) }
+  @turnover = @turnover_with(amount)
+  _ = @numbers.add(number)
+  place = @invoices.partition_point(invoice => invoice.due <= due)
+  @invoices.insert(place, Invoice { number, due, amount })
+}
+
+pub fn Ledger.receive(edit self, take payment: Payment) {
+  turnover = @turnover_with(payment.amount)
+  if payment.invoice is some(number) {
+    @invoices[position_of(@invoices, number)].paid += payment.amount
+  } else {
+    @unassigned += payment.amount
+  }
+
+  @turnover = turnover
+  @payments.push(payment)
+}
+
+fn Ledger.turnover_with(self, amount: Amount) -> Total {
+  Money.checked_add(@turnover, amount) else fail Refusal.too_much_money
+}
+
+// Searches from the end, since most entries are about a recent invoice.
+fn position_of(invoices: [Invoice], number: Str) -> Size {
+  invoices.find_last_where(invoice => invoice.number == number)
+    else fail Refusal.unknown_invoice(number)
+}
+
+fn Invoice.unpaid(self) -> Total { max(@amount - @paid, 0) }
+
+fn Invoice.overpaid(self) -> Total { max(@paid - @amount, 0) }
+
+// Money that names no invoice, or is more than its invoice needed, pays the earliest due first.
+pub fn Ledger.statement(self) -> Statement {
+  // The balances come to what was billed, less what was paid.
+  claim result.balances.sum(balance => balance.payable) - result.credit
+    == @invoices.sum(invoice => invoice.amount) - @payments.sum(payment => payment.amount)
+
+  // Nobody has something to pay while we hold spare money of theirs.
+  claim result.credit == 0 or result.balances.all(balance => balance.payable == 0)
+
+  var spare: Total = @unassigned + @invoices.sum(invoice => invoice.overpaid())
+  var balances = List<Balance>()
+  for at, invoice in @invoices {
+    invariant balances.sum(balance => balance.payable) - spare
+      == @invoices[..at].sum(each => each.amount - each.paid)
+        - @unassigned
+        - @invoices[at..].sum(each => each.overpaid())
+
+    applied = min(spare, invoice.unpaid())
+    spare -= applied
+    payable = invoice.unpaid() - applied
+    if payable > 0 {
+      balances.push(Balance { invoice: invoice.number, due: invoice.due, payable })
+    }
+  }
+
+  Statement { balances, credit: spare }
+}

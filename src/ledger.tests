@@ -1,0 +1,54 @@
+import ./helpers { day }
+
+// B is billed first, but A is due first.
+fn two_invoices() -> Ledger {
+  var ledger = Ledger.new()
+  ledger.bill("B", 50, day(20))
+  ledger.bill("A", 100, day(10))
+  ledger
+}
+
+fn Ledger.pay(edit self, amount: Amount, take invoice: Text? = none) {
+  @receive(Payment { date: day(5), amount, invoice })
+}
+
+fn Ledger.payable(self) -> Text {
+  @statement().balances.map(balance => "{balance.invoice} {balance.payable}").join(", ")
+}
+
+test "a partial payment goes to the invoice that it names" {
+  var ledger = two_invoices()
+  ledger.pay(49.99, "B")
+  expect ledger.payable() == "A 100.00, B 0.01"
+}
+
+test "a payment that names no invoice pays the earliest due first" {
+  var ledger = two_invoices()
+  ledger.pay(120)
+  expect ledger.payable() == "B 30.00"
+}
+
+test "an overpayment goes to the other invoices, and then waits for the next one" {
+  var ledger = two_invoices()
+  ledger.pay(170, "B")
+  expect ledger.statement() == Statement { balances: [], credit: 20 }
+  ledger.bill("C", 25, day(30))
+  expect ledger.payable() == "C 5.00"
+}
+
+test "invoices that are due on the same day are paid in the order they were billed" {
+  var ledger = two_invoices()
+  ledger.bill("0", 100, day(10))
+  ledger.pay(100)
+  expect ledger.payable() == "0 100.00, B 50.00"
+}
+
+test "a refused entry changes nothing" {
+  var ledger = two_invoices()
+  largest = Money.units(Int.max_value())
+  expect ledger.bill("A", 1, day(1)) fails :duplicate_invoice("A")
+  expect ledger.pay(1, "Z") fails :unknown_invoice("Z")
+  expect ledger.bill("C", largest, day(1)) fails :too_much_money
+  expect ledger.pay(largest) fails :too_much_money
+  expect ledger == two_invoices()
+}
