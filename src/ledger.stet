@@ -9,7 +9,17 @@ pub data Invoice {
   paid: Total = 0,  // Only the payments that name this invoice, which may be more than its amount.
 }
 
-pub data Payment { date: Date, amount: Amount, invoice: Text? = none }
+pub data Payment {
+  date: Date,
+  amount: Amount,
+  invoice: Text? = none,
+  check: Text? = none,
+  has_bounced: Bool = false,
+}
+
+pub fn Payment.value(self) -> Total {
+  if @has_bounced { 0 } else { @amount }
+}
 
 // What's left to pay on one invoice.
 pub data Balance { invoice: Text, due: Date, payable: Total }
@@ -17,13 +27,20 @@ pub data Balance { invoice: Text, due: Date, payable: Total }
 // The open invoices, with the earliest due first, and the money that no invoice needed.
 pub data Statement { balances: List<Balance>, credit: Total }
 
-pub type Refusal = duplicate_invoice(Text) | unknown_invoice(Text) | too_much_money
+pub type Refusal =
+  | duplicate_invoice(Text)
+  | unknown_invoice(Text)
+  | unknown_check(Text)
+  | already_bounced(Text)
+  | too_much_money
 
 Refusal is Shown {
   fn text(self) -> Text {
     match self {
       :duplicate_invoice(number) => "this customer already has an invoice {number}"
       :unknown_invoice(number) => "this customer has no invoice {number} by that date"
+      :unknown_check(check) => "this customer hasn't paid with check {check} by that date"
+      :already_bounced(check) => "check {check} has already bounced"
       :too_much_money => "this customer's amounts are too large to add up"
     }
   }
@@ -36,9 +53,9 @@ pub type Ledger {
   unassigned: Total = 0,  // The payments that name no invoice.
   turnover: Total = 0,    // Every amount so far. While this fits, so does any sum of them.
 }
-  // Each payment is counted once.
+  // Each payment is counted once, unless it bounced.
   claim @invoices.sum(invoice => invoice.paid) + @unassigned
-    == @payments.sum(payment => payment.amount)
+    == @payments.sum(payment => payment.value())
 
 pub fn Ledger.new() -> Ledger { Ledger {} }
 
@@ -53,13 +70,37 @@ pub fn Ledger.bill(edit self, number: Str, amount: Amount, due: Date) {
 pub fn Ledger.receive(edit self, take payment: Payment) {
   turnover = @turnover_with(payment.amount)
   if payment.invoice is some(number) {
-    @invoices[position_of(@invoices, number)].paid += payment.amount
+    @invoices[position_of(@invoices, number)].paid += payment.value()
   } else {
-    @unassigned += payment.amount
+    @unassigned += payment.value()
   }
 
   @turnover = turnover
   @payments.push(payment)
+}
+
+// Takes back all that a check paid, which may be several payments on one day. Earlier days are left
+// alone, since a customer who changes banks may use a check's number again.
+pub fn Ledger.bounce(edit self, check: Str) {
+  latest =
+    @payments.last_where(payment => payment.check == check) else fail Refusal.unknown_check(check)
+  if latest.has_bounced { fail Refusal.already_bounced(check) }
+  received = latest.date
+  for at in 0..@payments.size {
+    if @payments[at].check == check and @payments[at].date == received { @take_back(at) }
+  }
+}
+
+fn Ledger.take_back(edit self, at: Size) {
+  value = @payments[at].value()
+  if @payments[at].invoice is some(number) {
+    position = position_of(@invoices, number) catch _ { panic("a payment's invoice is kept") }
+    @invoices[position].paid -= value
+  } else {
+    @unassigned -= value
+  }
+
+  @payments[at].has_bounced = true
 }
 
 fn Ledger.turnover_with(self, amount: Amount) -> Total {
@@ -80,7 +121,7 @@ fn Invoice.overpaid(self) -> Total { max(@paid - @amount, 0) }
 pub fn Ledger.statement(self) -> Statement {
   // The balances come to what was billed, less what was paid.
   claim result.balances.sum(balance => balance.payable) - result.credit
-    == @invoices.sum(invoice => invoice.amount) - @payments.sum(payment => payment.amount)
+    == @invoices.sum(invoice => invoice.amount) - @payments.sum(payment => payment.value())
 
   // Nobody has something to pay while we hold spare money of theirs.
   claim result.credit == 0 or result.balances.all(balance => balance.payable == 0)

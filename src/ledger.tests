@@ -8,8 +8,14 @@ fn two_invoices() -> Ledger {
   ledger
 }
 
-fn Ledger.pay(edit self, amount: Amount, take invoice: Text? = none) {
-  @receive(Payment { date: day(5), amount, invoice })
+fn Ledger.pay(
+  edit self,
+  amount: Amount,
+  take invoice: Text? = none,
+  take check: Text? = none,
+  on: Int = 5,
+) {
+  @receive(Payment { date: day(on), amount, invoice, check })
 }
 
 fn Ledger.payable(self) -> Text {
@@ -51,4 +57,33 @@ test "a refused entry changes nothing" {
   expect ledger.bill("C", largest, day(1)) fails :too_much_money
   expect ledger.pay(largest) fails :too_much_money
   expect ledger == two_invoices()
+}
+
+test "a bounced check reopens every invoice that it paid" {
+  var ledger = two_invoices()
+  ledger.pay(60, "A", check: "7")
+  ledger.pay(50, check: "7")
+  ledger.pay(10, "B", check: "8")
+  ledger.bounce("7")
+  expect ledger.payable() == "A 100.00, B 40.00"
+}
+
+test "a check can be deposited again on the day that it bounced, and bounce again" {
+  var ledger = two_invoices()
+  ledger.pay(100, "A", check: "7")
+  ledger.bounce("7")
+  ledger.pay(100, "A", check: "7")
+  expect ledger.payable() == "B 50.00"
+  ledger.bounce("7")
+  expect ledger.payable() == "A 100.00, B 50.00"
+}
+
+test "a bounce spares an older check with the same number" {
+  var ledger = two_invoices()
+  ledger.pay(100, "A", check: "7", on: 1)
+  ledger.pay(50, "B", check: "7", on: 400)
+  ledger.bounce("7")
+  expect ledger.bounce("7") fails :already_bounced("7")
+  expect ledger.bounce("8") fails :unknown_check("8")
+  expect ledger.payable() == "B 50.00"
 }
