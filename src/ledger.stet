@@ -7,6 +7,7 @@ pub data Invoice {
   due: Date,
   amount: Amount,
   paid: Total = 0,  // Only the payments that name this invoice, which may be more than its amount.
+  disputed: Total = 0,  // Its open disputes, which may be more than what's left to pay.
 }
 
 pub data Payment {
@@ -21,8 +22,8 @@ pub fn Payment.value(self) -> Total {
   if @has_bounced { 0 } else { @amount }
 }
 
-// What's left to pay on one invoice.
-pub data Balance { invoice: Text, due: Date, payable: Total }
+// What's left to pay on one invoice, as the part that isn't in dispute and the part that is.
+pub data Balance { invoice: Text, due: Date, payable: Total, disputed: Total }
 
 // The open invoices, with the earliest due first, and the money that no invoice needed.
 pub data Statement { balances: List<Balance>, credit: Total }
@@ -32,6 +33,7 @@ pub type Refusal =
   | unknown_invoice(Text)
   | unknown_check(Text)
   | already_bounced(Text)
+  | not_disputed(Text)
   | too_much_money
 
 Refusal is Shown {
@@ -41,6 +43,7 @@ Refusal is Shown {
       :unknown_invoice(number) => "this customer has no invoice {number} by that date"
       :unknown_check(check) => "this customer hasn't paid with check {check} by that date"
       :already_bounced(check) => "check {check} has already bounced"
+      :not_disputed(number) => "invoice {number} has no open dispute"
       :too_much_money => "this customer's amounts are too large to add up"
     }
   }
@@ -103,6 +106,21 @@ fn Ledger.take_back(edit self, at: Size) {
   @payments[at].has_bounced = true
 }
 
+// Adds to what's already in dispute on the invoice. With no amount, all of it is disputed.
+pub fn Ledger.dispute(edit self, number: Str, amount: Amount?) {
+  position = position_of(@invoices, number)
+  disputed = amount else @invoices[position].amount
+  @turnover = @turnover_with(disputed)
+  @invoices[position].disputed += disputed
+}
+
+// Closes all of the invoice's disputes.
+pub fn Ledger.resolve(edit self, number: Str) {
+  edit invoice = @invoices[position_of(@invoices, number)]
+  if invoice.disputed == 0 { fail Refusal.not_disputed(number) }
+  invoice.disputed = 0
+}
+
 fn Ledger.turnover_with(self, amount: Amount) -> Total {
   Money.checked_add(@turnover, amount) else fail Refusal.too_much_money
 }
@@ -117,28 +135,47 @@ fn Invoice.unpaid(self) -> Total { max(@amount - @paid, 0) }
 
 fn Invoice.overpaid(self) -> Total { max(@paid - @amount, 0) }
 
-// Money that names no invoice, or is more than its invoice needed, pays the earliest due first.
+// A payment goes to the undisputed part of its invoice first.
+fn Invoice.unpaid_in_dispute(self) -> Total { min(@disputed, @unpaid()) }
+
+// Whether the balance is for this invoice, and leaves out all that was paid on it or is disputed.
+pub spec fn is_fair(balance: Balance, invoice: Invoice) -> Bool {
+  balance.invoice == invoice.number
+    and balance.due == invoice.due
+    and (balance.payable == 0
+      or balance.payable + invoice.disputed + invoice.paid <= invoice.amount)
+}
+
+// Money that names no invoice, or is more than its invoice needed, pays the earliest due first. It
+// never pays a disputed amount, since the customer's other debts would then be demanded in its
+// place.
 pub fn Ledger.statement(self) -> Statement {
   // The balances come to what was billed, less what was paid.
-  claim result.balances.sum(balance => balance.payable) - result.credit
+  claim result.balances.sum(balance => balance.payable + balance.disputed) - result.credit
     == @invoices.sum(invoice => invoice.amount) - @payments.sum(payment => payment.value())
 
   // Nobody has something to pay while we hold spare money of theirs.
   claim result.credit == 0 or result.balances.all(balance => balance.payable == 0)
 
+  claim every balance in result.balances {
+    any invoice in @invoices { is_fair(balance, invoice) }
+  }
+
   var spare: Total = @unassigned + @invoices.sum(invoice => invoice.overpaid())
   var balances = List<Balance>()
   for at, invoice in @invoices {
-    invariant balances.sum(balance => balance.payable) - spare
+    invariant balances.sum(balance => balance.payable + balance.disputed) - spare
       == @invoices[..at].sum(each => each.amount - each.paid)
         - @unassigned
         - @invoices[at..].sum(each => each.overpaid())
 
-    applied = min(spare, invoice.unpaid())
+    disputed = invoice.unpaid_in_dispute()
+    undisputed = invoice.unpaid() - disputed
+    applied = min(spare, undisputed)
     spare -= applied
-    payable = invoice.unpaid() - applied
-    if payable > 0 {
-      balances.push(Balance { invoice: invoice.number, due: invoice.due, payable })
+    payable = undisputed - applied
+    if payable > 0 or disputed > 0 {
+      balances.push(Balance { invoice: invoice.number, due: invoice.due, payable, disputed })
     }
   }
 

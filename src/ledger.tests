@@ -87,3 +87,32 @@ test "a bounce spares an older check with the same number" {
   expect ledger.bounce("8") fails :unknown_check("8")
   expect ledger.payable() == "B 50.00"
 }
+
+test "disputes add up, and are payable again once they're resolved" {
+  var ledger = two_invoices()
+  ledger.dispute("A", 30)
+  ledger.dispute("A", 5)
+  ledger.dispute("B", none)
+  expect ledger.payable() == "A 65.00, B 0.00"
+  expect ledger.statement().balances.map(balance => balance.disputed) == [35, 50]
+  ledger.resolve("A")
+  expect ledger.payable() == "A 100.00, B 0.00"
+  expect ledger.resolve("A") fails :not_disputed("A")
+  expect ledger.dispute("Z", none) fails :unknown_invoice("Z")
+}
+
+test "a payment that names no invoice skips what's disputed" {
+  var ledger = two_invoices()
+  ledger.dispute("A", 30)
+  ledger.pay(120)
+  expect ledger.statement().balances
+    == [Balance { invoice: "A", due: day(10), payable: 0, disputed: 30 }]
+}
+
+test "a payment that names a disputed invoice pays the disputed part last" {
+  var ledger = two_invoices()
+  ledger.dispute("A", 30)
+  ledger.pay(80, "A")
+  expect ledger.statement().balances[0]
+    == Balance { invoice: "A", due: day(10), payable: 0, disputed: 20 }
+}
