@@ -1,0 +1,50 @@
+// The bookkeeper's ladder of reminders, and what pauses it.
+import json { Json }
+import unicode
+
+// No two dates are further apart than this.
+pub type Days = Int where 0 <= it <= 3_652_424
+
+// With no wait, a customer could get the whole ladder in one day.
+pub type Wait = Days where it >= 1, "must be at least 1"
+
+pub type Name = Text where not it.is_blank(), "can't be blank"
+
+pub type Action = letter | call | hold
+
+pub data Stage {
+  name: Name,
+  action: Action,
+  wait_days: Wait,  // How long the customer has after this stage's notice is sent.
+}
+
+pub type Stages = List<Stage>
+  where not it.is_empty(), "needs at least one stage",
+    has_distinct_names(it), "has two stages with the same name"
+
+// How much an open dispute keeps from being chased: the disputed amount, all of its invoice, or all
+// of the customer's invoices.
+pub type DisputeScope = amount | invoice | customer
+
+pub data Policy {
+  ladder: Stages,
+  grace_days: Days = 0,  // How long an invoice may be overdue before it's chased.
+  dispute_pauses: DisputeScope = :amount,
+}
+
+pub Policy is Json
+
+// An unknown setting is refused, since a misspelled one would quietly take its default.
+pub fn parse(text: Str) -> Policy { json.decode_strict<Policy>(text) }
+
+// Names are typed by hand, so case and the spaces around them don't count.
+pub fn Policy.find_stage(self, name: Str) -> Size? {
+  claim if result is some(stage) { stage < @ladder.size }
+
+  key = unicode.name_key(name)
+  @ladder.find_where(stage => unicode.name_key(stage.name) == key)
+}
+
+fn has_distinct_names(stages: [Stage]) -> Bool {
+  Set.of(stages.map(stage => unicode.name_key(stage.name))).size == stages.size
+}
