@@ -25,6 +25,9 @@ pub fn Payment.value(self) -> Total {
 // What's left to pay on one invoice, as the part that isn't in dispute and the part that is.
 pub data Balance { invoice: Text, due: Date, payable: Total, disputed: Total }
 
+// An invoice is 1 day overdue on the day after it's due, and this is negative before it's due.
+pub fn Balance.days_overdue(self, today: Date) -> Int { today.day_number() - @due.day_number() }
+
 // The open invoices, with the earliest due first, and the money that no invoice needed.
 pub data Statement { balances: List<Balance>, credit: Total }
 

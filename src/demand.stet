@@ -1,0 +1,35 @@
+// Gathers a customer's overdue debts into the one list that a notice asks for.
+import time { Date }
+import ./ledger { Balance }
+import ./money { Total }
+import ./policy { Policy }
+
+// Each balance is listed for its payable part.
+pub type Demand { pub readonly balances: List<Balance>, pub readonly total: Total }
+  claim @total == @balances.sum(balance => balance.payable)
+  claim every balance in @balances { balance.payable > 0 }
+
+pub fn Demand.new(policy: Policy, balances: [Balance], today: Date) -> Demand {
+  // No overdue debt is left off.
+  claim result.balances == balances.filter(balance => is_chased(policy, balance, today))
+
+  // Nobody is chased for an invoice before their time is up.
+  claim every balance in result.balances {
+    balance.due.day_number() + policy.grace_days < today.day_number()
+  }
+
+  // If a dispute pauses its whole invoice, no part of that invoice is asked for.
+  claim if policy.dispute_pauses is not :amount {
+    every balance in result.balances { balance.disputed == 0 }
+  }
+
+  chased = balances.filter(balance => is_chased(policy, balance, today))
+  Demand { total: chased.sum(balance => balance.payable), balances: chased }
+}
+
+pub fn is_chased(policy: Policy, balance: Balance, today: Date) -> Bool {
+  is_paused = balance.disputed > 0 and policy.dispute_pauses is :invoice | :customer
+  balance.payable > 0 and balance.days_overdue(today) > policy.grace_days and not is_paused
+}
+
+pub fn Demand.is_empty(self) -> Bool { @balances.is_empty() }
