@@ -1,0 +1,108 @@
+import ./helpers { day, four_stages }
+
+// Invoice A, for 100, was due on day 0. The waits are 10, 7, 5 and 30 days.
+fn late(policy: Policy = four_stages()) -> Account {
+  var account = Account.new(policy, day(-30))
+  account.record(:invoice("A", 100, day(0)))
+  account
+}
+
+// The reminder was sent on day 1, so the call is due on day 11.
+fn reminded(policy: Policy = four_stages()) -> Account {
+  var account = late(policy)
+  account.on(1, :sent("Reminder"))
+  account
+}
+
+fn Account.on(edit self, number: Int, event: Event) {
+  @advance(day(number))
+  @record(event)
+}
+
+fn Account.next_on(edit self, number: Int) -> Text {
+  @advance(day(number))
+  match @next() {
+    :send(notice) => "{@policy.ladder[notice.stage].name} {notice.demand.total}"
+    :wait(days_left) => "wait {days_left}"
+    :paused_by_dispute => "disputed"
+    :ladder_finished => "finished"
+    :nothing_to_demand => "nothing"
+  }
+}
+
+test "a customer who never pays goes up the ladder a stage at a time" {
+  var account = late()
+  expect account.next_on(0) == "nothing"
+  for (due, name) in [(1, "Reminder"), (11, "Call"), (18, "Final"), (23, "Hold")] {
+    if due > 1 { expect account.next_on(due - 1) == "wait 1" }
+    expect account.next_on(due) == "{name} 100.00"
+    account.record(:sent(name))
+  }
+
+  expect account.next_on(52) == "wait 1"
+  expect account.next_on(53) == "finished"
+}
+
+test "however old the debt is, the first notice comes first" {
+  var account = late()
+  expect account.next_on(900) == "Reminder 100.00"
+}
+
+test "a partial payment keeps the stage, and a newly late invoice joins the notice" {
+  var account = reminded()
+  account.on(2, :invoice("B", 50, day(5)))
+  account.on(3, :payment(30, "A", none))
+  expect account.next_on(11) == "Call 120.00"
+}
+
+test "the ladder starts over when the last notice has been paid" {
+  var account = reminded()
+  account.on(2, :invoice("B", 50, day(5)))
+  account.on(3, :payment(100, "A", none))
+  expect account.next_on(5) == "nothing"
+  expect account.next_on(6) == "Reminder 50.00"
+}
+
+test "a check that bounces wins neither time nor a fresh start" {
+  var account = reminded()
+  account.on(3, :payment(100, "A", "7"))
+  expect account.next_on(8) == "nothing"
+  account.on(9, :bounce("7"))
+  expect account.next_on(11) == "Call 100.00"
+}
+
+test "a notice that skips a stage, comes early or is repeated only restarts the wait" {
+  var account = reminded()
+  account.on(10, :sent(each("Final", "Call", "Reminder")))
+  expect account.next_on(19) == "wait 1"
+  expect account.next_on(20) == "Call 100.00"
+}
+
+test "a stage that isn't on the ladder is refused" {
+  var account = late()
+  expect account.on(1, :sent("Lawyer")) fails Refusal.unknown_stage("Lawyer")
+}
+
+test "the undisputed part of an invoice is still chased" {
+  var account = reminded()
+  account.on(5, :dispute("A", 40))
+  expect account.next_on(11) == "Call 60.00"
+}
+
+test "a dispute over all of the last notice stops the wait until it's resolved" {
+  var account = reminded()
+  account.on(5, :dispute("A", none))
+  expect account.next_on(30) == "nothing"
+  account.on(40, :resolved("A"))
+  expect account.next_on(40) == "wait 6"
+  expect account.next_on(46) == "Call 100.00"
+}
+
+test "a policy can pause the whole customer for any dispute" {
+  var account = reminded(Policy { ..four_stages(), dispute_pauses: :customer })
+  account.on(2, :invoice("B", 50, day(90)))
+  account.on(5, :dispute("B", 1))
+  expect account.next_on(30) == "disputed"
+  account.on(40, :resolved("B"))
+  expect account.next_on(40) == "wait 6"
+}
