@@ -3,6 +3,7 @@ import time { Date }
 import ./demand { Demand, is_chased }
 import ./events { Event }
 import ./ledger { Balance, Ledger, Payment }
+import ./money { Amount, Total }
 import ./policy { Days, Policy }
 import ./progress { Progress }
 
@@ -12,16 +13,26 @@ pub data Notice { stage: Size, demand: Demand }
 pub type Next =
   | send(Notice)
   | wait(days_left: Days)
+  | paused_by_promise(days_left: Size)
   | paused_by_dispute
   | ladder_finished  // The last stage's wait is over, so a person has to decide.
   | nothing_to_demand
 
-pub type Refusal = unknown_stage(Text)
+pub data Promise {
+  amount: Amount,
+  by: Date,
+  earlier_payments: Size,  // How many payments came before it, and so don't count toward it.
+}
+
+pub data BrokenPromise { amount: Amount, by: Date, received: Total }
+
+pub type Refusal = unknown_stage(Text) | promise_in_past
 
 Refusal is Shown {
   fn text(self) -> Text {
     match self {
       :unknown_stage(name) => "the ladder has no stage {name}"
+      :promise_in_past => "a promise can't be for a date that has passed"
     }
   }
 }
@@ -31,6 +42,7 @@ pub type Account {
   pub readonly ledger: Ledger = Ledger.new(),
   pub readonly progress: Progress,
   pub readonly noticed: Set<Text> = Set(),  // The invoices on the last notice.
+  promise: Promise? = none,                 // The latest promise since that notice.
 }
   claim @progress.ladder == @policy.ladder
 
@@ -57,8 +69,31 @@ pub fn Account.record(edit self, event: Event) {
     :bounce(check) => @ledger.bounce(check)
     :dispute(invoice, amount) => @ledger.dispute(invoice, amount)
     :resolved(invoice) => @ledger.resolve(invoice)
+    :promise(amount, by) => @record_promise(amount, by)
     :sent(name) => @record_notice(@policy.find_stage(name) else fail Refusal.unknown_stage(name))
   }
+}
+
+// The pause runs to its end even if the money comes early. Otherwise a customer who kept a promise
+// to pay a part would be chased sooner than one who broke it.
+fn Account.record_promise(edit self, amount: Amount, by: Date) {
+  days_ahead = by.day_number() - @today().day_number()
+  if days_ahead < 0 { fail Refusal.promise_in_past }
+  days = days_ahead + 1 + @policy.promise_grace_days
+  @progress.pause(if @policy.max_promise_days is some(limit) { min(days, limit) } else { days })
+  @promise = Promise { amount, by, earlier_payments: @ledger.payments.size }
+}
+
+// The latest promise since the last notice, if its time is up and too little came, or it bounced.
+pub fn Account.broken_promise(self) -> BrokenPromise? {
+  promise = try @promise
+  last_day = promise.by.day_number() + @policy.promise_grace_days
+  if @today().day_number() <= last_day { return none }
+  received = @ledger.payments[promise.earlier_payments..].sum(
+    payment => if payment.date.day_number() <= last_day { payment.value() } else { 0 }
+  )
+  if received >= promise.amount { return none }
+  BrokenPromise { amount: promise.amount, by: promise.by, received }
 }
 
 // Only the notice that was due moves the customer along. Any other may have reached them too, so
@@ -67,6 +102,7 @@ fn Account.record_notice(edit self, stage: Size) {
   if @next() is :send(notice) and notice.stage == stage {
     @progress.reach(stage)
     @noticed = Set.of(notice.demand.balances.map(balance => balance.invoice))
+    @promise = none
   } else {
     @progress.restart_wait()
   }
@@ -80,10 +116,13 @@ pub fn Account.next(self) -> Next {
       or (notice.stage == @progress.sent.size < @policy.ladder.size and @progress.days_left == 0)
   }
 
+  claim if @progress.paused_days > 0 { result is not :send(_) }
+
   balances = @ledger.statement().balances
   demand = Demand.new(@policy, balances, @today())
   if demand.is_empty() { return :nothing_to_demand }
   if @is_customer_paused(balances) { return :paused_by_dispute }
+  if @progress.paused_days > 0 { return :paused_by_promise(@progress.paused_days) }
 
   stage = @stages_reached(demand)
   if stage > 0 and @progress.days_left > 0 { return :wait(@progress.days_left) }

@@ -24,6 +24,7 @@ fn Account.next_on(edit self, number: Int) -> Text {
   match @next() {
     :send(notice) => "{@policy.ladder[notice.stage].name} {notice.demand.total}"
     :wait(days_left) => "wait {days_left}"
+    :paused_by_promise(days_left) => "promised {days_left}"
     :paused_by_dispute => "disputed"
     :ladder_finished => "finished"
     :nothing_to_demand => "nothing"
@@ -105,4 +106,58 @@ test "a policy can pause the whole customer for any dispute" {
   expect account.next_on(30) == "disputed"
   account.on(40, :resolved("B"))
   expect account.next_on(40) == "wait 6"
+}
+
+test "a broken promise resumes the wait where it paused" {
+  var account = reminded()
+  expect account.next_on(5) == "wait 6"
+  account.record(:promise(100, day(20)))
+  expect account.next_on(20) == "promised 1"
+  expect account.broken_promise() is none
+  expect account.next_on(21) == "wait 6"
+  expect account.broken_promise() == BrokenPromise { amount: 100, by: day(20), received: 0 }
+  expect account.next_on(27) == "Call 100.00"
+  account.record(:sent("Call"))
+  expect account.broken_promise() is none
+}
+
+test "a promise holds back a notice that's already due, even the first" {
+  var account = late()
+  account.on(1, :promise(100, day(1)))
+  expect account.next_on(1) == "promised 1"
+  expect account.next_on(2) == "Reminder 100.00"
+}
+
+test "a promise to pay a part is kept by that part, unless its check bounces" {
+  var account = reminded()
+  account.on(5, :payment(10, none, none))
+  account.on(5, :promise(40, day(20)))
+  account.on(6, :payment(40, none, "7"))
+  expect account.next_on(20) == "promised 1"
+  expect account.next_on(21) == "wait 6"
+  expect account.broken_promise() is none
+  account.on(21, :payment(5, none, none))
+  account.on(22, :bounce("7"))
+  expect account.broken_promise() == BrokenPromise { amount: 40, by: day(20), received: 0 }
+}
+
+test "the policy says how long a promise pauses" {
+  (limit, resumes) = each((1000, 24), (9, 14), (0, 5))
+  var account = reminded(Policy { ..four_stages(), promise_grace_days: 3, max_promise_days: limit })
+  account.on(5, :promise(100, day(20)))
+  expect account.next_on(resumes) == "wait 6"
+  expect account.next_on(resumes + 1) == "wait 5"
+}
+
+test "days that a promise and a dispute both pause are only left out once" {
+  var account = reminded()
+  account.on(5, :promise(100, day(20)))
+  account.on(10, :dispute("A", none))
+  account.on(30, :resolved("A"))
+  expect account.next_on(30) == "wait 6"
+}
+
+test "a promise for a day that has passed is refused" {
+  var account = reminded()
+  expect account.on(5, :promise(100, day(4))) fails Refusal.promise_in_past
 }

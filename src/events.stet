@@ -8,4 +8,5 @@ pub type Event =
   | bounce(check: Text)
   | dispute(invoice: Text, amount: Amount?)  // With no amount, it's the whole invoice.
   | resolved(invoice: Text)
+  | promise(amount: Amount, by: Date)
   | sent(stage: Text)  // A letter was sent, a call made or a hold placed.

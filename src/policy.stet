@@ -30,6 +30,8 @@ pub data Policy {
   ladder: Stages,
   grace_days: Days = 0,  // How long an invoice may be overdue before it's chased.
   dispute_pauses: DisputeScope = :amount,
+  promise_grace_days: Days = 0,    // How long a promised payment may take to arrive after its date.
+  max_promise_days: Days? = none,  // The longest that one promise may pause the ladder.
 }
 
 pub Policy is Json

@@ -7,6 +7,7 @@ pub type Progress {
   pub readonly today: Date,
   pub readonly sent: List<Date> = [],  // When each stage's notice was sent, as far as they've got.
   pub readonly days_left: Days = 0,    // What remains of the last notice's waiting period.
+  pub readonly paused_days: Size = 0,  // How many days a promise still pauses, including today.
 }
   claim @sent.size <= @ladder.size
   claim every date in @sent { date.day_number() <= @today.day_number() }
@@ -33,10 +34,15 @@ pub fn Progress.new(ladder: Stages, today: Date) -> Progress { Progress { ladder
 pub fn Progress.advance(edit self, to: Date, is_stopped: Bool) {
   require to.day_number() >= @today.day_number()
 
-  running_days = if is_stopped { 0 } else { to.day_number() - @today.day_number() }
-  @days_left = max(@days_left - running_days, 0)
+  days = to.day_number() - @today.day_number()
+  paused = min(days, @paused_days)
+  if not is_stopped { @days_left = max(@days_left - (days - paused), 0) }
+  @paused_days -= paused
   @today = to
 }
+
+// Replaces any pause that's running.
+pub fn Progress.pause(edit self, days: Size) { @paused_days = days }
 
 // Records that a stage's notice was sent today. The first stage starts the ladder over.
 pub fn Progress.reach(edit self, stage: Size) {
