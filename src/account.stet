@@ -42,7 +42,8 @@ pub type Account {
   pub readonly ledger: Ledger = Ledger.new(),
   pub readonly progress: Progress,
   pub readonly noticed: Set<Text> = Set(),  // The invoices on the last notice.
-  promise: Promise? = none,                 // The latest promise since that notice.
+  pub readonly is_on_hold: Bool = false,
+  promise: Promise? = none,  // The latest promise since that notice.
 }
   claim @progress.ladder == @policy.ladder
 
@@ -71,6 +72,7 @@ pub fn Account.record(edit self, event: Event) {
     :resolved(invoice) => @ledger.resolve(invoice)
     :promise(amount, by) => @record_promise(amount, by)
     :sent(name) => @record_notice(@policy.find_stage(name) else fail Refusal.unknown_stage(name))
+    :released => @record_release()
   }
 }
 
@@ -99,6 +101,7 @@ pub fn Account.broken_promise(self) -> BrokenPromise? {
 // Only the notice that was due moves the customer along. Any other may have reached them too, so
 // they get a full waiting period before the next one.
 fn Account.record_notice(edit self, stage: Size) {
+  if @policy.ladder[stage].action is :hold { @is_on_hold = true }
   if @next() is :send(notice) and notice.stage == stage {
     @progress.reach(stage)
     @noticed = Set.of(notice.demand.balances.map(balance => balance.invoice))
@@ -107,6 +110,18 @@ fn Account.record_notice(edit self, stage: Size) {
     @progress.restart_wait()
   }
 }
+
+// If the hold was lifted because its debt went away, it's due again should that debt come back, as
+// it does when a check bounces. One that was lifted as a favor stays lifted.
+fn Account.record_release(edit self) {
+  @is_on_hold = false
+  demand = Demand.new(@policy, @ledger.statement().balances, @today())
+  if @stages_reached(demand) > 0 { return }
+  hold = @policy.ladder[..@progress.sent.size].find_last_where(stage => stage.action is :hold)
+  if hold is some(stage) { @progress.return_to(stage) }
+}
+
+pub fn Account.should_lift_hold(self) -> Bool { @is_on_hold and @next() is :nothing_to_demand }
 
 // What should happen today.
 pub fn Account.next(self) -> Next {

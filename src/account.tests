@@ -161,3 +161,41 @@ test "a promise for a day that has passed is refused" {
   var account = reminded()
   expect account.on(5, :promise(100, day(4))) fails Refusal.promise_in_past
 }
+
+fn on_hold() -> Account {
+  var account = reminded()
+  for (due, name) in [(11, "Call"), (18, "Final"), (23, "Hold")] { account.on(due, :sent(name)) }
+  account
+}
+
+test "a hold is to be lifted once nothing can be demanded" {
+  var account = on_hold()
+  account.on(24, :payment(60, none, none))
+  expect account.is_on_hold and not account.should_lift_hold()
+  account.on(25, each(Event.payment(40, none, none), Event.dispute("A", 40)))
+  expect account.should_lift_hold()
+  account.record(:released)
+  expect not account.is_on_hold and not account.should_lift_hold()
+}
+
+test "a hold is due again if the check that lifted it bounces" {
+  var account = on_hold()
+  account.on(24, :payment(100, "A", "7"))
+  account.on(24, :released)
+  account.on(26, :bounce("7"))
+  expect account.next_on(26) == "Hold 100.00"
+}
+
+test "a hold that was lifted as a favor isn't placed again" {
+  var account = on_hold()
+  account.on(24, :released)
+  expect account.next_on(24) == "wait 29"
+}
+
+test "a hold that was placed out of turn still has to be lifted" {
+  var account = late()
+  account.on(1, :sent("Hold"))
+  expect account.next_on(1) == "Reminder 100.00"
+  account.on(2, :payment(100, none, none))
+  expect account.should_lift_hold()
+}

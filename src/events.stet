@@ -10,3 +10,4 @@ pub type Event =
   | resolved(invoice: Text)
   | promise(amount: Amount, by: Date)
   | sent(stage: Text)  // A letter was sent, a call made or a hold placed.
+  | released           // A credit hold was lifted.

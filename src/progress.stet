@@ -56,3 +56,11 @@ pub fn Progress.reach(edit self, stage: Size) {
 pub fn Progress.restart_wait(edit self) {
   if not @sent.is_empty() { @days_left = @ladder[@sent.size - 1].wait_days }
 }
+
+// Makes a stage that was already reached the next one again, with nothing left to wait for.
+pub fn Progress.return_to(edit self, stage: Size) {
+  proved require stage < @sent.size
+
+  @sent.truncate(stage)
+  @days_left = 0
+}
