@@ -18,7 +18,9 @@ pub type Next =
   | ladder_finished  // The last stage's wait is over, so a person has to decide.
   | nothing_to_demand
 
-pub data Promise {
+pub data SentNotice { stage: Size, date: Date }
+
+data Promise {
   amount: Amount,
   by: Date,
   earlier_payments: Size,  // How many payments came before it, and so don't count toward it.
@@ -43,6 +45,8 @@ pub type Account {
   pub readonly progress: Progress,
   pub readonly noticed: Set<Text> = Set(),  // The invoices on the last notice.
   pub readonly is_on_hold: Bool = false,
+  // The latest wrong notice since the last right one.
+  pub readonly out_of_turn: SentNotice? = none,
   promise: Promise? = none,  // The latest promise since that notice.
 }
   claim @progress.ladder == @policy.ladder
@@ -106,7 +110,9 @@ fn Account.record_notice(edit self, stage: Size) {
     @progress.reach(stage)
     @noticed = Set.of(notice.demand.balances.map(balance => balance.invoice))
     @promise = none
+    @out_of_turn = none
   } else {
+    @out_of_turn = SentNotice { stage, date: @today() }
     @progress.restart_wait()
   }
 }
@@ -122,6 +128,13 @@ fn Account.record_release(edit self) {
 }
 
 pub fn Account.should_lift_hold(self) -> Bool { @is_on_hold and @next() is :nothing_to_demand }
+
+// The customer's stage. They have none once all that was on their last notice is paid.
+pub fn Account.last_notice(self) -> SentNotice? {
+  date = try @progress.sent.last()
+  if not @ledger.statement().balances.any(balance => @was_noticed(balance)) { return none }
+  SentNotice { stage: @progress.sent.size - 1, date }
+}
 
 // What should happen today.
 pub fn Account.next(self) -> Next {

@@ -11,3 +11,10 @@ pub type Event =
   | promise(amount: Amount, by: Date)
   | sent(stage: Text)  // A letter was sent, a call made or a hold placed.
   | released           // A credit hold was lifted.
+
+pub data Entry {
+  date: Date,
+  customer: Text,
+  event: Event,
+  line: Size = 0,  // Where the entry came from. It's only used to say which one was refused.
+}
