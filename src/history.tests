@@ -1,0 +1,71 @@
+import ./helpers { day }
+
+const header = "date,customer,event,invoice,amount,due,check,stage\n"
+
+fn complaint(text: Str) -> Text {
+  _ = parse(text) catch e { return e.message }
+  "accepted"
+}
+
+test "each kind of row is read" {
+  entries = parse(
+    header + """
+      2027-01-01,Acme,invoice,A,100.5,2027-01-31,,
+      2027-01-01,Acme,payment,A,10,,7,
+      2027-01-01,Acme,credit,,1,,,
+      2027-01-01,Acme,bounce,,,,7,
+      2027-01-01,Acme,dispute,A,,,,
+      2027-01-01,Acme,resolved,A,,,,
+      2027-01-01,Acme,promise,,20,2027-01-03,,
+      2027-01-01,Acme,sent,,,,,Final
+      2027-01-01,Acme,released,,,,,
+      """
+  )
+  expect entries.map(entry => entry.event) == [
+    :invoice("A", 100.50, day(30)),
+    :payment(10, "A", "7"),
+    :payment(1, none, none),
+    :bounce("7"),
+    :dispute("A", none),
+    :resolved("A"),
+    :promise(20, day(2)),
+    :sent("Final"),
+    :released,
+  ]
+}
+
+test "a spreadsheet's habits are accepted" {
+  text = "\u{feff}Note,Customer,Date,Event,Invoice,Amount,Due,Check,Stage\r\n,,,,,,,,\r\n"
+    + "by post,\"Lee, Ann\", 2027-01-02 ,payment, ,5,,,\r\n"
+  expect parse(text)
+    == [Entry { date: day(1), customer: "Lee, Ann", event: :payment(5, none, none), line: 3 }]
+}
+
+test "a bad row is refused, with its line" {
+  for (row, message) in [
+    ("2027-01-01,Acme,invoice,A,5,,,", "due: is needed for this event"),
+    ("2027-01-01,Acme,promise,A,5,2027-01-09,,", "invoice: must be empty for this event"),
+    ("2027-01-01,Acme,payment,,0,,,", "amount: must be more than 0"),
+    ("2027-01-01,Acme,payment,,-5,,,", "amount: must be more than 0"),
+    ("2027-01-01,Acme,payment,,1.005,,,", "amount: must be a number with at most 2 decimal places"),
+    (
+      "2027-01-01,Acme,payment,,1,200.00,,,",
+      "a row has a different number of cells than the header",
+    ),
+    ("2027-02-30,Acme,payment,,5,,,", "date: must be a date, such as 2026-01-02"),
+    ("2027-01-01, ,payment,,5,,,", "customer: can't be blank"),
+  ] {
+    expect complaint(header + row) == "{message}, on line 2"
+  }
+
+  expect complaint(header + "2027-01-01,Acme,refund,,5,,,").starts_with("event: must be one of")
+  expect complaint("") == "there's no date column, on line 1"
+  expect complaint(header.replace("check", "cheque")) == "there's no check column, on line 1"
+}
+
+test "a damaged history is read or refused, without a panic" (position: u16, new_byte: u8?) {
+  var input = concat([header, "2027-01-01,\"Acme\",invoice,A,100.50,2027-01-31,,\n"])
+  at = Int(position) % input.size
+  if new_byte is some(byte) { input[at] = byte } else { input.truncate(at) }
+  _ = complaint(input.utf8_lossy())
+}
