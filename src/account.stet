@@ -15,7 +15,7 @@ pub type Next =
   | wait(days_left: Days)
   | paused_by_promise(days_left: Size)
   | paused_by_dispute
-  | ladder_finished  // The last stage's wait is over, so a person has to decide.
+  | ladder_finished(Demand)  // The last stage's wait is over, so a person has to decide.
   | nothing_to_demand
 
 pub data SentNotice { stage: Size, date: Date }
@@ -154,7 +154,7 @@ pub fn Account.next(self) -> Next {
 
   stage = @stages_reached(demand)
   if stage > 0 and @progress.days_left > 0 { return :wait(@progress.days_left) }
-  if stage == @policy.ladder.size { return :ladder_finished }
+  if stage == @policy.ladder.size { return :ladder_finished(demand) }
   :send(Notice { stage, demand })
 }
 

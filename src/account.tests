@@ -26,7 +26,7 @@ fn Account.next_on(edit self, number: Int) -> Text {
     :wait(days_left) => "wait {days_left}"
     :paused_by_promise(days_left) => "promised {days_left}"
     :paused_by_dispute => "disputed"
-    :ladder_finished => "finished"
+    :ladder_finished(_) => "finished"
     :nothing_to_demand => "nothing"
   }
 }
