@@ -1,4 +1,4 @@
-// overdue POLICY HISTORY [--today DATE]
+// overdue POLICY HISTORY [--today DATE] [--aging]
 //
 // Reads the two files, passes them to the library, and prints its answer. It changes no file.
 import cli
@@ -8,6 +8,7 @@ import time { Date }
 import zone
 import ./followup
 import ./history
+import ./overview
 import ./policy
 import ./worklist
 
@@ -16,6 +17,7 @@ data Options {
   policy: cli.File,   // the ladder of reminders, as JSON
   history: cli.File,  // the invoices, payments and so on, as CSV
   today: Date?,       // work as of this day, in place of the local date
+  aging: Bool,        // show every customer's stage and aged balances, in place of the list
 }
 
 Options is cli.Cli {
@@ -48,7 +50,11 @@ fn run(options: Options) {
     fail mistake_in(options.history, "{e.reason}, on line {e.line}")
   }
 
-  var output = worklist.text(rules, standings, today)
+  var output = if options.aging {
+    overview.text(rules, standings, today)
+  } else {
+    worklist.text(rules, standings, today)
+  }
 
   // A payment with a mistyped year would otherwise go missing with no sign.
   later = entries.filter(entry => entry.date > today)

@@ -4,6 +4,7 @@ import server/scenarios { CommandResult, run_command, start_command, write_file 
 const example_policy: [u8] = embed "../example/policy.json"
 const example_history: [u8] = embed "../example/history.csv"
 const example_list: [u8] = embed "../example/list.txt"
+const example_aging: [u8] = embed "../example/aging.txt"
 const header = "date,customer,event,invoice,amount,due,check,stage\n"
 
 fn with_example(scene: fn()) {
@@ -16,10 +17,12 @@ fn run_on(rows: Str) -> CommandResult {
   run_command("policy history --today 2027-03-01")
 }
 
-test "the example's list" with scenarios {
+test "the example's list and aging table" with scenarios {
   with_example(() => {
     expect run_command("policy history --today 2027-03-01")
       == CommandResult { stdout: example_list.utf8_lossy() }
+    expect run_command("policy history --today 2027-03-01 --aging")
+      == CommandResult { stdout: example_aging.utf8_lossy() }
   })
 }
 
@@ -53,6 +56,28 @@ test "holds to lift, finished ladders, unknown names and later rows are pointed 
         Left out: 1 row dated after 2027-03-01, starting on line 11.
 
         """
+  })
+}
+
+test "the aging table shows credit, waits and holds" with scenarios {
+  with_example(() => {
+    write_file(
+      "history",
+      header + """
+        2026-01-01,Ash,invoice,1,10,2026-01-01,,
+        2027-02-20,Ash,sent,,,,,Friendly reminder
+        2027-02-20,Box,invoice,1,10,2027-02-20,,
+        2027-02-25,Box,sent,,,,,Credit hold
+        2027-02-26,Box,payment,1,12,,,
+        """,
+    )
+    rows = run_command("policy history --today 2027-03-01 --aging").stdout
+      .lines()
+      .map(line => line.words().list().join(" "))
+    expect rows[3..] == [
+      "Ash 0.00 0.00 0.00 0.00 10.00 0.00 0.00 Friendly reminder wait 1 more day",
+      "Box 0.00 0.00 0.00 0.00 0.00 0.00 2.00 - (on hold) lift the hold",
+    ]
   })
 }
 
