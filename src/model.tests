@@ -212,7 +212,7 @@ fn Model.expect_agreement(self) {
 }
 
 // The head start puts some runs high on the ladder before their first step.
-test "review agrees with the model" (settings: Settings, head_start: Cents, steps: List<Step>) {
+test "review agrees with the model" (settings: Settings, head_start: Cents, steps: [Step; 20]) {
   var model = Model { settings }
   model.take_step(:bill(5, 0))
   model.take_step(:follow_the_list(head_start))
