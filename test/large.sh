@@ -1,0 +1,40 @@
+#!/bin/sh
+# Runs the built program, $PROGRAM, on long histories. It runs in an empty folder.
+set -eu
+
+cat > policy.json <<'END'
+{"ladder": [
+  {"name": "Reminder", "action": "letter", "wait_days": 10},
+  {"name": "Call", "action": "call", "wait_days": 10}
+]}
+END
+
+# Writes ten years in which each of $1 customers gets $2 invoices a month, due on the 10th, and a
+# reminder on the 12th. They dispute one invoice for a week, and pay on the 20th, except in the last
+# month.
+history() {
+  awk -v customers="$1" -v invoices="$2" 'BEGIN {
+    print "date,customer,event,invoice,amount,due,check,stage"
+    for (month = 0; month < 120; month++) for (c = 0; c < customers; c++) {
+      m = sprintf("%d-%02d", 2017 + int(month / 12), month % 12 + 1)
+      for (i = 0; i < invoices; i++) print m "-01,C" c ",invoice," month "/" i ",100.01," m "-10,,"
+      print m "-12,C" c ",sent,,,,,Reminder"
+      print m "-13,C" c ",dispute," month "/0,5,,,"
+      print m "-19,C" c ",resolved," month "/0,,,,"
+      if (month == 119) continue
+      for (i = 0; i < invoices; i++) print m "-20,C" c ",payment," month "/" i ",100.01,," month ","
+    }
+  }' > history.csv
+}
+
+history 500 4
+"$PROGRAM" policy.json history.csv --today 2026-12-31 > out
+test "$(grep -c ': Call$' out)" = 500
+test "$(grep -c 'Total  *400\.04$' out)" = 500
+"$PROGRAM" policy.json history.csv --today 2026-12-31 --aging > out
+test "$(grep -c ' 400\.04 .* Call today$' out)" = 500
+
+history 1 1000
+"$PROGRAM" policy.json history.csv --today 2026-12-31 > out
+grep -q '^C0: Call$' out
+grep -q 'Total  *100,010\.00$' out
