@@ -2,7 +2,7 @@
 import time { Date }
 import ./demand { Demand, is_chased }
 import ./events { Event }
-import ./ledger { Balance, Ledger, Payment }
+import ./ledger { Balance, Ledger, Payment, is_fair }
 import ./money { Amount, Total }
 import ./policy { Days, Policy }
 import ./progress { Progress }
@@ -60,13 +60,45 @@ pub fn Account.today(self) -> Date { @progress.today }
 pub fn Account.advance(edit self, to: Date) {
   require to.day_number() >= @today().day_number()
 
+  // Time alone moves nobody to another stage, and paused days don't count toward the wait.
+  spec days = to.day_number() - (old self).today().day_number()
+
+  claim @today() == to and @progress.sent == old @progress.sent and @policy == old @policy
+  claim @progress.paused_days == max(old @progress.paused_days - days, 0)
+  claim @progress.days_left >= old @progress.days_left - max(days - old @progress.paused_days, 0)
+  claim @progress.days_left <= old @progress.days_left
+
   // The balances are only worked out when they could make a difference.
   is_counting = to != @today() and @progress.days_left > 0
   @progress.advance(to, is_counting and @is_stopped_by_dispute())
 }
 
+pub spec fn sends(policy: Policy, event: Event, stage: Int) -> Bool {
+  event is :sent(name) and policy.find_stage(name) is some(found) and found == stage
+}
+
+spec fn pause_for(policy: Policy, made: Date, by: Date) -> Int {
+  resumes = by.day_number() + policy.promise_grace_days + 1
+  min(resumes - made.day_number(), policy.max_promise_days else resumes - made.day_number())
+}
+
 // Records something that happened today.
 pub fn Account.record(edit self, event: Event) {
+  claim @today() == (old self).today() and @policy == old @policy
+
+  // A stage is only reached by sending its notice.
+  claim every stage, date in @progress.sent {
+    (old @progress.sent).get(stage) == date or (date == @today() and sends(@policy, event, stage))
+  }
+
+  // A promise pauses from today through its date and days of grace, up to the policy's limit. It
+  // changes neither the stage nor the days left to wait.
+  claim if succeeds and event is :promise(_, by) {
+    @progress.sent == old @progress.sent
+      and @progress.days_left == old @progress.days_left
+      and @progress.paused_days == pause_for(@policy, @today(), by)
+  }
+
   match event {
     :invoice(number, amount, due) => @ledger.bill(number, amount, due)
     :payment(amount, invoice, check) =>
@@ -145,6 +177,23 @@ pub fn Account.next(self) -> Next {
   }
 
   claim if @progress.paused_days > 0 { result is not :send(_) }
+
+  // A notice asks for nothing that's disputed or paid, and leaves off nothing that can be chased.
+  spec open = @ledger.statement().balances
+  spec chased = open.filter(balance => is_chased(@policy, balance, @today()))
+
+  claim if result is :send(notice) { notice.demand.balances == chased }
+  claim if result is :send(notice) {
+    every balance in notice.demand.balances {
+      any invoice in @ledger.invoices { is_fair(balance, invoice) }
+    }
+  }
+
+  // A late payer whose wait is over is only left alone if something pauses them.
+  claim if chased.size > 0 and @progress.days_left == 0 and @progress.paused_days == 0 {
+    result is :send(_) | :ladder_finished(_)
+      or (@policy.dispute_pauses is :customer and open.any(balance => balance.disputed > 0))
+  }
 
   balances = @ledger.statement().balances
   demand = Demand.new(@policy, balances, @today())

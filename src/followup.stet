@@ -2,7 +2,7 @@
 // stands. It reads no file and no clock.
 import time { Date }
 import unicode
-import ./account { Account, BrokenPromise, Next, SentNotice }
+import ./account { Account, BrokenPromise, Next, SentNotice, sends }
 import ./events { Entry }
 import ./ledger { Statement }
 import ./policy { Policy }
@@ -25,21 +25,67 @@ pub data BadEntry { line: Size, reason: Text }
 // Returns one standing for each customer, in order of name. The history can be in any order, but
 // one day's entries are taken in the order given. Entries after today are left out.
 pub fn review(policy: Policy, history: [Entry], today: Date) -> List<Standing> {
+  // Nobody gets a later notice unless the history shows that they were sent the one before it, and
+  // its waiting period has passed.
+  claim if succeeds {
+    every each in result { is_in_turn(policy, each, history, today) }
+  }
+
   past = history.filter(entry => entry.date.day_number() <= today.day_number())
   var standings = List<Standing>()
-  for _, entries in past.group_by(entry => unicode.name_key(entry.customer)) {
-    standings.push(standing(policy, entries.sorted_by(entry => entry.date.day_number()), today))
+  for key, entries in past.group_by(entry => unicode.name_key(entry.customer)) {
+    invariant every each in standings { is_in_turn(policy, each, history, today) }
+
+    in_order = entries.sorted_by(entry => entry.date.day_number())
+    prove every entry in entries {
+      history.has(entry) and unicode.name_key(entry.customer) == key
+    }
+
+    prove every entry in in_order {
+      history.has(entry) and unicode.name_key(entry.customer) == key
+    }
+
+    found = standing(policy, in_order, today)
+    prove is_in_turn(policy, found, history, today)
+    standings.push(found)
   }
 
   standings.sorted_by(each => unicode.name_key(each.customer))
 }
 
+spec fn is_in_turn(policy: Policy, each: Standing, history: [Entry], today: Date) -> Bool {
+  :send(notice) = each.next else return true
+  notice.stage == 0 or any entry in history {
+    unicode.name_key(entry.customer) == unicode.name_key(each.customer)
+      and has_waited_since(policy, entry, notice.stage - 1, today)
+  }
+}
+
+// Whether the entry is the sending of this stage's notice, at least its waiting period ago.
+spec fn has_waited_since(policy: Policy, entry: Entry, stage: Int, today: Date) -> Bool {
+  0 <= stage < policy.ladder.size
+    and sends(policy, entry.event, stage)
+    and entry.date.day_number() + policy.ladder[stage].wait_days <= today.day_number()
+}
+
+// Whether each stage's notice is among the entries, on the date given for it.
+spec fn is_on_record(policy: Policy, sent: [Date], entries: [Entry]) -> Bool {
+  every stage, date in sent {
+    any entry in entries { entry.date == date and sends(policy, entry.event, stage) }
+  }
+}
+
 // Takes one customer's entries, in order of date.
 fn standing(policy: Policy, entries: [Entry], today: Date) -> Standing {
+  claim if succeeds { result.customer == entries[0].customer }
+  claim if succeeds and result.next is :send(notice) and notice.stage > 0 {
+    any entry in entries { has_waited_since(policy, entry, notice.stage - 1, today) }
+  }
+
   account = replay(policy, entries, today)
   statement = account.ledger.statement()
   Standing {
-    customer: unicode.trim(entries[0].customer),
+    customer: entries[0].customer,
     last_notice: account.last_notice(),
     next: account.next(),
     is_on_hold: account.is_on_hold,
@@ -66,8 +112,16 @@ fn has_debt_from(statement: Statement, date: Date) -> Bool {
 }
 
 fn replay(policy: Policy, entries: [Entry], today: Date) -> Account {
+  claim if succeeds {
+    result.policy == policy
+      and result.today() == today
+      and is_on_record(policy, result.progress.sent, entries)
+  }
+
   var account = Account.new(policy, entries[0].date)
   for entry in entries {
+    invariant account.policy == policy and is_on_record(policy, account.progress.sent, entries)
+
     account.advance(entry.date)
     account.record(entry.event) catch e { fail BadEntry { line: entry.line, reason: "{e}" } }
   }
