@@ -10,8 +10,15 @@ pub type Demand { pub readonly balances: List<Balance>, pub readonly total: Tota
   claim every balance in @balances { balance.payable > 0 }
 
 pub fn Demand.new(policy: Policy, balances: [Balance], today: Date) -> Demand {
-  // No overdue debt is left off.
   claim result.balances == balances.filter(balance => is_chased(policy, balance, today))
+
+  // No overdue debt is left off, unless the policy pauses it for a dispute.
+  claim every balance in balances {
+    result.balances.has(balance)
+      or balance.payable == 0
+      or today.day_number() <= balance.due.day_number() + policy.grace_days
+      or (balance.disputed > 0 and policy.dispute_pauses is not :amount)
+  }
 
   // Nobody is chased for an invoice before their time is up.
   claim every balance in result.balances {

@@ -88,6 +88,10 @@ pub fn Ledger.receive(edit self, take payment: Payment) {
 // Takes back all that a check paid, which may be several payments on one day. Earlier days are left
 // alone, since a customer who changes banks may use a check's number again.
 pub fn Ledger.bounce(edit self, check: Str) {
+  // No other check's payment is taken back.
+  claim @payments.size == old @payments.size
+  claim every at, payment in old @payments { payment.check == check or @payments[at] == payment }
+
   latest =
     @payments.last_where(payment => payment.check == check) else fail Refusal.unknown_check(check)
   if latest.has_bounced { fail Refusal.already_bounced(check) }
@@ -111,6 +115,13 @@ fn Ledger.take_back(edit self, at: Size) {
 
 // Adds to what's already in dispute on the invoice. With no amount, all of it is disputed.
 pub fn Ledger.dispute(edit self, number: Str, amount: Amount?) {
+  claim if succeeds {
+    any at, invoice in @invoices {
+      invoice.number == number
+        and invoice.disputed == (old @invoices)[at].disputed + (amount else invoice.amount)
+    }
+  }
+
   position = position_of(@invoices, number)
   disputed = amount else @invoices[position].amount
   @turnover = @turnover_with(disputed)
