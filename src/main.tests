@@ -12,9 +12,14 @@ fn with_example(scene: fn()) {
   scenarios.run(main, autostart: false, files: files, scene)
 }
 
-fn run_on(rows: Str) -> CommandResult {
+fn run_on(rows: Str, options: Str = "--today 2027-03-01") -> CommandResult {
   write_file("history", header + rows)
-  run_command("policy history --today 2027-03-01")
+  run_command("policy history {options}")
+}
+
+// The first customer's row of the aging table, with one space between its cells.
+fn aging_row(rows: Str, today: Str) -> Text {
+  run_on(rows, "--today {today} --aging").stdout.lines()[3].words().list().join(" ")
 }
 
 test "the example's list and aging table" with scenarios {
@@ -78,6 +83,65 @@ test "the aging table shows credit, waits and holds" with scenarios {
       "Ash 0.00 0.00 0.00 0.00 10.00 0.00 0.00 Friendly reminder wait 1 more day",
       "Box 0.00 0.00 0.00 0.00 0.00 0.00 2.00 - (on hold) lift the hold",
     ]
+  })
+}
+
+const oak_at_final_notice = """
+  2026-12-01,Oak,invoice,1,5000.00,2026-12-31,,
+  2026-12-26,Oak,invoice,2,80.00,2027-01-25,,
+  2027-01-04,Oak,sent,,,,,Friendly reminder
+  2027-01-14,Oak,sent,,,,,Phone call
+  2027-01-21,Oak,sent,,,,,Final notice
+
+  """
+
+const oak_hold_for_both = """
+  Follow-up for 2027-02-08
+
+  CREDIT HOLDS
+  Oak: Credit hold
+    Invoice  Due         Days late   Balance
+    1        2026-12-31         39  5,000.00
+    2        2027-01-25         14     80.00
+    Total                           5,080.00
+
+  """
+
+test "a bounced debt is back at its stage, after a reminder for another invoice" with scenarios {
+  with_example(() => {
+    rows = oak_at_final_notice + """
+      2027-01-27,Oak,payment,1,5000.00,,77,
+      2027-01-29,Oak,sent,,,,,Friendly reminder
+      2027-02-03,Oak,bounce,,,,77,
+      """
+    expect aging_row(rows, "2027-02-03")
+      == "Oak 0.00 80.00 5,000.00 0.00 0.00 0.00 0.00 Final notice wait 5 more days"
+    expect run_on(rows, "--today 2027-02-08") == CommandResult { stdout: oak_hold_for_both }
+  })
+}
+
+test "a resolved debt is back at its stage, with the rest of its own wait" with scenarios {
+  with_example(() => {
+    rows = oak_at_final_notice + """
+      2027-01-24,Oak,dispute,1,,,,
+      2027-01-29,Oak,sent,,,,,Friendly reminder
+      2027-02-06,Oak,resolved,1,,,,
+      """
+    expect aging_row(rows, "2027-02-08")
+      == "Oak 0.00 80.00 5,000.00 0.00 0.00 0.00 0.00 Final notice wait 2 more days"
+  })
+}
+
+test "a lifted hold is due again, after a reminder for another invoice" with scenarios {
+  with_example(() => {
+    rows = oak_at_final_notice + """
+      2027-01-28,Oak,sent,,,,,Credit hold
+      2027-01-28,Oak,payment,1,5000.00,,77,
+      2027-01-28,Oak,released,,,,,
+      2027-01-29,Oak,sent,,,,,Friendly reminder
+      2027-02-03,Oak,bounce,,,,77,
+      """
+    expect run_on(rows, "--today 2027-02-08") == CommandResult { stdout: oak_hold_for_both }
   })
 }
 
