@@ -26,7 +26,8 @@ data Settings { grace: Few, promise_grace: Few, promise_limit: Few?, scope: Disp
 const waits = [2, 1, 3, 2]
 const hold_stage = 2
 
-data Bill { cents: Int, due: Int, disputed: Int = 0, is_on_last_notice: Bool = false }
+data Bill { cents: Int, due: Int, disputed: Int = 0, notice: Int? = none }
+data Sent { stage: Int, listed: List<Int>, days_waited: Int = 0, is_before_hold: Bool = false }
 data Check { cents: Int, invoice: Int?, has_bounced: Bool = false }
 data Owed { payable: Int, disputed: Int }
 
@@ -35,12 +36,13 @@ data Model {
   today: Int = 0,
   bills: List<Bill> = [],
   checks: List<Check> = [],
-  notices: Int = 0,
-  days_waited: Int = 0,
+  notices: List<Sent> = [],  // Only those that were sent in turn.
   paused_through: Int = -1,
   is_on_hold: Bool = false,
   history: List<Entry> = [],
 }
+
+fn Sent.has_any(self, bills: [Int]) -> Bool { @listed.any(at => bills.has(at)) }
 
 fn Model.by_due(self) -> List<Int> {
   List.filled_by(@bills.size, at => at).sorted_by(at => @bills[at].due)
@@ -81,7 +83,15 @@ fn Model.chased(self) -> List<Int> {
   })
 }
 
-fn Model.is_mid_ladder(self) -> Bool { @chased().any(at => @bills[at].is_on_last_notice) }
+fn Model.notices_of(self, bills: [Int]) -> List<Sent> {
+  bills.filter_map(at => @bills[at].notice).map(at => @notices[at])
+}
+
+fn Model.furthest(self, bills: [Int]) -> Int? { @notices_of(bills).map(sent => sent.stage).max() }
+
+fn Model.days_left(self) -> Int {
+  @notices_of(@chased()).map(sent => waits[sent.stage] - sent.days_waited).max() else 0
+}
 
 fn Model.is_all_paused(self) -> Bool {
   @settings.scope is :customer and @owed().any(owed => owed.disputed > 0)
@@ -90,15 +100,19 @@ fn Model.is_all_paused(self) -> Bool {
 // The stage whose notice is due today, or 4 when the ladder has run out.
 fn Model.due_stage(self) -> Int? {
   if @chased().is_empty() or @is_all_paused() or @today <= @paused_through { return none }
-  if @notices == 0 or not @is_mid_ladder() { return 0 }
-  if @days_waited >= waits[@notices - 1] { @notices } else { none }
+  if @days_left() > 0 { return none }
+  @furthest(@chased()).map(stage => stage + 1) else 0
 }
 
 fn Model.end_day(edit self) {
   owed = @owed()
-  is_notice_disputed = not @is_mid_ladder()
-    and @by_due().any(at => @bills[at].is_on_last_notice and owed[at].disputed > 0)
-  if not (@today <= @paused_through or @is_all_paused() or is_notice_disputed) { @days_waited += 1 }
+  chased = @chased()
+  is_paused = @today <= @paused_through or @is_all_paused()
+  for edit sent in @notices {
+    is_disputed = not sent.has_any(chased) and sent.listed.any(at => owed[at].disputed > 0)
+    if not (is_paused or is_disputed) { sent.days_waited += 1 }
+  }
+
   @today += 1
 }
 
@@ -107,13 +121,18 @@ fn Model.write(edit self, take event: Event) {
 }
 
 fn Model.send(edit self, stage: Int) {
+  chased = @chased()
   if @due_stage() == stage {
-    chased = @chased()
-    for at in 0..@bills.size { @bills[at].is_on_last_notice = chased.has(at) }
-    @notices = stage + 1
+    if stage == hold_stage and not @is_on_hold {
+      for edit sent in @notices { sent.is_before_hold = true }
+    }
+
+    for at in chased { @bills[at].notice = @notices.size }
+    @notices.push(Sent { stage, listed: chased })
+  } else {
+    for edit sent in @notices { sent.days_waited = 0 }
   }
 
-  @days_waited = 0
   if stage == hold_stage { @is_on_hold = true }
   @write(:sent("stage {stage}"))
 }
@@ -160,9 +179,12 @@ fn Model.take_step(edit self, step: Step) {
     :send(stage) => @send(stage)
     :release => {
       @is_on_hold = false
-      if @notices > hold_stage and not @is_mid_ladder() {
-        @notices = hold_stage
-        @days_waited = waits[hold_stage - 1]
+      chased = @chased()
+      for edit sent in @notices {
+        if sent.stage >= hold_stage and not sent.is_before_hold and not sent.has_any(chased) {
+          sent.stage = hold_stage - 1
+          sent.days_waited = waits[hold_stage - 1]
+        }
       }
 
       @write(:released)
@@ -194,6 +216,8 @@ fn Model.expect_agreement(self) {
     == @by_due()
       .filter(at => owed[at].payable + owed[at].disputed > 0)
       .map(at => ("{at}", owed[at].payable, owed[at].disputed))
+  open = @by_due().filter(at => owed[at].payable + owed[at].disputed > 0)
+  expect standing.last_notice?.stage == (@furthest(@chased()) else @furthest(open))
   expect standing.is_on_hold == @is_on_hold
   expect standing.should_lift_hold == (@is_on_hold and @chased().is_empty())
 
@@ -204,7 +228,7 @@ fn Model.expect_agreement(self) {
       expect notice.demand.total.units == @chased().sum(at => owed[at].payable)
     }
     :ladder_finished(_) => expect @due_stage() == waits.size
-    :wait(days) => expect @due_stage() is none and days == waits[@notices - 1] - @days_waited
+    :wait(days) => expect @due_stage() is none and days == @days_left()
     :paused_by_promise(days) => expect days > 0 and @today + days - 1 == @paused_through
     :paused_by_dispute => expect @is_all_paused()
     :nothing_to_demand => expect @chased().is_empty()

@@ -1,0 +1,131 @@
+// Draws histories, and looks in what `review` says for harm that must never happen. Unlike the
+// model, this doesn't work out the right answer, so it can't share a mistake in the rules.
+import ./events { Entry, Event }
+import ./followup { Standing }
+import ./helpers { day, four_stages }
+import ./money { Amount }
+import ./policy { DisputeScope, Policy }
+
+type Few = Int where 0 <= it <= 2
+type Cents = Int where 1 <= it <= 9
+
+// An invoice or a check is chosen by counting back from the latest.
+type Step =
+  | follow_the_list(days: Cents)
+  | bill(cents: Cents, due_in: Few)
+  | pay(cents: Cents, invoice: Few?)
+  | pay_the_oldest
+  | bounce(check: Few)
+  | dispute(invoice: Few, cents: Cents?)
+  | resolve(invoice: Few)
+  | promise(days_ahead: Few)
+  | send(stage: Few)
+  | release
+
+const hold_stage = 3
+
+// The last notice that listed an invoice, and whether a hold has been lifted since then.
+data Listing { stage: Int, day: Int, was_lifted: Bool = false }
+
+data Books {
+  policy: Policy,
+  today: Int = 0,
+  invoices: Int = 0,
+  checks: Int = 0,
+  history: List<Entry> = [],
+  listings: Map<Text, Listing> = Map(),
+}
+
+// Each step is a day or more, so the ladder's waits are cut to a few days.
+fn Books.new(scope: DisputeScope) -> Books {
+  var policy = Policy { ..four_stages(), dispute_pauses: scope }
+  for at, wait in [3, 1, 2, 2] { policy.ladder[at].wait_days = wait }
+  var books = Books { policy }
+  books.take_step(:bill(5, 0))
+  books
+}
+
+fn Books.standing(self) -> Standing { followup.review(@policy, @history, day(@today))[0] }
+
+// An entry that's refused, such as a second bounce of one check, is left out.
+fn Books.write(edit self, take event: Event) {
+  @history.push(Entry { date: day(@today), customer: "Acme", event })
+  _ = @standing() catch _ {
+    _ = @history.pop()
+    return
+  }
+}
+
+fn Books.send(edit self, stage: Int) {
+  if @standing().next is :send(notice) and notice.stage == stage {
+    for balance in notice.demand.balances {
+      @listings[balance.invoice] = Listing { stage, day: @today }
+    }
+  }
+
+  @write(:sent(@policy.ladder[stage].name))
+}
+
+fn Books.invoice(self, back: Few) -> Text { "{@invoices - back % @invoices}" }
+
+fn Books.pay(edit self, amount: Amount, take invoice: Text?) {
+  @checks += 1
+  @write(:payment(amount, invoice, "{@checks}"))
+}
+
+fn Books.take_step(edit self, step: Step) {
+  match step {
+    :follow_the_list(days) => for _ in 0..days {
+      if @standing().next is :send(notice) { @send(notice.stage) }
+      @today += 1
+      @expect_right_turn()
+    }
+    :bill(cents, due_in) => {
+      @invoices += 1
+      @write(:invoice("{@invoices}", Amount.units(cents), day(@today + due_in)))
+    }
+    :pay(cents, back) => @pay(Amount.units(cents), back.map(each => @invoice(each)))
+    :pay_the_oldest => if @standing().statement.balances.first() is some(balance) {
+      @pay(balance.payable + balance.disputed, balance.invoice)
+    }
+    :bounce(back) => @write(:bounce("{@checks - back}"))
+    :dispute(back, cents) => @write(:dispute(@invoice(back), cents.map(each => Amount.units(each))))
+    :resolve(back) => @write(:resolved(@invoice(back)))
+    :promise(days_ahead) => @write(:promise(1, day(@today + days_ahead)))
+    :send(stage) => @send(stage)
+    :release => {
+      for _, edit listing in @listings { listing.was_lifted = true }
+      @write(:released)
+    }
+  }
+}
+
+// Only a hold that was lifted can be due a second time.
+fn Listing.may_repeat(self) -> Bool { @stage == hold_stage and @was_lifted }
+
+fn Books.expect_right_turn(self) {
+  :send(notice) = @standing().next else return
+  listings = notice.demand.balances.filter_map(balance => @listings.get(balance.invoice))
+
+  // No debt goes back down the ladder, and none is chased before its notice's wait is over.
+  for listing in listings.filter(each => not (each.may_repeat() and notice.stage == hold_stage)) {
+    expect notice.stage > listing.stage
+    expect @today >= listing.day + @policy.ladder[listing.stage].wait_days
+  }
+
+  // A later stage is only for a debt that has had the one before it.
+  expect notice.stage == 0 or listings.any(each => each.stage >= notice.stage - 1)
+}
+
+test "no debt loses a stage, skips one or has its wait cut short" (
+  scope: DisputeScope,
+  head_start: Cents,
+  steps: [Step; 20],
+) {
+  var books = Books.new(scope)
+  books.take_step(:follow_the_list(head_start))
+  for step in steps {
+    books.take_step(step)
+    books.expect_right_turn()
+  }
+}
