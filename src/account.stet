@@ -43,11 +43,11 @@ pub type Account {
   pub readonly policy: Policy,
   pub readonly ledger: Ledger = Ledger.new(),
   pub readonly progress: Progress,
-  pub readonly noticed: Set<Text> = Set(),  // The invoices on the last notice.
   pub readonly is_on_hold: Bool = false,
   // The latest wrong notice since the last right one.
   pub readonly out_of_turn: SentNotice? = none,
   promise: Promise? = none,  // The latest promise since that notice.
+  hold_rung: Size = 0,       // The notice that last put the customer on hold.
 }
   claim @progress.ladder == @policy.ladder
 
@@ -63,14 +63,30 @@ pub fn Account.advance(edit self, to: Date) {
   // Time alone moves nobody to another stage, and paused days don't count toward the wait.
   spec days = to.day_number() - (old self).today().day_number()
 
-  claim @today() == to and @progress.sent == old @progress.sent and @policy == old @policy
+  claim @today() == to and @policy == old @policy
   claim @progress.paused_days == max(old @progress.paused_days - days, 0)
-  claim @progress.days_left >= old @progress.days_left - max(days - old @progress.paused_days, 0)
-  claim @progress.days_left <= old @progress.days_left
+  claim @progress.rung_of == old @progress.rung_of
+  claim @progress.rungs.size == old @progress.rungs.size
+  claim every at, before in old @progress.rungs {
+    after = @progress.rungs[at]
+    after.sent == before.sent
+      and after.days_left >= before.days_left - max(days - old @progress.paused_days, 0)
+      and after.days_left <= before.days_left
+  }
+
+  if to == @today() { return }
 
   // The balances are only worked out when they could make a difference.
-  is_counting = to != @today() and @progress.days_left > 0
-  @progress.advance(to, is_counting and @is_stopped_by_dispute())
+  balances: List<Balance> = if @progress.is_waiting() { @ledger.statement().balances } else { [] }
+  is_paused = @is_customer_paused(balances)
+  disputed = balances.filter(balance => balance.disputed > 0)
+  chased = balances.filter(balance => is_chased(@policy, balance, @today()))
+
+  // A notice's wait stops while disputes leave nothing on it to demand.
+  @progress.advance(
+    to,
+    rung => is_paused or (rung.lists_any(disputed) and not rung.lists_any(chased)),
+  )
 }
 
 pub spec fn sends(policy: Policy, event: Event, stage: Int) -> Bool {
@@ -87,15 +103,18 @@ pub fn Account.record(edit self, event: Event) {
   claim @today() == (old self).today() and @policy == old @policy
 
   // A stage is only reached by sending its notice.
-  claim every stage, date in @progress.sent {
-    (old @progress.sent).get(stage) == date or (date == @today() and sends(@policy, event, stage))
+  claim every rung in @progress.rungs {
+    every stage, date in rung.sent {
+      any before in old @progress.rungs { before.sent.get(stage) == date }
+        or (date == @today() and sends(@policy, event, stage))
+    }
   }
 
   // A promise pauses from today through its date and days of grace, up to the policy's limit. It
   // changes neither the stage nor the days left to wait.
   claim if succeeds and event is :promise(_, by) {
-    @progress.sent == old @progress.sent
-      and @progress.days_left == old @progress.days_left
+    @progress.rungs == old @progress.rungs
+      and @progress.rung_of == old @progress.rung_of
       and @progress.paused_days == pause_for(@policy, @today(), by)
   }
 
@@ -137,51 +156,58 @@ pub fn Account.broken_promise(self) -> BrokenPromise? {
 // Only the notice that was due moves the customer along. Any other may have reached them too, so
 // they get a full waiting period before the next one.
 fn Account.record_notice(edit self, stage: Size) {
-  if @policy.ladder[stage].action is :hold { @is_on_hold = true }
+  is_new_hold = @policy.ladder[stage].action is :hold and not @is_on_hold
+  if is_new_hold { @is_on_hold = true }
   if @next() is :send(notice) and notice.stage == stage {
-    @progress.reach(stage)
-    @noticed = Set.of(notice.demand.balances.map(balance => balance.invoice))
+    if is_new_hold { @hold_rung = @progress.rungs.size }
+    @progress.climb(notice.demand.balances)
     @promise = none
     @out_of_turn = none
   } else {
     @out_of_turn = SentNotice { stage, date: @today() }
-    @progress.restart_wait()
+    @progress.restart_waits()
   }
 }
 
 // If the hold was lifted because its debt went away, it's due again should that debt come back, as
-// it does when a check bounces. One that was lifted as a favor stays lifted.
+// it does when a check bounces. One that was lifted as a favor stays lifted, so the holds before
+// this one are left alone.
 fn Account.record_release(edit self) {
   @is_on_hold = false
   demand = Demand.new(@policy, @ledger.statement().balances, @today())
-  if @stages_reached(demand) > 0 { return }
-  hold = @policy.ladder[..@progress.sent.size].find_last_where(stage => stage.action is :hold)
-  if hold is some(stage) { @progress.return_to(stage) }
+  for at in @hold_rung..@progress.rungs.size {
+    if not @progress.rungs[at].lists_any(demand.balances) { @progress.return_to_hold(at) }
+  }
 }
 
 pub fn Account.should_lift_hold(self) -> Bool { @is_on_hold and @next() is :nothing_to_demand }
 
-// The customer's stage. They have none once all that was on their last notice is paid.
+// The customer's stage: the furthest notice among the invoices that can be demanded, or failing
+// that, among those that are open.
 pub fn Account.last_notice(self) -> SentNotice? {
-  date = try @progress.sent.last()
-  if not @ledger.statement().balances.any(balance => @was_noticed(balance)) { return none }
-  SentNotice { stage: @progress.sent.size - 1, date }
+  balances = @ledger.statement().balances
+  @furthest_notice(Demand.new(@policy, balances, @today()).balances) else @furthest_notice(balances)
+}
+
+fn Account.furthest_notice(self, balances: [Balance]) -> SentNotice? {
+  sent = @progress.position(balances).sent
+  sent.last().map(date => SentNotice { stage: sent.size - 1, date })
 }
 
 // What should happen today.
 pub fn Account.next(self) -> Next {
-  // A later stage comes straight after the last notice, once its wait is over.
+  spec open = @ledger.statement().balances
+  spec chased = open.filter(balance => is_chased(@policy, balance, @today()))
+
+  // A stage comes straight after the furthest notice, once the waits are over.
   claim if result is :send(notice) {
-    notice.stage == 0
-      or (notice.stage == @progress.sent.size < @policy.ladder.size and @progress.days_left == 0)
+    notice.stage == @progress.position(chased).sent.size < @policy.ladder.size
+      and @progress.position(chased).days_left == 0
   }
 
   claim if @progress.paused_days > 0 { result is not :send(_) }
 
   // A notice asks for nothing that's disputed or paid, and leaves off nothing that can be chased.
-  spec open = @ledger.statement().balances
-  spec chased = open.filter(balance => is_chased(@policy, balance, @today()))
-
   claim if result is :send(notice) { notice.demand.balances == chased }
   claim if result is :send(notice) {
     every balance in notice.demand.balances {
@@ -190,7 +216,9 @@ pub fn Account.next(self) -> Next {
   }
 
   // A late payer whose wait is over is only left alone if something pauses them.
-  claim if chased.size > 0 and @progress.days_left == 0 and @progress.paused_days == 0 {
+  claim if chased.size > 0
+      and @progress.position(chased).days_left == 0
+      and @progress.paused_days == 0 {
     result is :send(_) | :ladder_finished(_)
       or (@policy.dispute_pauses is :customer and open.any(balance => balance.disputed > 0))
   }
@@ -201,28 +229,13 @@ pub fn Account.next(self) -> Next {
   if @is_customer_paused(balances) { return :paused_by_dispute }
   if @progress.paused_days > 0 { return :paused_by_promise(@progress.paused_days) }
 
-  stage = @stages_reached(demand)
-  if stage > 0 and @progress.days_left > 0 { return :wait(@progress.days_left) }
+  position = @progress.position(demand.balances)
+  if position.days_left > 0 { return :wait(position.days_left) }
+  stage = position.sent.size
   if stage == @policy.ladder.size { return :ladder_finished(demand) }
   :send(Notice { stage, demand })
 }
 
-// The ladder starts over once nothing on the last notice can be demanded.
-fn Account.stages_reached(self, demand: Demand) -> Size {
-  if demand.balances.any(balance => @was_noticed(balance)) { @progress.sent.size } else { 0 }
-}
-
-fn Account.was_noticed(self, balance: Balance) -> Bool { @noticed.has(balance.invoice) }
-
 fn Account.is_customer_paused(self, balances: [Balance]) -> Bool {
   @policy.dispute_pauses is :customer and balances.any(balance => balance.disputed > 0)
-}
-
-// The wait stops while disputes leave nothing on the last notice to demand.
-fn Account.is_stopped_by_dispute(self) -> Bool {
-  balances = @ledger.statement().balances
-  noticed = balances.filter(balance => @was_noticed(balance))
-  @is_customer_paused(balances)
-    or (noticed.any(balance => balance.disputed > 0)
-      and not noticed.any(balance => is_chased(@policy, balance, @today())))
 }

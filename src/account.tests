@@ -199,3 +199,58 @@ test "a hold that was placed out of turn still has to be lifted" {
   account.on(2, :payment(100, none, none))
   expect account.should_lift_hold()
 }
+
+// A was paid by check 7 on day 24, and B has had a reminder on day 26.
+fn reminded_of_another(take account: Account) -> Account {
+  account.on(24, :payment(100, "A", "7"))
+  account.on(24, :invoice("B", 50, day(25)))
+  account.on(26, :sent("Reminder"))
+  account
+}
+
+test "a hold is due again even if it was lifted after a notice for another invoice" {
+  var account = reminded_of_another(on_hold())
+  account.on(27, :released)
+  account.on(28, :bounce("7"))
+  expect account.next_on(28) == "wait 8"
+  expect account.next_on(36) == "Hold 150.00"
+}
+
+test "a debt that comes back needn't wait for an invoice that has been paid" {
+  var account = reminded_of_another(reminded())
+  account.on(27, :payment(50, "B", none))
+  account.on(28, :bounce("7"))
+  expect account.next_on(28) == "Call 100.00"
+}
+
+test "a notice out of turn restarts the wait of a debt that looks paid" {
+  var account = reminded_of_another(reminded())
+  account.on(27, :sent("Final"))
+  account.on(28, :payment(50, "B", none))
+  account.on(28, :bounce("7"))
+  expect account.next_on(28) == "wait 9"
+}
+
+test "a hold that was lifted as a favor stays lifted when a later one is lifted" {
+  var account = on_hold()
+  account.on(23, :released)
+  account = reminded_of_another(account)
+  for (due, name) in [(36, "Call"), (43, "Final"), (48, "Hold")] { account.on(due, :sent(name)) }
+  account.on(49, :payment(50, "B", none))
+  account.on(49, :released)
+  account.on(50, :bounce("7"))
+  expect account.next_on(50) == "wait 3"
+}
+
+test "the stage is that of what can be demanded, or else that of what's open" {
+  var account = reminded()
+  account.on(11, :sent("Call"))
+  account.on(12, :dispute("A", none))
+  account.on(12, :invoice("B", 50, day(12)))
+  expect account.next_on(13) == "Reminder 50.00"
+  expect account.last_notice() == SentNotice { stage: 1, date: day(11) }
+  account.record(:sent("Reminder"))
+  expect account.last_notice() == SentNotice { stage: 0, date: day(13) }
+  account.record(:payment(50, "B", none))
+  expect account.last_notice() == SentNotice { stage: 1, date: day(11) }
+}

@@ -6,6 +6,7 @@ import ./account { Account, BrokenPromise, Next, SentNotice, sends }
 import ./events { Entry }
 import ./ledger { Statement }
 import ./policy { Policy }
+import ./progress { Rung }
 
 pub data Standing {
   customer: Text,  // As it's spelled in their earliest entry.
@@ -64,9 +65,11 @@ spec fn has_waited_since(policy: Policy, entry: Entry, stage: Int, today: Date) 
 }
 
 // Whether each stage's notice is among the entries, on the date given for it.
-spec fn is_on_record(policy: Policy, sent: [Date], entries: [Entry]) -> Bool {
-  every stage, date in sent {
-    any entry in entries { entry.date == date and sends(policy, entry.event, stage) }
+spec fn is_on_record(policy: Policy, rungs: [Rung], entries: [Entry]) -> Bool {
+  every rung in rungs {
+    every stage, date in rung.sent {
+      any entry in entries { entry.date == date and sends(policy, entry.event, stage) }
+    }
   }
 }
 
@@ -110,13 +113,13 @@ fn replay(policy: Policy, entries: [Entry], today: Date) -> Account {
   claim if succeeds {
     result.policy == policy
       and result.today() == today
-      and is_on_record(policy, result.progress.sent, entries)
+      and is_on_record(policy, result.progress.rungs, entries)
   }
 
   var account = Account.new(policy, entries[0].date)
   for entry in entries {
     // An account only reaches a stage by recording an entry that sends that stage's notice.
-    invariant account.policy == policy and is_on_record(policy, account.progress.sent, entries)
+    invariant account.policy == policy and is_on_record(policy, account.progress.rungs, entries)
 
     account.advance(entry.date)
     account.record(entry.event) catch e { fail BadEntry { line: entry.line, reason: "{e}" } }

@@ -1,25 +1,41 @@
-// How far up the ladder one customer is, and how long they have until the next stage.
+// How far up the ladder each of a customer's invoices is, and how long it has until the next stage.
 import time { Date }
+import ./ledger { Balance }
 import ./policy { Days, Stages }
+
+// Where a notice that was sent in turn left the invoices that it listed.
+pub data Rung {
+  invoices: Set<Text>,
+  sent: List<Date>,  // When each stage's notice was sent, up to and including this one.
+  days_left: Days,   // What remains of its waiting period.
+}
+
+pub fn Rung.lists_any(self, balances: [Balance]) -> Bool {
+  balances.any(balance => @invoices.has(balance.invoice))
+}
 
 pub type Progress {
   pub readonly ladder: Stages,
   pub readonly today: Date,
-  pub readonly sent: List<Date> = [],  // When each stage's notice was sent, as far as they've got.
-  pub readonly days_left: Days = 0,    // What remains of the last notice's waiting period.
+  pub readonly rungs: List<Rung> = [],  // The oldest is first.
+  // Each invoice's last notice, even once it's paid.
+  pub readonly rung_of: Map<Text, Size> = Map(),
   pub readonly paused_days: Size = 0,  // How many days a promise still pauses, including today.
 }
-  claim @sent.size <= @ladder.size
-  claim every date in @sent { date.day_number() <= @today.day_number() }
+  claim every _, at in @rung_of { at < @rungs.size }
+  claim every rung in @rungs { is_in_order(@ladder, rung, @today) }
 
-  // No stage was reached before the previous one's waiting period had passed.
-  claim every stage in 1..@sent.size {
-    wait_ends(@ladder, @sent, stage - 1) <= @sent[stage].day_number()
-  }
-
-  // The countdown never ends before the calendar does.
-  claim @sent.is_empty()
-    or wait_ends(@ladder, @sent, @sent.size - 1) <= @today.day_number() + @days_left
+pub spec fn is_in_order(ladder: Stages, rung: Rung, today: Date) -> Bool {
+  rung.sent.size <= ladder.size
+    and every date in rung.sent { date.day_number() <= today.day_number() }
+    // No stage was reached before the previous one's waiting period had passed.
+    and every stage in 1..rung.sent.size {
+      wait_ends(ladder, rung.sent, stage - 1) <= rung.sent[stage].day_number()
+    }
+    // The countdown never ends before the calendar does.
+    and (rung.sent.is_empty()
+      or wait_ends(ladder, rung.sent, rung.sent.size - 1) <= today.day_number() + rung.days_left)
+}
 
 // The day on which a stage's waiting period is over, if nothing pauses it.
 pub spec fn wait_ends(ladder: Stages, sent: [Date], stage: Int) -> Int {
@@ -30,13 +46,36 @@ pub spec fn wait_ends(ladder: Stages, sent: [Date], stage: Int) -> Int {
 
 pub fn Progress.new(ladder: Stages, today: Date) -> Progress { Progress { ladder, today } }
 
-// Moves on to a later day. If `is_stopped`, the days in between don't count toward the wait.
-pub fn Progress.advance(edit self, to: Date, is_stopped: Bool) {
+// Where some invoices stand together: at the furthest of their notices, with the longest of their
+// waits. If none of them has had a notice, `sent` is empty.
+pub data Position { sent: List<Date> = [], days_left: Days = 0 }
+
+pub fn Progress.position(self, balances: [Balance]) -> Position {
+  var position = Position {}
+  for balance in balances {
+    at = @rung_of.get(balance.invoice) else continue
+    rung = @rungs[at]
+    if rung.sent.size > position.sent.size { position.sent = rung.sent }
+    position.days_left = max(position.days_left, rung.days_left)
+  }
+
+  position
+}
+
+pub fn Progress.is_waiting(self) -> Bool { @rungs.any(rung => rung.days_left > 0) }
+
+// Moves on to a later day. The days in between don't count toward a wait that `is_stopped`.
+pub fn Progress.advance(edit self, to: Date, is_stopped: pure fn(Rung) -> Bool) {
   require to.day_number() >= @today.day_number()
 
   days = to.day_number() - @today.day_number()
   paused = min(days, @paused_days)
-  if not is_stopped { @days_left = max(@days_left - (days - paused), 0) }
+  for edit rung in @rungs {
+    if rung.days_left > 0 and not is_stopped(rung) {
+      rung.days_left = max(rung.days_left - (days - paused), 0)
+    }
+  }
+
   @paused_days -= paused
   @today = to
 }
@@ -44,23 +83,28 @@ pub fn Progress.advance(edit self, to: Date, is_stopped: Bool) {
 // Replaces any pause that's running.
 pub fn Progress.pause(edit self, days: Size) { @paused_days = days }
 
-// Records that a stage's notice was sent today. The first stage starts the ladder over.
-pub fn Progress.reach(edit self, stage: Size) {
-  proved require stage == 0 or (stage == @sent.size and stage < @ladder.size and @days_left == 0)
+// Records that the next stage's notice was sent today, for these balances.
+pub fn Progress.climb(edit self, balances: [Balance]) {
+  proved require @position(balances).sent.size < @ladder.size
+  proved require @position(balances).days_left == 0
 
-  @sent.truncate(stage)
-  @sent.push(@today)
-  @days_left = @ladder[stage].wait_days
+  var sent = @position(balances).sent
+  days_left = @ladder[sent.size].wait_days
+  sent.push(@today)
+  @rungs.push(Rung { invoices: Set.of(balances.map(balance => balance.invoice)), sent, days_left })
+  for balance in balances { @rung_of[balance.invoice] = @rungs.size - 1 }
 }
 
-pub fn Progress.restart_wait(edit self) {
-  if not @sent.is_empty() { @days_left = @ladder[@sent.size - 1].wait_days }
+pub fn Progress.restart_waits(edit self) {
+  for edit rung in @rungs {
+    if not rung.sent.is_empty() { rung.days_left = @ladder[rung.sent.size - 1].wait_days }
+  }
 }
 
-// Makes a stage that was already reached the next one again, with nothing left to wait for.
-pub fn Progress.return_to(edit self, stage: Size) {
-  proved require stage < @sent.size
-
-  @sent.truncate(stage)
-  @days_left = 0
+// If this notice had reached a hold, makes that the next stage again, with nothing to wait for.
+pub fn Progress.return_to_hold(edit self, at: Size) {
+  edit rung = @rungs[at]
+  hold = @ladder[..rung.sent.size].find_last_where(stage => stage.action is :hold) else return
+  rung.sent.truncate(hold)
+  rung.days_left = 0
 }

@@ -1,29 +1,36 @@
 import ./helpers { day, four_stages }
 
-// The first notice was sent on day 0, and has a wait of 10 days.
+fn owing(invoices: [Text]) -> List<Balance> {
+  invoices.map(invoice => Balance { invoice, due: day(-1), payable: 1, disputed: 0 })
+}
+
+// The first notice for A was sent on day 0, and has a wait of 10 days.
 fn reminded() -> Progress {
   var progress = Progress.new(four_stages().ladder, day(0))
-  progress.reach(0)
+  progress.climb(owing(["A"]))
   progress
 }
 
 test "each notice starts its own wait" {
   var progress = reminded()
-  progress.advance(day(9), false)
-  expect progress.days_left == 1
-  progress.advance(day(50), false)
-  expect progress.days_left == 0
-  progress.reach(1)
-  expect progress.days_left == 7 and progress.sent == [day(0), day(50)]
-  progress.reach(0)
-  expect progress.days_left == 10 and progress.sent == [day(50)]
+  progress.advance(day(9), _ => false)
+  expect progress.position(owing(["A"])).days_left == 1
+  progress.advance(day(50), _ => false)
+  expect progress.position(owing(["A"])).days_left == 0
+  progress.climb(owing(["A"]))
+  progress.climb(owing(["B"]))
+  expect progress.position(owing(["A"])) == Position { sent: [day(0), day(50)], days_left: 7 }
+  expect progress.position(owing(["B"])) == Position { sent: [day(50)], days_left: 10 }
+  expect progress.position(owing(["C"])) == Position { sent: [], days_left: 0 }
+  expect progress.position(owing(["A", "B", "C"]))
+    == Position { sent: [day(0), day(50)], days_left: 10 }
 }
 
 test "stopped days don't count, and a wait can be started again" {
   var progress = reminded()
-  progress.advance(day(4), false)
-  progress.advance(day(40), true)
-  expect progress.days_left == 6
-  progress.restart_wait()
-  expect progress.days_left == 10 and progress.sent == [day(0)]
+  progress.advance(day(4), _ => false)
+  progress.advance(day(40), _ => true)
+  expect progress.position(owing(["A"])).days_left == 6
+  progress.restart_waits()
+  expect progress.position(owing(["A"])) == Position { sent: [day(0)], days_left: 10 }
 }
