@@ -145,6 +145,79 @@ test "a lifted hold is due again, after a reminder for another invoice" with sce
   })
 }
 
+test "a resolved dispute doesn't draw money away from an invoice that we chased" with scenarios {
+  with_example(() => {
+    expect run_on("""
+      2026-12-01,Pine,invoice,1,500.00,2026-12-31,,
+      2026-12-11,Pine,invoice,2,900.00,2027-01-10,,
+      2026-12-22,Pine,dispute,1,,,,
+      2027-01-14,Pine,sent,,,,,Friendly reminder
+      2027-01-24,Pine,sent,,,,,Phone call
+      2027-01-31,Pine,sent,,,,,Final notice
+      2027-02-02,Pine,payment,,900.00,,41,
+      2027-03-01,Pine,resolved,1,,,,
+      """).stdout
+      == """
+        Follow-up for 2027-03-01
+
+        LETTERS
+        Pine: Friendly reminder
+          Invoice  Due         Days late  Balance
+          1        2026-12-31         60   500.00
+          Total                            500.00
+
+        """
+  })
+}
+
+test "a bounce doesn't draw another check away from an invoice that we chased" with scenarios {
+  with_example(() => {
+    rows = oak_at_final_notice + """
+      2027-01-27,Oak,payment,,5000.00,,77,
+      2027-01-29,Oak,sent,,,,,Friendly reminder
+      2027-02-01,Oak,payment,,80.00,,78,
+      2027-02-03,Oak,bounce,,,,77,
+      """
+    expect run_on(rows, "--today 2027-02-03").stdout == """
+      Follow-up for 2027-02-03
+
+      CREDIT HOLDS
+      Oak: Credit hold
+        Invoice  Due         Days late   Balance
+        1        2026-12-31         34  5,000.00
+        Total                           5,000.00
+
+      """
+  })
+}
+
+test "a dispute frees the money that had stayed on its invoice" with scenarios {
+  with_example(() => {
+    rows = """
+      2026-12-01,Ash,invoice,1,500.00,2026-12-31,,
+      2026-12-02,Ash,invoice,2,500.00,2027-01-01,,
+      2027-01-05,Ash,sent,,,,,Friendly reminder
+      2027-01-08,Ash,payment,,500.00,,12,
+      2027-01-09,Ash,dispute,1,,,,
+      """
+    expect aging_row(rows, "2027-01-20")
+      == "Ash 0.00 0.00 0.00 0.00 0.00 500.00 0.00 Friendly reminder -"
+  })
+}
+
+test "money on an invoice that no notice has listed is placed afresh" with scenarios {
+  with_example(() => {
+    rows = """
+      2026-12-01,Elm,invoice,1,500.00,2026-12-31,,
+      2026-12-22,Elm,dispute,1,,,,
+      2027-01-15,Elm,invoice,2,700.00,2027-02-14,,
+      2027-01-20,Elm,payment,,500.00,,30,
+      2027-01-21,Elm,resolved,1,,,,
+      """
+    expect aging_row(rows, "2027-01-22") == "Elm 700.00 0.00 0.00 0.00 0.00 0.00 0.00 - -"
+  })
+}
+
 test "a history with no rows leaves nothing to do" with scenarios {
   with_example(() => {
     expect run_on("") == CommandResult { stdout: "Follow-up for 2027-03-01\n\nNothing to do.\n" }
