@@ -3,16 +3,17 @@
 import ./events { Entry, Event }
 import ./followup { Standing }
 import ./helpers { day, four_stages }
-import ./money { Amount }
+import ./money { Amount, Total }
 import ./policy { DisputeScope, Policy }
 
 type Few = Int where 0 <= it <= 2
+type Term = Int where -4 <= it <= 2  // An invoice can be billed after it was due.
 type Cents = Int where 1 <= it <= 9
 
 // An invoice or a check is chosen by counting back from the latest.
 type Step =
   | follow_the_list(days: Cents)
-  | bill(cents: Cents, due_in: Few)
+  | bill(cents: Cents, due_in: Term)
   | pay(cents: Cents, invoice: Few?)
   | pay_the_oldest
   | bounce(check: Few)
@@ -73,6 +74,14 @@ fn Books.pay(edit self, amount: Amount, take invoice: Text?) {
   @write(:payment(amount, invoice, "{@checks}"))
 }
 
+fn Books.amount_of(self, check: Str) -> Total {
+  @history.sum(entry => if entry.event is :payment(amount, _, number) and number == check {
+    amount
+  } else {
+    0
+  })
+}
+
 fn Books.take_step(edit self, step: Step) {
   match step {
     :follow_the_list(days) => for _ in 0..days {
@@ -127,5 +136,32 @@ test "no debt loses a stage, skips one or has its wait cut short" (
   for step in steps {
     books.take_step(step)
     books.expect_right_turn()
+  }
+}
+
+fn Standing.payable(self, invoice: Str) -> Total {
+  @statement.balances.sum(balance => if balance.invoice == invoice { balance.payable } else { 0 })
+}
+
+test "an invoice that we chased only grows by a bounce or the end of its own dispute" (
+  scope: DisputeScope,
+  steps: [Step; 20],
+) {
+  var books = Books.new(scope)
+  for step in steps {
+    before = books.standing()
+    listed = books.listings.keys()
+    books.take_step(step)
+    after = books.standing()
+    if step is :bounce(back) {
+      // No more comes back than the check was for.
+      expect listed.sum(invoice => max(after.payable(invoice) - before.payable(invoice), 0))
+        <= books.amount_of("{books.checks - back}")
+    } else {
+      for invoice in listed {
+        is_resolved = step is :resolve(back) and books.invoice(back) == invoice
+        expect is_resolved or after.payable(invoice) <= before.payable(invoice)
+      }
+    }
   }
 }

@@ -7,12 +7,13 @@ import ./money { Amount }
 import ./policy { DisputeScope, Policy, Stage }
 
 type Few = Int where 0 <= it <= 3
+type Term = Int where -4 <= it <= 3  // An invoice can be billed after it was due.
 type Cents = Int where 1 <= it <= 9
 
 type Step =
   | idle(days: Few)
   | follow_the_list(days: Cents)
-  | bill(cents: Cents, due_in: Few)
+  | bill(cents: Cents, due_in: Term)
   | pay(cents: Cents, invoice: Few?)
   | bounce(payment: Few)
   | dispute(invoice: Few, cents: Cents?)
@@ -28,7 +29,8 @@ const hold_stage = 2
 
 data Bill { cents: Int, due: Int, disputed: Int = 0, notice: Int? = none }
 data Sent { stage: Int, listed: List<Int>, days_waited: Int = 0, is_before_hold: Bool = false }
-data Check { cents: Int, invoice: Int?, has_bounced: Bool = false }
+data Check { invoice: Int?, has_bounced: Bool = false }
+data Cent { check: Int, stays_on: Int? = none }
 data Owed { payable: Int, disputed: Int }
 
 data Model {
@@ -36,6 +38,7 @@ data Model {
   today: Int = 0,
   bills: List<Bill> = [],
   checks: List<Check> = [],
+  cents: List<Cent> = [],    // The oldest is first.
   notices: List<Sent> = [],  // Only those that were sent in turn.
   paused_through: Int = -1,
   is_on_hold: Bool = false,
@@ -48,30 +51,62 @@ fn Model.by_due(self) -> List<Int> {
   List.filled_by(@bills.size, at => at).sorted_by(at => @bills[at].due)
 }
 
-fn Model.owed(self) -> List<Owed> {
+// What each invoice is owed after the money that names it, and the cents that are still to place.
+fn Model.after_named(self) -> (List<Owed>, List<Int>) {
   var owed = @bills.map(bill => {
     disputed = min(bill.disputed, bill.cents)
     Owed { payable: bill.cents - disputed, disputed }
   })
 
-  var spare = 0
-  for check in @checks.filter(each => not each.has_bounced) {
-    for _ in 0..check.cents {
-      if check.invoice is some(at) and owed[at].payable > 0 {
-        owed[at].payable -= 1
-      } else if check.invoice is some(at) and owed[at].disputed > 0 {
-        owed[at].disputed -= 1
-      } else {
-        spare += 1
-      }
+  var spare = List<Int>()
+  for number, cent in @cents {
+    if cent.stays_on is not none { continue }
+    named = @checks[cent.check].invoice
+    if named is some(at) and owed[at].payable > 0 {
+      owed[at].payable -= 1
+    } else if named is some(at) and owed[at].disputed > 0 {
+      owed[at].disputed -= 1
+    } else {
+      spare.push(number)
     }
   }
 
-  for _ in 0..spare {
-    if @by_due().first_where(at => owed[at].payable > 0) is some(at) { owed[at].payable -= 1 }
+  (owed, spare)
+}
+
+// What each invoice is owed in the end, and the invoice that each spare cent pays.
+fn Model.placed(self) -> (List<Owed>, List<(Int, Int)>) {
+  (after_named, spare) = @after_named()
+  var owed = after_named, places = List<(Int, Int)>()
+  for cent in @cents {
+    if cent.stays_on is some(at) { owed[at].payable -= 1 }
   }
 
-  owed
+  by_due = @by_due()
+  for number in spare {
+    at = by_due.first_where(each => owed[each].payable > 0) else break
+    owed[at].payable -= 1
+    places.push((number, at))
+  }
+
+  (owed, places)
+}
+
+fn Model.owed(self) -> List<Owed> { @placed().0 }
+
+// Frees the latest cents that an invoice no longer needs, and then has each cent that pays a listed
+// invoice stay on it.
+fn Model.settle(edit self) {
+  loop {
+    owed = @owed()
+    number =
+      @cents.find_last_where(cent => cent.stays_on is some(at) and owed[at].payable < 0) else break
+    @cents[number].stays_on = none
+  }
+
+  for (number, at) in @placed().1 {
+    if @bills[at].notice is not none { @cents[number].stays_on = at }
+  }
 }
 
 fn Model.chased(self) -> List<Int> {
@@ -118,6 +153,7 @@ fn Model.end_day(edit self) {
 
 fn Model.write(edit self, take event: Event) {
   @history.push(Entry { date: day(@today), customer: "Acme", event })
+  @settle()
 }
 
 fn Model.send(edit self, stage: Int) {
@@ -146,16 +182,19 @@ fn Model.take_step(edit self, step: Step) {
       if @due_stage() is some(stage) and stage < waits.size { @send(stage) }
     }
     :bill(cents, due_in) => {
-      @write(:invoice("{@bills.size}", Amount.units(cents), day(@today + due_in)))
       @bills.push(Bill { cents, due: @today + due_in })
+      @write(:invoice("{@bills.size - 1}", Amount.units(cents), day(@today + due_in)))
     }
     :pay(cents, choice) => {
       invoice = choice.map(at => at % @bills.size)
-      @write(:payment(Amount.units(cents), invoice.map(at => "{at}"), "{@checks.size}"))
-      @checks.push(Check { cents, invoice })
+      check = @checks.size
+      @checks.push(Check { invoice })
+      @cents.grow_by(cents, Cent { check })
+      @write(:payment(Amount.units(cents), invoice.map(at => "{at}"), "{check}"))
     }
     :bounce(at) => if at < @checks.size and not @checks[at].has_bounced {
       @checks[at].has_bounced = true
+      @cents.retain(cent => cent.check != at)
       @write(:bounce("{at}"))
     }
     :dispute(choice, cents) => {
@@ -165,8 +204,9 @@ fn Model.take_step(edit self, step: Step) {
     }
     :resolve(choice) => {
       at = choice % @bills.size
-      if @bills[at].disputed > 0 { @write(:resolved("{at}")) }
+      if @bills[at].disputed == 0 { return }
       @bills[at].disputed = 0
+      @write(:resolved("{at}"))
     }
     :promise(days_ahead) => {
       @paused_through = @today + days_ahead + @settings.promise_grace
