@@ -4,6 +4,7 @@
 Each has the answer that the program gives today.
 
 - **Is a lifted hold due again if another debt has had its own hold since?** Not while that other debt can be demanded, even if its hold was lifted as a favor. The customer stands at the furthest notice, so they reach the end of the ladder, where a person decides.
+- **Does left-over money go back to the invoice that it names?** Say two checks name invoice 1, the second is left over and pays listed invoice 2, and then the first bounces. The second stays on invoice 2, so invoice 1 is asked for again, though a good check named it. The customer's total is the same either way. It goes back if invoice 2 frees it, or was never listed.
 
 ## Rules that must always hold
 1. No customer reaches a stage until the previous notice has been sent and its waiting period has passed.
@@ -13,13 +14,16 @@ Each has the answer that the program gives today.
 5. Nobody is asked for money that they have paid, and a check that bounced pays for nothing.
 6. A late payer isn't forgotten: when their wait is over and nothing pauses them, they get one notice, with all their overdue debts on it, or are listed as at the end of the ladder.
 7. A debt that comes back, by a bounce or a resolved dispute, never sends the customer back to a stage before the one that was next for it.
+8. Resolving a dispute never raises what we ask for on another invoice that a notice has listed.
 
 ## Other rules
 - Each invoice keeps the last notice, sent in turn, that listed it, also while it's paid or disputed. The customer stands at the furthest such notice among the invoices that can be demanded today, and newly late invoices join the next one. If none has a notice, the first stage is next.
 - The next notice is due once the waits of all those invoices' notices are over. The aging table shows the longest wait left. Its Stage is where the customer stands, or else the furthest notice among their open invoices, or else "-".
 - A notice that's sent out of turn is accepted, but moves nobody along, and restarts the wait of every notice. The right one still has to be sent, even if it's the same one.
 - Days are calendar days. A notice sent on the 1st with a wait of 10 days allows the next on the 11th.
-- A payment that names an invoice pays its undisputed part first. One that names none, or is too large, pays the undisputed parts of the earliest due invoices, and the rest is kept as credit. This is worked out afresh each day, so a bounce or a dispute can move that money to another invoice.
+- A payment that names an invoice pays its undisputed part first. If several name it, it's the latest money that's left over.
+- Money that names no invoice, or is left over, stays on an invoice once it has paid some of it and a notice in turn has listed that invoice, in either order. Its own check's bounce takes it back. A dispute of that invoice, or a payment or credit that names it, frees what the undisputed part no longer needs, the latest money first. Nothing else draws it away.
+- All other such money is placed afresh after each row: the oldest money to the undisputed parts of the earliest due invoices. The rest is kept as credit.
 - A bounce takes back the payments with that check's number from the latest day that has one. A notice's wait goes on running while its debt looks paid, so a bad check wins no time.
 - A notice's wait stops while disputes leave nothing that it listed to demand, or for any open dispute if the policy pauses the whole customer.
 - A credit note doesn't close a dispute. Only `resolved` does.

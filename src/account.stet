@@ -161,6 +161,7 @@ fn Account.record_notice(edit self, stage: Size) {
   if @next() is :send(notice) and notice.stage == stage {
     if is_new_hold { @hold_rung = @progress.rungs.size }
     @progress.climb(notice.demand.balances)
+    @ledger.mark_listed(notice.demand.balances)
     @promise = none
     @out_of_turn = none
   } else {
@@ -211,7 +212,7 @@ pub fn Account.next(self) -> Next {
   claim if result is :send(notice) { notice.demand.balances == chased }
   claim if result is :send(notice) {
     every balance in notice.demand.balances {
-      any invoice in @ledger.invoices { is_fair(balance, invoice) }
+      any invoice in @ledger.placement.invoices { is_fair(balance, invoice) }
     }
   }
 

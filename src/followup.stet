@@ -99,7 +99,7 @@ fn standing(policy: Policy, entries: [Entry], today: Date) -> Standing {
     } else {
       none
     },
-    was_billed: not account.ledger.invoices.is_empty(),
+    was_billed: not account.ledger.placement.invoices.is_empty(),
     statement,
   }
 }

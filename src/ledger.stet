@@ -1,14 +1,8 @@
 // What one customer was billed and has paid, and the balances that follow from that.
 import time { Date }
 import ./money { Amount, Money, Total }
-
-pub data Invoice {
-  number: Text,
-  due: Date,
-  amount: Amount,
-  paid: Total = 0,  // Only the payments that name this invoice, which may be more than its amount.
-  disputed: Total = 0,  // Its open disputes, which may be more than what's left to pay.
-}
+import ./placement { Invoice, Placement }
+import ./purse { Share }
 
 pub data Payment {
   date: Date,
@@ -20,6 +14,10 @@ pub data Payment {
 
 pub fn Payment.value(self) -> Total {
   if @has_bounced { 0 } else { @amount }
+}
+
+pub fn Payment.names_any(self, invoices: Set<Text>) -> Bool {
+  @invoice is some(number) and invoices.has(number)
 }
 
 // What's left to pay on one invoice, as the part that isn't in dispute and the part that is.
@@ -53,15 +51,13 @@ Refusal is Shown {
 }
 
 pub type Ledger {
-  pub readonly invoices: List<Invoice> = [],  // The earliest due is first.
+  pub readonly placement: Placement = Placement.new(),
   pub readonly payments: List<Payment> = [],
   numbers: Set<Text> = Set(),
-  unassigned: Total = 0,  // The payments that name no invoice.
-  turnover: Total = 0,    // Every amount so far. While this fits, so does any sum of them.
+  turnover: Total = 0,  // Every amount so far. While this fits, so does any sum of them.
 }
   // Each payment is counted once, unless it bounced.
-  claim @invoices.sum(invoice => invoice.paid) + @unassigned
-    == @payments.sum(payment => payment.value())
+  claim @placement.total() == @payments.sum(payment => payment.value())
 
 pub fn Ledger.new() -> Ledger { Ledger {} }
 
@@ -69,20 +65,22 @@ pub fn Ledger.bill(edit self, number: Str, amount: Amount, due: Date) {
   if @numbers.has(number) { fail Refusal.duplicate_invoice(number) }
   @turnover = @turnover_with(amount)
   _ = @numbers.add(number)
-  place = @invoices.partition_point(invoice => invoice.due <= due)
-  @invoices.insert(place, Invoice { number, due, amount })
+  @placement.bill(number, amount, due)
+  @placement.settle()
 }
 
 pub fn Ledger.receive(edit self, take payment: Payment) {
   turnover = @turnover_with(payment.amount)
-  if payment.invoice is some(number) {
-    @invoices[position_of(@invoices, number)].paid += payment.value()
-  } else {
-    @unassigned += payment.value()
-  }
-
+  invoice = payment.invoice.map(number => @position_of(number))
   @turnover = turnover
   @payments.push(payment)
+  if payment.has_bounced { return }
+  @placement.receive(
+    Share { payment: @payments.size - 1, amount: payment.amount },
+    invoice,
+    @payments,
+  )
+  @placement.settle()
 }
 
 // Takes back all that a check paid, which may be several payments on one day. Earlier days are left
@@ -96,98 +94,93 @@ pub fn Ledger.bounce(edit self, check: Str) {
     @payments.last_where(payment => payment.check == check) else fail Refusal.unknown_check(check)
   if latest.has_bounced { fail Refusal.already_bounced(check) }
   received = latest.date
-  for at in 0..@payments.size {
-    if @payments[at].check == check and @payments[at].date == received { @take_back(at) }
-  }
-}
-
-fn Ledger.take_back(edit self, at: Size) {
-  value = @payments[at].value()
-  if @payments[at].invoice is some(number) {
-    position = position_of(@invoices, number) catch _ { panic("a payment's invoice is kept") }
-    @invoices[position].paid -= value
-  } else {
-    @unassigned -= value
+  var amount: Total = 0
+  for edit payment in @payments {
+    if payment.check == check and payment.date == received {
+      amount += payment.value()
+      payment.has_bounced = true
+    }
   }
 
-  @payments[at].has_bounced = true
+  @placement.take_back(amount, @payments)
+  @placement.settle()
 }
 
 // Adds to what's already in dispute on the invoice. With no amount, all of it is disputed.
 pub fn Ledger.dispute(edit self, number: Str, amount: Amount?) {
   claim if succeeds {
-    any at, invoice in @invoices {
+    any at, invoice in @placement.invoices {
       invoice.number == number
-        and invoice.disputed == (old @invoices)[at].disputed + (amount else invoice.amount)
+        and invoice.disputed
+          == (old @placement.invoices)[at].disputed + (amount else invoice.amount)
     }
   }
 
-  position = position_of(@invoices, number)
-  disputed = amount else @invoices[position].amount
+  position = @position_of(number)
+  disputed = amount else @placement.invoices[position].amount
   @turnover = @turnover_with(disputed)
-  @invoices[position].disputed += disputed
+  @placement.dispute(position, disputed, @payments)
+  @placement.settle()
 }
 
 // Closes all of the invoice's disputes.
 pub fn Ledger.resolve(edit self, number: Str) {
-  edit invoice = @invoices[position_of(@invoices, number)]
-  if invoice.disputed == 0 { fail Refusal.not_disputed(number) }
-  invoice.disputed = 0
+  position = @position_of(number)
+  if @placement.invoices[position].disputed == 0 { fail Refusal.not_disputed(number) }
+  @placement.resolve(position)
+  @placement.settle()
+}
+
+// Records that a notice in turn has listed these balances, so that the money on them stays there.
+pub fn Ledger.mark_listed(edit self, balances: [Balance]) {
+  @placement.mark_listed(Set.of(balances.map(balance => balance.invoice)))
+  @placement.settle()
 }
 
 fn Ledger.turnover_with(self, amount: Amount) -> Total {
   Money.checked_add(@turnover, amount) else fail Refusal.too_much_money
 }
 
-// Searches from the end, since most entries are about a recent invoice.
-fn position_of(invoices: [Invoice], number: Str) -> Size {
-  invoices.find_last_where(invoice => invoice.number == number)
-    else fail Refusal.unknown_invoice(number)
+fn Ledger.position_of(self, number: Str) -> Size {
+  @placement.find(number) else fail Refusal.unknown_invoice(number)
 }
-
-fn Invoice.unpaid(self) -> Total { max(@amount - @paid, 0) }
-
-fn Invoice.overpaid(self) -> Total { max(@paid - @amount, 0) }
-
-// A payment goes to the undisputed part of its invoice first.
-fn Invoice.unpaid_in_dispute(self) -> Total { min(@disputed, @unpaid()) }
 
 // Whether the balance is for this invoice, and leaves out all that was paid on it or is disputed.
 pub spec fn is_fair(balance: Balance, invoice: Invoice) -> Bool {
   balance.invoice == invoice.number
     and balance.due == invoice.due
     and (balance.payable == 0
-      or balance.payable + invoice.disputed + invoice.paid <= invoice.amount)
+      or balance.payable + invoice.disputed + invoice.named.total + invoice.kept.total
+        <= invoice.amount)
 }
 
-// Money that names no invoice, or is more than its invoice needed, pays the earliest due first. It
-// never pays a disputed amount, since the customer's other debts would then be demanded in its
-// place.
+// Spare money pays the earliest due first. It never pays a disputed amount, since the customer's
+// other debts would then be demanded in its place.
 pub fn Ledger.statement(self) -> Statement {
   // The balances come to what was billed, less what was paid.
   claim result.balances.sum(balance => balance.payable + balance.disputed) - result.credit
-    == @invoices.sum(invoice => invoice.amount) - @payments.sum(payment => payment.value())
+    == @placement.invoices.sum(invoice => invoice.amount)
+      - @payments.sum(payment => payment.value())
 
   // Nobody has something to pay while we hold spare money of theirs.
   claim result.credit == 0 or result.balances.all(balance => balance.payable == 0)
 
   claim every balance in result.balances {
-    any invoice in @invoices { is_fair(balance, invoice) }
+    any invoice in @placement.invoices { is_fair(balance, invoice) }
   }
 
-  var spare: Total = @unassigned + @invoices.sum(invoice => invoice.overpaid())
+  invoices = @placement.invoices
+  var spare = @placement.spare.total
   var balances = List<Balance>()
-  for at, invoice in @invoices {
+  for at, invoice in invoices {
     invariant balances.sum(balance => balance.payable + balance.disputed) - spare
-      == @invoices[..at].sum(each => each.amount - each.paid)
-        - @unassigned
-        - @invoices[at..].sum(each => each.overpaid())
+      == invoices[..at].sum(each => each.amount - each.named.total - each.kept.total)
+        - @placement.spare.total
 
     disputed = invoice.unpaid_in_dispute()
-    undisputed = invoice.unpaid() - disputed
-    applied = min(spare, undisputed)
+    applied = min(spare, invoice.payable())
     spare -= applied
-    payable = undisputed - applied
+    payable = invoice.payable() - applied
     if payable > 0 or disputed > 0 {
       balances.push(Balance { invoice: invoice.number, due: invoice.due, payable, disputed })
     }

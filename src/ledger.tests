@@ -116,3 +116,66 @@ test "a payment that names a disputed invoice pays the disputed part last" {
   expect ledger.statement().balances[0]
     == Balance { invoice: "A", due: day(10), payable: 0, disputed: 20 }
 }
+
+// A notice lists these invoices.
+fn Ledger.chase(edit self, numbers: [Text]) {
+  @mark_listed(@statement().balances.filter(balance => numbers.has(balance.invoice)))
+}
+
+test "money stays on a listed invoice, whether it came before the notice or after" {
+  var ledger = two_invoices()
+  ledger.pay(10)
+  ledger.chase(["A"])
+  ledger.pay(20)
+  ledger.bill("C", 500, day(0))
+  expect ledger.payable() == "C 500.00, A 70.00, B 50.00"
+  ledger.pay(40)
+  expect ledger.payable() == "C 460.00, A 70.00, B 50.00"
+}
+
+test "it's the later money that stays, when older money is on an invoice ahead" {
+  var ledger = two_invoices()
+  ledger.chase(["B"])
+  ledger.pay(100, check: "7")
+  ledger.pay(50, check: "8")
+  bounced = each("7", "8")
+  ledger.bounce(bounced)
+  expect ledger.payable() == if bounced == "7" { "A 100.00" } else { "B 50.00" }
+}
+
+test "a dispute or a payment that names the invoice frees the latest money first" {
+  var ledger = two_invoices()
+  ledger.chase(["A", "B"])
+  ledger.pay(60, check: "7")
+  ledger.pay(40, check: "8")
+  if each(true, false) { ledger.dispute("A", 30) } else { ledger.pay(30, "A") }
+  expect ledger.payable().ends_with("B 20.00")
+  ledger.bounce("8")
+  expect ledger.payable() == "A 10.00, B 50.00"
+}
+
+// Both checks name A, and the second is left over.
+fn paid_twice(listed: [Text]) -> Ledger {
+  var ledger = two_invoices()
+  ledger.chase(listed)
+  ledger.pay(100, "A", check: "7")
+  ledger.pay(100, "A", check: "8")
+  ledger
+}
+
+test "left-over money goes back to the invoice that it names, unless a listed one keeps it" {
+  (listed, payable) = each(("A", "B 50.00"), ("B", "A 50.00"))
+  var ledger = paid_twice([listed])
+  ledger.bounce("7")
+  expect ledger.payable() == payable
+}
+
+test "freed money goes back to the invoice that it names, and frees what that one kept" {
+  var ledger = paid_twice(["A", "B"])
+  ledger.bounce("7")
+  ledger.pay(50, check: "9")
+  ledger.dispute("B", none)
+  expect ledger.statement().credit == 50
+  ledger.bounce("9")
+  expect ledger.payable() == "B 0.00" and ledger.statement().credit == 0
+}

@@ -24,8 +24,13 @@ pub fn Purse.add(edit self, share: Share) {
   }
 }
 
-pub fn Purse.add_all(edit self, other: Purse) {
+pub fn Purse.add_all(edit self, take other: Purse) {
   claim @total == old @total + other.total
+
+  if @total == 0 {
+    self = other
+    return
+  }
 
   for at, share in other.shares {
     invariant @total == old @total + other.shares[..at].sum(each => each.amount)
@@ -38,6 +43,7 @@ pub fn Purse.add_all(edit self, other: Purse) {
 pub fn Purse.take_beyond(edit self, limit: Total) -> Purse {
   claim @total == min(old @total, limit) and result.total == old @total - @total
 
+  if limit == 0 { return replace(edit self, Purse {}) }
   var taken = Purse {}
   while @total > limit {
     latest = @shares.pop() else panic("a purse with money has a share")
@@ -60,6 +66,7 @@ pub fn Purse.take_from(edit self, is_chosen: pure fn(Size) -> Bool) -> Purse {
   claim result.total == old @total - @total
 
   shares = @shares.filter(share => is_chosen(share.payment))
+  if shares.is_empty() { return Purse {} }
   total = shares.sum(share => share.amount)
   @shares.retain(share => not is_chosen(share.payment))
   @total -= total

@@ -1,0 +1,157 @@
+// Which of a customer's invoices each part of their money is on.
+import time { Date }
+import ./ledger { Payment }
+import ./money { Amount, Money, Total }
+import ./purse { Purse, Share }
+
+pub data Invoice {
+  number: Text,
+  due: Date,
+  amount: Amount,
+  disputed: Total = 0,         // Its open disputes, which may be more than what's left to pay.
+  is_listed: Bool = false,     // Whether a notice that was sent in turn has listed it.
+  named: Purse = Purse.new(),  // The money on it from payments that name it.
+  kept: Purse = Purse.new(),   // Other money, which stays on it because it has been listed.
+}
+
+// A payment goes to the undisputed part of its invoice first.
+pub fn Invoice.unpaid_in_dispute(self) -> Total { min(@disputed, @amount - @named.total) }
+
+fn Invoice.unpaid_undisputed(self) -> Total { @amount - @named.total - @unpaid_in_dispute() }
+
+// What spare money could still pay on it.
+pub fn Invoice.payable(self) -> Total { @unpaid_undisputed() - @kept.total }
+
+// Frees the kept money that the undisputed part no longer needs, the latest first.
+fn Invoice.free_unneeded(edit self) -> Purse { @kept.take_beyond(@unpaid_undisputed()) }
+
+// Each change has to be followed by `settle`.
+pub type Placement {
+  pub readonly invoices: List<Invoice> = [],  // The earliest due is first.
+
+  // The money that names no invoice or is left over, and that no invoice keeps. It counts toward
+  // the earliest due, the oldest money first.
+  pub readonly spare: Purse = Purse.new(),
+
+  // The invoices that a bounce has taken named money from. Any other that has money left over is
+  // still paid in full by older money, so none can go back to it.
+  reopened: Set<Text> = Set(),
+
+  // How many invoices `settle` has found to be covered, and how much spare money they take. With
+  // these, an entry about a recent invoice needn't go through all the old ones.
+  covered: Size = 0,
+  covered_total: Total = 0,
+}
+  claim every invoice in @invoices { invoice.named.total <= invoice.amount }
+  claim every invoice in @invoices { invoice.kept.total <= invoice.unpaid_undisputed() }
+
+pub fn Placement.new() -> Placement { Placement {} }
+
+pub spec fn Placement.total(self) -> Money {
+  @invoices.sum(invoice => invoice.named.total + invoice.kept.total) + @spare.total
+}
+
+// Searches from the end, since most entries are about a recent invoice.
+pub fn Placement.find(self, number: Str) -> Size? {
+  @invoices.find_last_where(invoice => invoice.number == number)
+}
+
+pub fn Placement.bill(edit self, number: Str, amount: Amount, due: Date) {
+  at = @invoices.partition_point(invoice => invoice.due <= due)
+  @uncover_from(at)
+  @invoices.insert(at, Invoice { number, due, amount })
+}
+
+// Adds money for the invoice at this position, or for none.
+pub fn Placement.receive(edit self, share: Share, invoice: Size?, payments: [Payment]) {
+  if invoice is some(at) { @place(@pay(at, share), payments) } else { @spare.add(share) }
+}
+
+// Takes back this much money, which is all that's left here of the payments that have bounced.
+pub fn Placement.take_back(edit self, amount: Total, payments: [Payment]) {
+  var left: Total = amount - @spare.take_from(payment => payments[payment].has_bounced).total
+  var short = Set<Text>()
+  for at in reverse 0..@invoices.size {
+    if left == 0 { break }
+    @uncover_from(at)
+    edit invoice = @invoices[at]
+    named = invoice.named.take_from(payment => payments[payment].has_bounced)
+    kept = invoice.kept.take_from(payment => payments[payment].has_bounced)
+    left -= named.total + kept.total
+    if named.total > 0 { _ = short.add(invoice.number) }
+  }
+
+  if left > 0 { panic("all of a payment's money is somewhere") }
+  @reopened.add_all(short)
+
+  // An invoice that lost its own money gets back what other payments had left over from it.
+  @place(@spare.take_from(payment => payments[payment].names_any(short)), payments)
+}
+
+pub fn Placement.dispute(edit self, at: Size, amount: Amount, payments: [Payment]) {
+  @uncover_from(at)
+  edit invoice = @invoices[at]
+  invoice.disputed += amount
+  @place(invoice.free_unneeded(), payments)
+}
+
+pub fn Placement.resolve(edit self, at: Size) {
+  @uncover_from(at)
+  @invoices[at].disputed = 0
+}
+
+// A notice only lists invoices with something to pay, so none of these is covered.
+pub fn Placement.mark_listed(edit self, numbers: Set<Text>) {
+  for at in @covered..@invoices.size {
+    if numbers.has(@invoices[at].number) { @invoices[at].is_listed = true }
+  }
+}
+
+// Has each listed invoice keep the spare money that reaches it.
+pub fn Placement.settle(edit self) {
+  while @covered_total > @spare.total { @uncover_from(@covered - 1) }
+  while @covered < @invoices.size {
+    edit invoice = @invoices[@covered]
+    if invoice.is_listed and invoice.payable() > 0 {
+      var reaching = @spare.take_beyond(@covered_total)
+      @spare.add_all(reaching.take_beyond(invoice.payable()))
+      invoice.kept.add_all(reaching)
+    }
+
+    if invoice.payable() > @spare.total - @covered_total { return }
+    @covered_total += invoice.payable()
+    @covered += 1
+  }
+}
+
+// This has to come before any change to the invoice at this position.
+fn Placement.uncover_from(edit self, at: Size) {
+  while @covered > at {
+    @covered -= 1
+    @covered_total -= @invoices[@covered].payable()
+  }
+}
+
+// Adds money that names the invoice at this position, and returns the kept money that this frees.
+fn Placement.pay(edit self, at: Size, share: Share) -> Purse {
+  @uncover_from(at)
+  edit invoice = @invoices[at]
+  invoice.named.add(share)
+  @spare.add_all(invoice.named.take_beyond(invoice.amount))
+  invoice.free_unneeded()
+}
+
+// Makes freed money spare again. If some goes back to the invoice that it names, that can free
+// more.
+fn Placement.place(edit self, take freed: Purse, payments: [Payment]) {
+  var pending = freed
+  while pending.total > 0 {
+    returning = pending.take_from(payment => payments[payment].names_any(@reopened))
+    @spare.add_all(replace(edit pending, Purse.new()))
+    for share in returning.shares {
+      at = @invoices.find_last_where(invoice => invoice.number == payments[share.payment].invoice)
+        else panic("a payment's invoice is kept")
+      pending.add_all(@pay(at, share))
+    }
+  }
+}
