@@ -5,7 +5,7 @@ import ./events { Event }
 import ./ledger { Balance, Ledger, Payment, is_fair }
 import ./money { Amount, Total }
 import ./policy { Days, Policy }
-import ./progress { Progress }
+import ./progress { Progress, Rung }
 
 // A stage is a position in the policy's ladder, from 0.
 pub data Notice { stage: Size, demand: Demand }
@@ -93,6 +93,16 @@ pub spec fn sends(policy: Policy, event: Event, stage: Int) -> Bool {
   event is :sent(name) and policy.find_stage(name) is some(found) and found == stage
 }
 
+pub spec fn was_sent(rungs: [Rung], stage: Int, date: Date) -> Bool {
+  any rung in rungs { rung.sent.get(stage) == date }
+}
+
+spec fn only_goes_back(before: [Rung], after: [Rung]) -> Bool {
+  after.size == before.size and every at, rung in after {
+    every stage, date in rung.sent { before[at].sent.get(stage) == date }
+  }
+}
+
 spec fn pause_for(policy: Policy, made: Date, by: Date) -> Int {
   resumes = by.day_number() + policy.promise_grace_days + 1
   min(resumes - made.day_number(), policy.max_promise_days else resumes - made.day_number())
@@ -105,7 +115,7 @@ pub fn Account.record(edit self, event: Event) {
   // A stage is only reached by sending its notice.
   claim every rung in @progress.rungs {
     every stage, date in rung.sent {
-      any before in old @progress.rungs { before.sent.get(stage) == date }
+      was_sent(old @progress.rungs, stage, date)
         or (date == @today() and sends(@policy, event, stage))
     }
   }
@@ -156,6 +166,12 @@ pub fn Account.broken_promise(self) -> BrokenPromise? {
 // Only the notice that was due moves the customer along. Any other may have reached them too, so
 // they get a full waiting period before the next one.
 fn Account.record_notice(edit self, stage: Size) {
+  claim every rung in @progress.rungs {
+    every each, date in rung.sent {
+      was_sent(old @progress.rungs, each, date) or (date == @today() and each == stage)
+    }
+  }
+
   is_new_hold = @policy.ladder[stage].action is :hold and not @is_on_hold
   if is_new_hold { @is_on_hold = true }
   if @next() is :send(notice) and notice.stage == stage {
@@ -174,9 +190,13 @@ fn Account.record_notice(edit self, stage: Size) {
 // it does when a check bounces. One that was lifted as a favor stays lifted, so the holds before
 // this one are left alone.
 fn Account.record_release(edit self) {
+  claim only_goes_back(old @progress.rungs, @progress.rungs)
+
   @is_on_hold = false
   demand = Demand.new(@policy, @ledger.statement().balances, @today())
   for at in @hold_rung..@progress.rungs.size {
+    invariant only_goes_back(old @progress.rungs, @progress.rungs)
+
     if not @progress.rungs[at].lists_any(demand.balances) { @progress.return_to_hold(at) }
   }
 }

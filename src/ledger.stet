@@ -95,10 +95,12 @@ pub fn Ledger.bounce(edit self, check: Str) {
   if latest.has_bounced { fail Refusal.already_bounced(check) }
   received = latest.date
   var amount: Total = 0
-  for edit payment in @payments {
-    if payment.check == check and payment.date == received {
-      amount += payment.value()
-      payment.has_bounced = true
+  for at in 0..@payments.size {
+    invariant @placement.total() - amount == @payments.sum(payment => payment.value())
+
+    if @payments[at].check == check and @payments[at].date == received {
+      amount += @payments[at].value()
+      @payments[at].has_bounced = true
     }
   }
 

@@ -51,12 +51,24 @@ pub spec fn Placement.total(self) -> Money {
   @invoices.sum(invoice => invoice.named.total + invoice.kept.total) + @spare.total
 }
 
+// Whether these are the same invoices, with the same disputes, and none has more to pay.
+pub spec fn only_pays(before: [Invoice], after: [Invoice]) -> Bool {
+  after.size == before.size and every at, invoice in before {
+    after[at].number == invoice.number
+      and after[at].disputed == invoice.disputed
+      and after[at].is_listed == invoice.is_listed
+      and after[at].payable() <= invoice.payable()
+  }
+}
+
 // Searches from the end, since most entries are about a recent invoice.
 pub fn Placement.find(self, number: Str) -> Size? {
   @invoices.find_last_where(invoice => invoice.number == number)
 }
 
 pub fn Placement.bill(edit self, number: Str, amount: Amount, due: Date) {
+  claim @total() == (old self).total()
+
   at = @invoices.partition_point(invoice => invoice.due <= due)
   @uncover_from(at)
   @invoices.insert(at, Invoice { number, due, amount })
@@ -64,14 +76,20 @@ pub fn Placement.bill(edit self, number: Str, amount: Amount, due: Date) {
 
 // Adds money for the invoice at this position, or for none.
 pub fn Placement.receive(edit self, share: Share, invoice: Size?, payments: [Payment]) {
+  claim @total() == (old self).total() + share.amount
+
   if invoice is some(at) { @place(@pay(at, share), payments) } else { @spare.add(share) }
 }
 
 // Takes back this much money, which is all that's left here of the payments that have bounced.
 pub fn Placement.take_back(edit self, amount: Total, payments: [Payment]) {
+  claim @total() == (old self).total() - amount
+
   var left: Total = amount - @spare.take_from(payment => payments[payment].has_bounced).total
   var short = Set<Text>()
   for at in reverse 0..@invoices.size {
+    invariant @total() - left == (old self).total() - amount
+
     if left == 0 { break }
     @uncover_from(at)
     edit invoice = @invoices[at]
@@ -89,6 +107,10 @@ pub fn Placement.take_back(edit self, amount: Total, payments: [Payment]) {
 }
 
 pub fn Placement.dispute(edit self, at: Size, amount: Amount, payments: [Payment]) {
+  claim @total() == (old self).total()
+  claim @invoices.size == old @invoices.size and @invoices[at].number == (old @invoices)[at].number
+  claim @invoices[at].disputed == (old @invoices)[at].disputed + amount
+
   @uncover_from(at)
   edit invoice = @invoices[at]
   invoice.disputed += amount
@@ -102,15 +124,23 @@ pub fn Placement.resolve(edit self, at: Size) {
 
 // A notice only lists invoices with something to pay, so none of these is covered.
 pub fn Placement.mark_listed(edit self, numbers: Set<Text>) {
+  claim @total() == (old self).total()
+
   for at in @covered..@invoices.size {
+    invariant @total() == (old self).total()
+
     if numbers.has(@invoices[at].number) { @invoices[at].is_listed = true }
   }
 }
 
 // Has each listed invoice keep the spare money that reaches it.
 pub fn Placement.settle(edit self) {
+  claim @total() == (old self).total() and only_pays(old @invoices, @invoices)
+
   while @covered_total > @spare.total { @uncover_from(@covered - 1) }
   while @covered < @invoices.size {
+    invariant @total() == (old self).total() and only_pays(old @invoices, @invoices)
+
     edit invoice = @invoices[@covered]
     if invoice.is_listed and invoice.payable() > 0 {
       var reaching = @spare.take_beyond(@covered_total)
@@ -134,6 +164,9 @@ fn Placement.uncover_from(edit self, at: Size) {
 
 // Adds money that names the invoice at this position, and returns the kept money that this frees.
 fn Placement.pay(edit self, at: Size, share: Share) -> Purse {
+  claim @total() + result.total == (old self).total() + share.amount
+  claim only_pays(old @invoices, @invoices)
+
   @uncover_from(at)
   edit invoice = @invoices[at]
   invoice.named.add(share)
@@ -144,11 +177,20 @@ fn Placement.pay(edit self, at: Size, share: Share) -> Purse {
 // Makes freed money spare again. If some goes back to the invoice that it names, that can free
 // more.
 fn Placement.place(edit self, take freed: Purse, payments: [Payment]) {
+  claim @total() == (old self).total() + freed.total and only_pays(old @invoices, @invoices)
+
+  spec total = @total() + freed.total
   var pending = freed
   while pending.total > 0 {
+    invariant @total() + pending.total == total and only_pays(old @invoices, @invoices)
+
     returning = pending.take_from(payment => payments[payment].names_any(@reopened))
     @spare.add_all(replace(edit pending, Purse.new()))
-    for share in returning.shares {
+    for done, share in returning.shares {
+      invariant @total() + pending.total + returning.shares[done..].sum(each => each.amount)
+        == total
+      invariant only_pays(old @invoices, @invoices)
+
       at = @invoices.find_last_where(invoice => invoice.number == payments[share.payment].invoice)
         else panic("a payment's invoice is kept")
       pending.add_all(@pay(at, share))

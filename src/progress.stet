@@ -46,13 +46,38 @@ pub spec fn wait_ends(ladder: Stages, sent: [Date], stage: Int) -> Int {
 
 pub fn Progress.new(ladder: Stages, today: Date) -> Progress { Progress { ladder, today } }
 
+// The stage after the last notice that listed this invoice.
+pub spec fn Progress.next_stage(self, invoice: Text) -> Int {
+  if @rung_of.get(invoice) is some(at) { @rungs[at].sent.size } else { 0 }
+}
+
+pub spec fn Progress.days_left(self, invoice: Text) -> Int {
+  if @rung_of.get(invoice) is some(at) { @rungs[at].days_left } else { 0 }
+}
+
 // Where some invoices stand together: at the furthest of their notices, with the longest of their
 // waits. If none of them has had a notice, `sent` is empty.
 pub data Position { sent: List<Date> = [], days_left: Days = 0 }
 
+spec fn is_position_of(progress: Progress, position: Position, balances: [Balance]) -> Bool {
+  every balance in balances {
+    progress.next_stage(balance.invoice) <= position.sent.size
+      and progress.days_left(balance.invoice) <= position.days_left
+  }
+    and (position.sent.is_empty() or any balance in balances {
+      progress.rung_of.get(balance.invoice) is some(at) and progress.rungs[at].sent == position.sent
+    })
+    and (position.days_left == 0
+      or any balance in balances { progress.days_left(balance.invoice) == position.days_left })
+}
+
 pub fn Progress.position(self, balances: [Balance]) -> Position {
+  claim is_position_of(self, result, balances)
+
   var position = Position {}
-  for balance in balances {
+  for done, balance in balances {
+    invariant is_position_of(self, position, balances[..done])
+
     at = @rung_of.get(balance.invoice) else continue
     rung = @rungs[at]
     if rung.sent.size > position.sent.size { position.sent = rung.sent }
@@ -88,6 +113,9 @@ pub fn Progress.climb(edit self, balances: [Balance]) {
   proved require @position(balances).sent.size < @ladder.size
   proved require @position(balances).days_left == 0
 
+  claim @rungs.size == old @rungs.size + 1 and @rungs[..@rungs.size - 1] == old @rungs
+  claim @rungs[@rungs.size - 1].sent == (old self).position(balances).sent + [@today]
+
   var sent = @position(balances).sent
   days_left = @ladder[sent.size].wait_days
   sent.push(@today)
@@ -96,6 +124,9 @@ pub fn Progress.climb(edit self, balances: [Balance]) {
 }
 
 pub fn Progress.restart_waits(edit self) {
+  claim @rungs.size == old @rungs.size
+  claim every at, rung in @rungs { rung.sent == (old @rungs)[at].sent }
+
   for edit rung in @rungs {
     if not rung.sent.is_empty() { rung.days_left = @ladder[rung.sent.size - 1].wait_days }
   }
