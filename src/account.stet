@@ -97,9 +97,12 @@ pub spec fn was_sent(rungs: [Rung], stage: Int, date: Date) -> Bool {
   any rung in rungs { rung.sent.get(stage) == date }
 }
 
-spec fn only_goes_back(before: [Rung], after: [Rung]) -> Bool {
+// Whether each notice is where it was, or has gone back to just before a hold.
+spec fn only_goes_back(policy: Policy, before: [Rung], after: [Rung]) -> Bool {
   after.size == before.size and every at, rung in after {
     every stage, date in rung.sent { before[at].sent.get(stage) == date }
+      and (rung.sent.size == before[at].sent.size
+        or policy.ladder.get(rung.sent.size)?.action is some(:hold))
   }
 }
 
@@ -117,6 +120,20 @@ pub fn Account.record(edit self, event: Event) {
     every stage, date in rung.sent {
       was_sent(old @progress.rungs, stage, date)
         or (date == @today() and sends(@policy, event, stage))
+    }
+  }
+
+  // No invoice loses a stage, whether it's paid, disputed or left off a notice. Only a release
+  // takes one back, and then to a hold.
+  claim every invoice: Text {
+    @progress.next_stage(invoice) >= (old self).progress.next_stage(invoice)
+      or (event is :released and @policy.ladder[@progress.next_stage(invoice)].action is :hold)
+  }
+
+  // A notice that's sent in turn moves every invoice on it past that stage.
+  claim if succeeds and (old self).next() is :send(notice) and sends(@policy, event, notice.stage) {
+    every balance in notice.demand.balances {
+      @progress.next_stage(balance.invoice) == notice.stage + 1
     }
   }
 
@@ -190,12 +207,12 @@ fn Account.record_notice(edit self, stage: Size) {
 // it does when a check bounces. One that was lifted as a favor stays lifted, so the holds before
 // this one are left alone.
 fn Account.record_release(edit self) {
-  claim only_goes_back(old @progress.rungs, @progress.rungs)
+  claim only_goes_back(@policy, old @progress.rungs, @progress.rungs)
 
   @is_on_hold = false
   demand = Demand.new(@policy, @ledger.statement().balances, @today())
   for at in @hold_rung..@progress.rungs.size {
-    invariant only_goes_back(old @progress.rungs, @progress.rungs)
+    invariant only_goes_back(@policy, old @progress.rungs, @progress.rungs)
 
     if not @progress.rungs[at].lists_any(demand.balances) { @progress.return_to_hold(at) }
   }
@@ -219,6 +236,14 @@ fn Account.furthest_notice(self, balances: [Balance]) -> SentNotice? {
 pub fn Account.next(self) -> Next {
   spec open = @ledger.statement().balances
   spec chased = open.filter(balance => is_chased(@policy, balance, @today()))
+
+  // No invoice on a notice goes back to a stage that it has had, or has its wait cut short.
+  claim if result is :send(notice) {
+    every balance in notice.demand.balances {
+      @progress.next_stage(balance.invoice) <= notice.stage
+        and @progress.days_left(balance.invoice) == 0
+    }
+  }
 
   // A stage comes straight after the furthest notice, once the waits are over.
   claim if result is :send(notice) {

@@ -116,6 +116,15 @@ pub fn Progress.climb(edit self, balances: [Balance]) {
   claim @rungs.size == old @rungs.size + 1 and @rungs[..@rungs.size - 1] == old @rungs
   claim @rungs[@rungs.size - 1].sent == (old self).position(balances).sent + [@today]
 
+  claim every invoice: Text {
+    @next_stage(invoice)
+      == if balances.any(balance => balance.invoice == invoice) {
+        (old self).position(balances).sent.size + 1
+      } else {
+        (old self).next_stage(invoice)
+      }
+  }
+
   var sent = @position(balances).sent
   days_left = @ladder[sent.size].wait_days
   sent.push(@today)
