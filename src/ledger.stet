@@ -1,7 +1,7 @@
 // What one customer was billed and has paid, and the balances that follow from that.
 import time { Date }
 import ./money { Amount, Money, Total }
-import ./placement { Invoice, Placement }
+import ./placement { Invoice, Placement, payable_before }
 import ./purse { Share }
 
 pub data Payment {
@@ -58,6 +58,7 @@ pub type Ledger {
 }
   // Each payment is counted once, unless it bounced.
   claim @placement.total() == @payments.sum(payment => payment.value())
+  claim @placement.is_settled()
 
 pub fn Ledger.new() -> Ledger { Ledger {} }
 
@@ -127,6 +128,20 @@ pub fn Ledger.dispute(edit self, number: Str, amount: Amount?) {
 
 // Closes all of the invoice's disputes.
 pub fn Ledger.resolve(edit self, number: Str) {
+  // It never raises what's asked for on another invoice that a notice has listed.
+  spec before = (old self).statement().balances
+
+  claim every balance in @statement().balances {
+    balance.invoice == number
+      or balance.payable == 0
+      or any invoice in old @placement.invoices {
+        invoice.number == balance.invoice and not invoice.is_listed
+      }
+      or any earlier in before {
+        earlier.invoice == balance.invoice and earlier.payable >= balance.payable
+      }
+  }
+
   position = @position_of(number)
   if @placement.invoices[position].disputed == 0 { fail Refusal.not_disputed(number) }
   @placement.resolve(position)
@@ -171,6 +186,13 @@ pub fn Ledger.statement(self) -> Statement {
     any invoice in @placement.invoices { is_fair(balance, invoice) }
   }
 
+  // A listed invoice's balance doesn't depend on spare money, which other invoices could draw away.
+  claim every invoice in @placement.invoices {
+    not invoice.is_listed or invoice.payable() == 0 or any balance in result.balances {
+      balance.invoice == invoice.number and balance.payable == invoice.payable()
+    }
+  }
+
   invoices = @placement.invoices
   var spare = @placement.spare.total
   var balances = List<Balance>()
@@ -178,6 +200,8 @@ pub fn Ledger.statement(self) -> Statement {
     invariant balances.sum(balance => balance.payable + balance.disputed) - spare
       == invoices[..at].sum(each => each.amount - each.named.total - each.kept.total)
         - @placement.spare.total
+
+    invariant spare == max(@placement.spare.total - payable_before(invoices, at), 0)
 
     disputed = invoice.unpaid_in_dispute()
     applied = min(spare, invoice.payable())

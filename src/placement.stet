@@ -44,6 +44,21 @@ pub type Placement {
 }
   claim every invoice in @invoices { invoice.named.total <= invoice.amount }
   claim every invoice in @invoices { invoice.kept.total <= invoice.unpaid_undisputed() }
+  claim @covered <= @invoices.size and @covered_total == payable_before(@invoices, @covered)
+  claim every at in 0..@covered { not @invoices[at].is_listed or @invoices[at].payable() == 0 }
+
+pub spec fn payable_before(invoices: [Invoice], at: Int) -> Money {
+  require 0 <= at <= invoices.size
+
+  invoices[..at].sum(invoice => invoice.payable())
+}
+
+// Whether the spare money runs out before it reaches a listed invoice with something to pay.
+pub spec fn Placement.is_settled(self) -> Bool {
+  every at, invoice in @invoices {
+    not invoice.is_listed or invoice.payable() == 0 or @spare.total <= payable_before(@invoices, at)
+  }
+}
 
 pub fn Placement.new() -> Placement { Placement {} }
 
@@ -135,10 +150,12 @@ pub fn Placement.mark_listed(edit self, numbers: Set<Text>) {
 
 // Has each listed invoice keep the spare money that reaches it.
 pub fn Placement.settle(edit self) {
+  claim @is_settled()
   claim @total() == (old self).total() and only_pays(old @invoices, @invoices)
 
   while @covered_total > @spare.total { @uncover_from(@covered - 1) }
   while @covered < @invoices.size {
+    invariant @covered_total <= @spare.total
     invariant @total() == (old self).total() and only_pays(old @invoices, @invoices)
 
     edit invoice = @invoices[@covered]
