@@ -179,3 +179,38 @@ test "freed money goes back to the invoice that it names, and frees what that on
   ledger.bounce("9")
   expect ledger.payable() == "B 0.00" and ledger.statement().credit == 0
 }
+
+test "freed money still goes back to the invoice that it names after some other bounce" {
+  var ledger = paid_twice(["B"])
+  ledger.bounce("7")
+  ledger.bill("C", 70, day(0))
+  ledger.pay(1, check: "9")
+  ledger.bounce("9")
+  ledger.dispute("B", none)
+  expect ledger.payable() == "C 70.00, B 0.00"
+}
+
+test "an invoice that a bounce reopened can be listed, and then keeps its money" {
+  var ledger = two_invoices()
+  ledger.pay(100, check: "7")
+  ledger.bounce("7")
+  ledger.chase(["A"])
+  ledger.pay(100)
+  ledger.bill("C", 70, day(0))
+  expect ledger.payable() == "C 70.00, B 50.00"
+}
+
+test "money can go back to one invoice after another" {
+  var ledger = two_invoices()
+  ledger.bill("C", 50, day(30))
+  ledger.chase(["A", "B", "C"])
+  ledger.pay(100, "A", check: "1")
+  ledger.pay(50, "B", check: "2")
+  ledger.pay(50, "B")  // C keeps this.
+  ledger.bounce("2")
+  ledger.pay(50, "A")  // B keeps this.
+  ledger.bounce("1")
+  ledger.bill("D", 70, day(0))
+  ledger.dispute("C", none)
+  expect ledger.payable() == "D 70.00, A 50.00, C 0.00"
+}

@@ -8,6 +8,7 @@ import ./policy { DisputeScope, Policy, Stage }
 
 type Few = Int where 0 <= it <= 3
 type Term = Int where -4 <= it <= 3  // An invoice can be billed after it was due.
+type Pick = Int where 0 <= it <= 11
 type Cents = Int where 1 <= it <= 9
 
 type Step =
@@ -15,7 +16,7 @@ type Step =
   | follow_the_list(days: Cents)
   | bill(cents: Cents, due_in: Term)
   | pay(cents: Cents, invoice: Few?)
-  | bounce(payment: Few)
+  | bounce(payment: Pick)
   | dispute(invoice: Few, cents: Cents?)
   | resolve(invoice: Few)
   | promise(days_ahead: Few)
@@ -192,7 +193,10 @@ fn Model.take_step(edit self, step: Step) {
       @cents.grow_by(cents, Cent { check })
       @write(:payment(Amount.units(cents), invoice.map(at => "{at}"), "{check}"))
     }
-    :bounce(at) => if at < @checks.size and not @checks[at].has_bounced {
+    :bounce(choice) => {
+      good = List.filled_by(@checks.size, at => at).filter(at => not @checks[at].has_bounced)
+      if good.is_empty() { return }
+      at = good[choice % good.size]
       @checks[at].has_bounced = true
       @cents.retain(cent => cent.check != at)
       @write(:bounce("{at}"))
@@ -282,6 +286,30 @@ test "review agrees with the model" (settings: Settings, head_start: Cents, step
   model.take_step(:follow_the_list(head_start))
   for step in steps {
     model.take_step(step)
+    model.expect_agreement()
+  }
+}
+
+type MoneyStep = pay(Few, Few?) | bounce(Pick) | dispute(Few, Few) | resolve(Few) | bill | remind
+
+// Small amounts on a few invoices are often left over, kept, freed and taken back in one run.
+test "review agrees with the model when money moves about" (steps: [MoneyStep; 24]) {
+  settings = Settings { grace: 0, promise_grace: 0, promise_limit: none, scope: :amount }
+  var model = Model { settings }
+  for step in [Step.bill(1, 0), :bill(2, 0), :bill(3, 0), :follow_the_list(1), :bill(3, -1)] {
+    model.take_step(step)
+  }
+
+  for step in steps {
+    model.take_step(match step {
+      :pay(cents, invoice) => :pay(cents + 1, invoice)
+      :bounce(choice) => :bounce(choice)
+      :dispute(invoice, cents) => :dispute(invoice, cents + 1)
+      :resolve(invoice) => :resolve(invoice)
+      :bill => :bill(2, 0)
+      :remind => :follow_the_list(2)
+    })
+
     model.expect_agreement()
   }
 }

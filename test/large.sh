@@ -11,9 +11,9 @@ END
 
 # Writes ten years in which each of $1 customers gets $2 invoices a month, due on the 10th, and a
 # reminder on the 12th. They dispute one invoice for a week, and pay on the 20th, except in the last
-# month.
+# month. If $3 is 2, only every second payment names its invoice, and if it's 1, none does.
 history() {
-  awk -v customers="$1" -v invoices="$2" 'BEGIN {
+  awk -v customers="$1" -v invoices="$2" -v unnamed="${3:-0}" 'BEGIN {
     print "date,customer,event,invoice,amount,due,check,stage"
     for (month = 0; month < 120; month++) for (c = 0; c < customers; c++) {
       m = sprintf("%d-%02d", 2017 + int(month / 12), month % 12 + 1)
@@ -22,7 +22,10 @@ history() {
       print m "-13,C" c ",dispute," month "/0,5,,,"
       print m "-19,C" c ",resolved," month "/0,,,,"
       if (month == 119) continue
-      for (i = 0; i < invoices; i++) print m "-20,C" c ",payment," month "/" i ",100.01,," month ","
+      for (i = 0; i < invoices; i++) {
+        invoice = unnamed && i % unnamed == 0 ? "" : month "/" i
+        print m "-20,C" c ",payment," invoice ",100.01,," month ","
+      }
     }
   }' > history.csv
 }
@@ -34,7 +37,15 @@ test "$(grep -c 'Total  *400\.04$' out)" = 500
 "$PROGRAM" policy.json history.csv --today 2026-12-31 --aging > out
 test "$(grep -c ' 400\.04 .* Call today$' out)" = 500
 
-history 1 1000
+for unnamed in 0 1 2; do
+  history 1 1000 "$unnamed"
+  "$PROGRAM" policy.json history.csv --today 2026-12-31 > out
+  grep -q '^C0: Call$' out
+  grep -q 'Total  *100,010\.00$' out
+done
+
+# The very first check bounces. Every later one stays where it was, so just its invoices come back.
+echo '2026-12-30,C0,bounce,,,,0,' >> history.csv
 "$PROGRAM" policy.json history.csv --today 2026-12-31 > out
-grep -q '^C0: Call$' out
-grep -q 'Total  *100,010\.00$' out
+test "$(grep -c '^  0/.* 100\.01$' out)" = 1000
+grep -q 'Total  *200,020\.00$' out
