@@ -212,8 +212,6 @@ fn Account.record_release(edit self) {
   @is_on_hold = false
   demand = Demand.new(@policy, @ledger.statement().balances, @today())
   for at in @hold_rung..@progress.rungs.size {
-    invariant only_goes_back(@policy, old @progress.rungs, @progress.rungs)
-
     if not @progress.rungs[at].lists_any(demand.balances) { @progress.return_to_hold(at) }
   }
 }

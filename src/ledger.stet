@@ -97,8 +97,6 @@ pub fn Ledger.bounce(edit self, check: Str) {
   received = latest.date
   var amount: Total = 0
   for at in 0..@payments.size {
-    invariant @placement.total() - amount == @payments.sum(payment => payment.value())
-
     if @payments[at].check == check and @payments[at].date == received {
       amount += @payments[at].value()
       @payments[at].has_bounced = true

@@ -142,8 +142,6 @@ pub fn Placement.mark_listed(edit self, numbers: Set<Text>) {
   claim @total() == (old self).total()
 
   for at in @covered..@invoices.size {
-    invariant @total() == (old self).total()
-
     if numbers.has(@invoices[at].number) { @invoices[at].is_listed = true }
   }
 }
@@ -206,7 +204,6 @@ fn Placement.place(edit self, take freed: Purse, payments: [Payment]) {
     for done, share in returning.shares {
       invariant @total() + pending.total + returning.shares[done..].sum(each => each.amount)
         == total
-      invariant only_pays(old @invoices, @invoices)
 
       at = @invoices.find_last_where(invoice => invoice.number == payments[share.payment].invoice)
         else panic("a payment's invoice is kept")

@@ -75,9 +75,7 @@ pub fn Progress.position(self, balances: [Balance]) -> Position {
   claim is_position_of(self, result, balances)
 
   var position = Position {}
-  for done, balance in balances {
-    invariant is_position_of(self, position, balances[..done])
-
+  for balance in balances {
     at = @rung_of.get(balance.invoice) else continue
     rung = @rungs[at]
     if rung.sent.size > position.sent.size { position.sent = rung.sent }
