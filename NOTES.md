@@ -3,7 +3,7 @@
 ## Open questions
 Each has the answer that the program gives today.
 
-- **Is a lifted hold due again if another debt has had its own hold since?** Not while that other debt can be demanded, even if its hold was lifted as a favor. The customer stands at the furthest notice, so they reach the end of the ladder, where a person decides.
+- **Is a lifted hold due again if another debt has had its own hold since?** Not while that other debt can be demanded, even if its hold was lifted as a favor. The customer stands at the furthest notice, and goes on from there. If the hold is the last stage, they reach the end of the ladder, where a person decides.
 - **Does left-over money go back to the invoice that it names?** Say two checks name invoice 1, the second is left over and pays listed invoice 2, and then the first bounces. The second stays on invoice 2, so invoice 1 is asked for again, though a good check named it. The customer's total is the same either way. It goes back if invoice 2 frees it, or was never listed.
 
 ## Rules that must always hold
