@@ -11,12 +11,15 @@ type Term = Int where -4 <= it <= 3  // An invoice can be billed after it was du
 type Pick = Int where 0 <= it <= 11
 type Cents = Int where 1 <= it <= 9
 
+// A check's number that's used again on the same day is the same check, and on a later day another.
+type Means = new_check | last_check | earlier_check(Pick) | credit_note
+
 type Step =
   | idle(days: Few)
   | follow_the_list(days: Cents)
   | bill(cents: Cents, due_in: Term)
-  | pay(cents: Cents, invoice: Few?)
-  | bounce(payment: Pick)
+  | pay(cents: Cents, invoice: Few?, means: Means)
+  | bounce(check: Pick)
   | dispute(invoice: Few, cents: Cents?)
   | resolve(invoice: Few)
   | promise(days_ahead: Few)
@@ -30,15 +33,16 @@ const hold_stage = 2
 
 data Bill { cents: Int, due: Int, disputed: Int = 0, notice: Int? = none }
 data Sent { stage: Int, listed: List<Int>, days_waited: Int = 0, is_before_hold: Bool = false }
-data Check { invoice: Int?, has_bounced: Bool = false }
-data Cent { check: Int, stays_on: Int? = none }
+data Paid { day: Int, invoice: Int?, check: Int?, has_bounced: Bool = false }
+data Cent { payment: Int, stays_on: Int? = none }
 data Owed { payable: Int, disputed: Int }
 
 data Model {
   settings: Settings,
   today: Int = 0,
   bills: List<Bill> = [],
-  checks: List<Check> = [],
+  payments: List<Paid> = [],
+  checks: Int = 0,           // How many numbers have been used.
   cents: List<Cent> = [],    // The oldest is first.
   notices: List<Sent> = [],  // Only those that were sent in turn.
   paused_through: Int = -1,
@@ -62,7 +66,7 @@ fn Model.after_named(self) -> (List<Owed>, List<Int>) {
   var spare = List<Int>()
   for number, cent in @cents {
     if cent.stays_on is not none { continue }
-    named = @checks[cent.check].invoice
+    named = @payments[cent.payment].invoice
     if named is some(at) and owed[at].payable > 0 {
       owed[at].payable -= 1
     } else if named is some(at) and owed[at].disputed > 0 {
@@ -174,6 +178,36 @@ fn Model.send(edit self, stage: Int) {
   @write(:sent("stage {stage}"))
 }
 
+fn Model.pay(edit self, cents: Int, invoice: Int?, means: Means) {
+  if means is :new_check or @checks == 0 { @checks += 1 }
+  check: Int? = match means {
+    :new_check | :last_check => @checks - 1
+    :earlier_check(choice) => choice % @checks
+    :credit_note => none
+  }
+
+  @cents.grow_by(cents, Cent { payment: @payments.size })
+  @payments.push(Paid { day: @today, invoice, check })
+  @write(:payment(Amount.units(cents), invoice.map(at => "{at}"), check.map(each => "{each}")))
+}
+
+// The payments that a bounce of this check would take back.
+fn Model.paid_by(self, check: Int) -> List<Int> {
+  numbered = List.filled_by(@payments.size, at => at).filter(at => @payments[at].check == check)
+  last_day = numbered.map(at => @payments[at].day).max()
+  numbered.filter(at => @payments[at].day == last_day and not @payments[at].has_bounced)
+}
+
+fn Model.bounce(edit self, choice: Int) {
+  good = List.filled_by(@checks, at => at).filter(check => not @paid_by(check).is_empty())
+  if good.is_empty() { return }
+  check = good[choice % good.size]
+  returned = @paid_by(check)
+  for at in returned { @payments[at].has_bounced = true }
+  @cents.retain(cent => not returned.has(cent.payment))
+  @write(:bounce("{check}"))
+}
+
 fn Model.take_step(edit self, step: Step) {
   match step {
     :idle(days) => for _ in 0..days { @end_day() }
@@ -186,21 +220,8 @@ fn Model.take_step(edit self, step: Step) {
       @bills.push(Bill { cents, due: @today + due_in })
       @write(:invoice("{@bills.size - 1}", Amount.units(cents), day(@today + due_in)))
     }
-    :pay(cents, choice) => {
-      invoice = choice.map(at => at % @bills.size)
-      check = @checks.size
-      @checks.push(Check { invoice })
-      @cents.grow_by(cents, Cent { check })
-      @write(:payment(Amount.units(cents), invoice.map(at => "{at}"), "{check}"))
-    }
-    :bounce(choice) => {
-      good = List.filled_by(@checks.size, at => at).filter(at => not @checks[at].has_bounced)
-      if good.is_empty() { return }
-      at = good[choice % good.size]
-      @checks[at].has_bounced = true
-      @cents.retain(cent => cent.check != at)
-      @write(:bounce("{at}"))
-    }
+    :pay(cents, choice, means) => @pay(cents, choice.map(at => at % @bills.size), means)
+    :bounce(choice) => @bounce(choice)
     :dispute(choice, cents) => {
       at = choice % @bills.size
       @bills[at].disputed += cents else @bills[at].cents
@@ -260,6 +281,7 @@ fn Model.expect_agreement(self) {
     == @by_due()
       .filter(at => owed[at].payable + owed[at].disputed > 0)
       .map(at => ("{at}", owed[at].payable, owed[at].disputed))
+  expect standing.statement.credit.units == @after_named().1.size - @placed().1.size
   open = @by_due().filter(at => owed[at].payable + owed[at].disputed > 0)
   expect standing.last_notice?.stage == (@furthest(@chased()) else @furthest(open))
   expect standing.is_on_hold == @is_on_hold
@@ -290,7 +312,13 @@ test "review agrees with the model" (settings: Settings, head_start: Cents, step
   }
 }
 
-type MoneyStep = pay(Few, Few?) | bounce(Pick) | dispute(Few, Few) | resolve(Few) | bill | remind
+type MoneyStep =
+  | pay(Few, Few?, Means)
+  | bounce(Pick)
+  | dispute(Few, Few)
+  | resolve(Few)
+  | bill
+  | remind
 
 // Small amounts on a few invoices are often left over, kept, freed and taken back in one run.
 test "review agrees with the model when money moves about" (steps: [MoneyStep; 24]) {
@@ -302,7 +330,7 @@ test "review agrees with the model when money moves about" (steps: [MoneyStep; 2
 
   for step in steps {
     model.take_step(match step {
-      :pay(cents, invoice) => :pay(cents + 1, invoice)
+      :pay(cents, invoice, means) => :pay(cents + 1, invoice, means)
       :bounce(choice) => :bounce(choice)
       :dispute(invoice, cents) => :dispute(invoice, cents + 1)
       :resolve(invoice) => :resolve(invoice)
