@@ -1,9 +1,10 @@
 // Compares `review` with a slow model of README.md and NOTES.md. The model lives through each day,
 // hands out money a cent at a time, and calls none of the library's code.
+import ./account { BrokenPromise, SentNotice }
 import ./events { Entry, Event }
 import ./followup
 import ./helpers { day }
-import ./money { Amount }
+import ./money { Amount, Total }
 import ./policy { DisputeScope, Policy, Stage }
 
 type Few = Int where 0 <= it <= 3
@@ -22,7 +23,7 @@ type Step =
   | bounce(check: Pick)
   | dispute(invoice: Few, cents: Cents?)
   | resolve(invoice: Few)
-  | promise(days_ahead: Few)
+  | promise(cents: Cents, days_ahead: Few)
   | send(stage: Few)
   | release
 
@@ -35,6 +36,7 @@ data Bill { cents: Int, due: Int, disputed: Int = 0, notice: Int? = none }
 data Sent { stage: Int, listed: List<Int>, days_waited: Int = 0, is_before_hold: Bool = false }
 data Paid { day: Int, invoice: Int?, check: Int?, has_bounced: Bool = false }
 data Cent { payment: Int, stays_on: Int? = none }
+data Promised { cents: Int, by: Int, payments: List<Int> = [] }  // Those that came in time.
 data Owed { payable: Int, disputed: Int }
 
 data Model {
@@ -46,6 +48,8 @@ data Model {
   cents: List<Cent> = [],    // The oldest is first.
   notices: List<Sent> = [],  // Only those that were sent in turn.
   paused_through: Int = -1,
+  promise: Promised? = none,
+  out_of_turn: SentNotice? = none,
   is_on_hold: Bool = false,
   history: List<Entry> = [],
 }
@@ -144,6 +148,28 @@ fn Model.due_stage(self) -> Int? {
   @furthest(@chased()).map(stage => stage + 1) else 0
 }
 
+fn Model.open(self) -> List<Int> {
+  owed = @owed()
+  @by_due().filter(at => owed[at].payable + owed[at].disputed > 0)
+}
+
+fn Model.broken_promise(self) -> BrokenPromise? {
+  promise = try @promise
+  received = @cents.count(cent => promise.payments.has(cent.payment))
+  if @today <= promise.by + @settings.promise_grace or received >= promise.cents { return none }
+  if @open().all(at => @bills[at].due > promise.by) { return none }
+  BrokenPromise {
+    amount: Amount.units(promise.cents),
+    by: day(promise.by),
+    received: Total.units(received),
+  }
+}
+
+fn Model.reported_out_of_turn(self) -> SentNotice? {
+  notice = try @out_of_turn
+  if @open().any(at => day(@bills[at].due) <= notice.date) { notice } else { none }
+}
+
 fn Model.end_day(edit self) {
   owed = @owed()
   chased = @chased()
@@ -170,7 +196,10 @@ fn Model.send(edit self, stage: Int) {
 
     for at in chased { @bills[at].notice = @notices.size }
     @notices.push(Sent { stage, listed: chased })
+    @promise = none
+    @out_of_turn = none
   } else {
+    @out_of_turn = SentNotice { stage, date: day(@today) }
     for edit sent in @notices { sent.days_waited = 0 }
   }
 
@@ -184,6 +213,10 @@ fn Model.pay(edit self, cents: Int, invoice: Int?, means: Means) {
     :new_check | :last_check => @checks - 1
     :earlier_check(choice) => choice % @checks
     :credit_note => none
+  }
+
+  if edit @promise is some(promise) and @today <= promise.by + @settings.promise_grace {
+    promise.payments.push(@payments.size)
   }
 
   @cents.grow_by(cents, Cent { payment: @payments.size })
@@ -233,13 +266,14 @@ fn Model.take_step(edit self, step: Step) {
       @bills[at].disputed = 0
       @write(:resolved("{at}"))
     }
-    :promise(days_ahead) => {
+    :promise(cents, days_ahead) => {
+      @promise = Promised { cents, by: @today + days_ahead }
       @paused_through = @today + days_ahead + @settings.promise_grace
       if @settings.promise_limit is some(limit) {
         @paused_through = min(@paused_through, @today + limit - 1)
       }
 
-      @write(:promise(1, day(@today + days_ahead)))
+      @write(:promise(Amount.units(cents), day(@today + days_ahead)))
     }
     :send(stage) => @send(stage)
     :release => {
@@ -277,15 +311,13 @@ fn Model.expect_agreement(self) {
   owed = @owed()
   expect standing.statement.balances.map(
     each => (each.invoice, each.payable.units, each.disputed.units)
-  )
-    == @by_due()
-      .filter(at => owed[at].payable + owed[at].disputed > 0)
-      .map(at => ("{at}", owed[at].payable, owed[at].disputed))
+  ) == @open().map(at => ("{at}", owed[at].payable, owed[at].disputed))
   expect standing.statement.credit.units == @after_named().1.size - @placed().1.size
-  open = @by_due().filter(at => owed[at].payable + owed[at].disputed > 0)
-  expect standing.last_notice?.stage == (@furthest(@chased()) else @furthest(open))
+  expect standing.last_notice?.stage == (@furthest(@chased()) else @furthest(@open()))
   expect standing.is_on_hold == @is_on_hold
   expect standing.should_lift_hold == (@is_on_hold and @chased().is_empty())
+  expect standing.broken_promise == @broken_promise()
+  expect standing.out_of_turn == @reported_out_of_turn()
 
   match standing.next {
     :send(notice) => {
@@ -293,10 +325,19 @@ fn Model.expect_agreement(self) {
       expect notice.demand.balances.map(each => each.invoice) == @chased().map(at => "{at}")
       expect notice.demand.total.units == @chased().sum(at => owed[at].payable)
     }
-    :ladder_finished(_) => expect @due_stage() == waits.size
-    :wait(days) => expect @due_stage() is none and days == @days_left()
-    :paused_by_promise(days) => expect days > 0 and @today + days - 1 == @paused_through
-    :paused_by_dispute => expect @is_all_paused()
+    :ladder_finished(demand) => {
+      expect @due_stage() == waits.size
+      expect demand.total.units == @chased().sum(at => owed[at].payable)
+    }
+    :wait(days) => {
+      expect @due_stage() is none and days == @days_left() and days > 0
+      expect not @is_all_paused() and @today > @paused_through
+    }
+    :paused_by_promise(days) => {
+      expect days > 0 and @today + days - 1 == @paused_through
+      expect not @is_all_paused() and not @chased().is_empty()
+    }
+    :paused_by_dispute => expect @is_all_paused() and not @chased().is_empty()
     :nothing_to_demand => expect @chased().is_empty()
   }
 }
@@ -338,6 +379,28 @@ test "review agrees with the model when money moves about" (steps: [MoneyStep; 2
       :remind => :follow_the_list(2)
     })
 
+    model.expect_agreement()
+  }
+}
+
+type PromiseStep = pay(Few, Means) | bounce(Pick) | promise(Cents, Few) | idle | bill | send(Few)
+
+// Small payments a day apart often fall just short of a promise, or come just too late for it.
+test "review agrees with the model about promises" (settings: Settings, steps: [PromiseStep; 16]) {
+  var model = Model { settings }
+  model.take_step(:bill(9, 0))
+  for step in steps {
+    model.take_step(match step {
+      :pay(cents, means) => :pay(cents + 1, none, means)
+      :bounce(choice) => :bounce(choice)
+      :promise(cents, days_ahead) => :promise(cents, days_ahead)
+      :idle => :idle(1)
+      :bill => :bill(9, 0)
+      :send(stage) => :send(stage)
+    })
+
+    model.expect_agreement()
+    model.end_day()
     model.expect_agreement()
   }
 }
