@@ -209,6 +209,7 @@ fn Account.record_notice(edit self, stage: Size) {
 fn Account.record_release(edit self) {
   claim only_goes_back(@policy, old @progress.rungs, @progress.rungs)
 
+  if not @is_on_hold { return }
   @is_on_hold = false
   demand = Demand.new(@policy, @ledger.statement().balances, @today())
   for at in @hold_rung..@progress.rungs.size {

@@ -192,6 +192,28 @@ test "a hold that was lifted as a favor isn't placed again" {
   expect account.next_on(24) == "wait 29"
 }
 
+test "a release with no hold to lift doesn't undo a favor" {
+  var account = on_hold()
+  account.on(24, :released)
+  account.on(25, :payment(100, "A", "7"))
+  account.on(25, :released)
+  account.on(26, :bounce("7"))
+  expect account.next_on(26) == "wait 27"
+}
+
+test "with two holds, a debt that had the second never goes back to the first" {
+  var policy = four_stages()
+  policy.ladder[2].action = :hold
+  var account = reminded(policy)
+  for (due, name) in [(11, "Call"), (18, "Final"), (23, "Hold")] { account.on(due, :sent(name)) }
+  account.on(24, :payment(100, "A", "7"))
+  account.on(24, :released)
+  if each(true, false) { account.on(25, :sent("Hold")) }
+  account.on(26, :released)
+  account.on(40, :bounce("7"))
+  expect account.next_on(40) == "Hold 100.00"
+}
+
 test "a hold that was placed out of turn still has to be lifted" {
   var account = late()
   account.on(1, :sent("Hold"))

@@ -8,6 +8,7 @@ import ./policy { DisputeScope, Policy }
 
 type Few = Int where 0 <= it <= 2
 type Term = Int where -4 <= it <= 2  // An invoice can be billed after it was due.
+type Stage = Int where 0 <= it <= 3
 type Cents = Int where 1 <= it <= 9
 
 // An invoice or a check is chosen by counting back from the latest.
@@ -20,10 +21,8 @@ type Step =
   | dispute(invoice: Few, cents: Cents?)
   | resolve(invoice: Few)
   | promise(days_ahead: Few)
-  | send(stage: Few)
+  | send(stage: Stage)
   | release
-
-const hold_stage = 3
 
 // The last notice that listed an invoice, and whether a hold has been lifted since then.
 data Listing { stage: Int, day: Int, was_lifted: Bool = false }
@@ -38,9 +37,13 @@ data Books {
 }
 
 // Each step is a day or more, so the ladder's waits are cut to a few days.
-fn Books.new(scope: DisputeScope) -> Books {
+fn Books.new(scope: DisputeScope, is_hold: [Bool; 4]) -> Books {
   var policy = Policy { ..four_stages(), dispute_pauses: scope }
-  for at, wait in [3, 1, 2, 2] { policy.ladder[at].wait_days = wait }
+  for at, wait in [3, 1, 2, 2] {
+    policy.ladder[at].wait_days = wait
+    policy.ladder[at].action = if is_hold[at] { :hold } else { :letter }
+  }
+
   var books = Books { policy }
   books.take_step(:bill(5, 0))
   books
@@ -103,21 +106,28 @@ fn Books.take_step(edit self, step: Step) {
     :promise(days_ahead) => @write(:promise(1, day(@today + days_ahead)))
     :send(stage) => @send(stage)
     :release => {
-      for _, edit listing in @listings { listing.was_lifted = true }
+      if @standing().is_on_hold {
+        for _, edit listing in @listings { listing.was_lifted = true }
+      }
+
       @write(:released)
     }
   }
 }
 
-// Only a hold that was lifted can be due a second time.
-fn Listing.may_repeat(self) -> Bool { @stage == hold_stage and @was_lifted }
+// Only a hold that was lifted can be due a second time, and only the last one that the debt had.
+fn Books.hold_to_repeat(self, listing: Listing) -> Int? {
+  if not listing.was_lifted { return none }
+  @policy.ladder[..listing.stage + 1].find_last_where(stage => stage.action is :hold)
+}
 
 fn Books.expect_right_turn(self) {
   :send(notice) = @standing().next else return
   listings = notice.demand.balances.filter_map(balance => @listings.get(balance.invoice))
 
   // No debt goes back down the ladder, and none is chased before its notice's wait is over.
-  for listing in listings.filter(each => not (each.may_repeat() and notice.stage == hold_stage)) {
+  for listing in listings {
+    if @hold_to_repeat(listing) is some(hold) and notice.stage >= hold { continue }
     expect notice.stage > listing.stage
     expect @today >= listing.day + @policy.ladder[listing.stage].wait_days
   }
@@ -128,10 +138,11 @@ fn Books.expect_right_turn(self) {
 
 test "no debt loses a stage, skips one or has its wait cut short" (
   scope: DisputeScope,
+  is_hold: [Bool; 4],
   head_start: Cents,
   steps: [Step; 20],
 ) {
-  var books = Books.new(scope)
+  var books = Books.new(scope, is_hold)
   books.take_step(:follow_the_list(head_start))
   for step in steps {
     books.take_step(step)
@@ -145,9 +156,10 @@ fn Standing.payable(self, invoice: Str) -> Total {
 
 test "an invoice that we chased only grows by a bounce or the end of its own dispute" (
   scope: DisputeScope,
+  is_hold: [Bool; 4],
   steps: [Step; 20],
 ) {
-  var books = Books.new(scope)
+  var books = Books.new(scope, is_hold)
   for step in steps {
     before = books.standing()
     listed = books.listings.keys()

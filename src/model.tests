@@ -27,17 +27,29 @@ type Step =
   | send(stage: Few)
   | release
 
-data Settings { grace: Few, promise_grace: Few, promise_limit: Few?, scope: DisputeScope }
+data Settings {
+  grace: Few,
+  promise_grace: Few,
+  promise_limit: Few?,
+  scope: DisputeScope,
+  is_hold: [Bool; 4],  // For each stage.
+}
 
 const waits = [2, 1, 3, 2]
-const hold_stage = 2
 
 data Bill { cents: Int, due: Int, disputed: Int = 0, notice: Int? = none }
-data Sent { stage: Int, listed: List<Int>, days_waited: Int = 0, is_before_hold: Bool = false }
 data Paid { day: Int, invoice: Int?, check: Int?, has_bounced: Bool = false }
 data Cent { payment: Int, stays_on: Int? = none }
 data Promised { cents: Int, by: Int, payments: List<Int> = [] }  // Those that came in time.
 data Owed { payable: Int, disputed: Int }
+
+data Sent {
+  stage: Int,  // This is -1 if the first stage is a hold, and is due again.
+  listed: List<Int>,
+  days_waited: Int = 0,
+  is_before_hold: Bool = false,
+  is_hold_due_again: Bool = false,
+}
 
 data Model {
   settings: Settings,
@@ -128,7 +140,7 @@ fn Model.chased(self) -> List<Int> {
 }
 
 fn Model.notices_of(self, bills: [Int]) -> List<Sent> {
-  bills.filter_map(at => @bills[at].notice).map(at => @notices[at])
+  bills.filter_map(at => @bills[at].notice).map(at => @notices[at]).filter(sent => sent.stage >= 0)
 }
 
 fn Model.furthest(self, bills: [Int]) -> Int? { @notices_of(bills).map(sent => sent.stage).max() }
@@ -190,7 +202,7 @@ fn Model.write(edit self, take event: Event) {
 fn Model.send(edit self, stage: Int) {
   chased = @chased()
   if @due_stage() == stage {
-    if stage == hold_stage and not @is_on_hold {
+    if @settings.is_hold[stage] and not @is_on_hold {
       for edit sent in @notices { sent.is_before_hold = true }
     }
 
@@ -203,7 +215,7 @@ fn Model.send(edit self, stage: Int) {
     for edit sent in @notices { sent.days_waited = 0 }
   }
 
-  if stage == hold_stage { @is_on_hold = true }
+  if @settings.is_hold[stage] { @is_on_hold = true }
   @write(:sent("stage {stage}"))
 }
 
@@ -276,26 +288,34 @@ fn Model.take_step(edit self, step: Step) {
       @write(:promise(Amount.units(cents), day(@today + days_ahead)))
     }
     :send(stage) => @send(stage)
-    :release => {
-      @is_on_hold = false
-      chased = @chased()
-      for edit sent in @notices {
-        if sent.stage >= hold_stage and not sent.is_before_hold and not sent.has_any(chased) {
-          sent.stage = hold_stage - 1
-          sent.days_waited = waits[hold_stage - 1]
-        }
-      }
-
-      @write(:released)
-    }
+    :release => @release()
   }
+}
+
+fn Model.release(edit self) {
+  chased = @chased()
+  for edit sent in @notices {
+    if not @is_on_hold or sent.is_before_hold or sent.is_hold_due_again { continue }
+    hold = @settings.is_hold[..sent.stage + 1].find_last_where(is_hold => is_hold) else continue
+    if sent.has_any(chased) { continue }
+    sent.stage = hold - 1
+    sent.days_waited = waits.max() else 0
+    sent.is_hold_due_again = true
+  }
+
+  @is_on_hold = false
+  @write(:released)
+}
+
+fn plain_settings(is_hold: [Bool; 4]) -> Settings {
+  Settings { grace: 0, promise_grace: 0, promise_limit: none, scope: :amount, is_hold }
 }
 
 fn Settings.policy(self) -> Policy {
   Policy {
     ladder: List.filled_by(waits.size, at => Stage {
       name: "stage {at}",
-      action: if at == hold_stage { :hold } else { :letter },
+      action: if @is_hold[at] { :hold } else { :letter },
       wait_days: waits[at],
     }),
     grace_days: @grace,
@@ -363,8 +383,7 @@ type MoneyStep =
 
 // Small amounts on a few invoices are often left over, kept, freed and taken back in one run.
 test "review agrees with the model when money moves about" (steps: [MoneyStep; 24]) {
-  settings = Settings { grace: 0, promise_grace: 0, promise_limit: none, scope: :amount }
-  var model = Model { settings }
+  var model = Model { settings: plain_settings([false, false, true, false]) }
   for step in [Step.bill(1, 0), :bill(2, 0), :bill(3, 0), :follow_the_list(1), :bill(3, -1)] {
     model.take_step(step)
   }
@@ -401,6 +420,26 @@ test "review agrees with the model about promises" (settings: Settings, steps: [
 
     model.expect_agreement()
     model.end_day()
+    model.expect_agreement()
+  }
+}
+
+type HoldStep = follow_the_list(Cents) | bill | pay_all | bounce(Pick) | send(Few) | release
+
+// Debts that come and go whole lift holds and bring them back, several times in one run.
+test "review agrees with the model about holds" (is_hold: [Bool; 4], steps: [HoldStep; 24]) {
+  var model = Model { settings: plain_settings(is_hold) }
+  model.take_step(:bill(1, 0))
+  for step in steps {
+    model.take_step(match step {
+      :follow_the_list(days) => :follow_the_list(days)
+      :bill => :bill(1, 0)
+      :pay_all => :pay(model.open().size.clamp(1, 9), none, :new_check)
+      :bounce(choice) => :bounce(choice)
+      :send(stage) => :send(stage)
+      :release => :release
+    })
+
     model.expect_agreement()
   }
 }

@@ -5,10 +5,15 @@ import ./policy { Days, Stages }
 
 // Where a notice that was sent in turn left the invoices that it listed.
 pub data Rung {
+  stage: Size,
   invoices: Set<Text>,
-  sent: List<Date>,  // When each stage's notice was sent, up to and including this one.
-  days_left: Days,   // What remains of its waiting period.
+  // When each stage's notice was sent, up to and including this one, or up to a hold that's due
+  // again.
+  sent: List<Date>,
+  days_left: Days,  // What remains of its waiting period.
 }
+
+pub fn Rung.is_hold_due_again(self) -> Bool { @sent.size <= @stage }
 
 pub fn Rung.lists_any(self, balances: [Balance]) -> Bool {
   balances.any(balance => @invoices.has(balance.invoice))
@@ -124,9 +129,10 @@ pub fn Progress.climb(edit self, balances: [Balance]) {
   }
 
   var sent = @position(balances).sent
-  days_left = @ladder[sent.size].wait_days
+  stage = sent.size
   sent.push(@today)
-  @rungs.push(Rung { invoices: Set.of(balances.map(balance => balance.invoice)), sent, days_left })
+  invoices = Set.of(balances.map(balance => balance.invoice))
+  @rungs.push(Rung { stage, invoices, sent, days_left: @ladder[stage].wait_days })
   for balance in balances { @rung_of[balance.invoice] = @rungs.size - 1 }
 }
 
@@ -139,9 +145,11 @@ pub fn Progress.restart_waits(edit self) {
   }
 }
 
-// If this notice had reached a hold, makes that the next stage again, with nothing to wait for.
+// If this notice had reached a hold, makes that the next stage again, with nothing to wait for. It
+// only goes back once, or a ladder with two holds would lose a stage at each release.
 pub fn Progress.return_to_hold(edit self, at: Size) {
   edit rung = @rungs[at]
+  if rung.is_hold_due_again() { return }
   hold = @ladder[..rung.sent.size].find_last_where(stage => stage.action is :hold) else return
   rung.sent.truncate(hold)
   rung.days_left = 0
