@@ -2,7 +2,7 @@
 // hands out money a cent at a time, and calls none of the library's code.
 import ./account { BrokenPromise, SentNotice }
 import ./events { Entry, Event }
-import ./followup
+import ./followup { Standing }
 import ./helpers { day }
 import ./money { Amount, Total }
 import ./policy { DisputeScope, Policy, Stage }
@@ -328,6 +328,10 @@ fn Settings.policy(self) -> Policy {
 fn Model.expect_agreement(self) {
   [standing] =
     followup.review(@settings.policy(), @history, day(@today)) else panic("there's one customer")
+  @expect_standing(standing)
+}
+
+fn Model.expect_standing(self, standing: Standing) {
   owed = @owed()
   expect standing.statement.balances.map(
     each => (each.invoice, each.payable.units, each.disputed.units)
@@ -442,4 +446,52 @@ test "review agrees with the model about holds" (is_hold: [Bool; 4], steps: [Hol
 
     model.expect_agreement()
   }
+}
+
+type Customer = ash | box | elm
+type Spelling = plain | capitals | spaced
+
+fn spelled(name: Str, spelling: Spelling) -> Text {
+  match spelling {
+    :plain => name
+    :capitals => name.upper_ascii()
+    :spaced => " {name} "
+  }
+}
+
+// The customers use the same invoice and check numbers, so an entry that reached the wrong account
+// would often be accepted there.
+test "review keeps customers apart, however their entries are mixed" (
+  settings: Settings,
+  steps: [(Customer, Spelling, Step); 24],
+  day_order: [Pick; 7],
+) {
+  var models = List.filled(Customer.all.size, Model { settings })
+  var history = List<Entry>()
+  first_bills = Customer.all.reversed().map(each => (each, Spelling.plain, Step.bill(5, 0)))
+  for (customer, spelling, step) in first_bills + steps {
+    edit model = models[Int(customer)]
+    model.take_step(step)
+    name = spelled(customer.name, spelling)
+    for entry in model.history[history.count(each => is_for(each, customer))..] {
+      history.push(Entry { ..entry, customer: name })
+    }
+  }
+
+  today = models.map(model => model.today).max() else 0
+  history.push(Entry { date: day(today + 1), customer: "ash", event: :payment(1, none, none) })
+  history.push(Entry { date: day(today + 1), customer: "fir", event: :released })
+
+  // The days are shuffled, and each keeps its own entries in order.
+  history.sort_by(entry => day_order[entry.date.day_number() % 7])
+  standings = followup.review(settings.policy(), history, day(today))
+  expect standings.map(standing => standing.customer) == ["ash", "box", "elm"]
+  for at, edit model in models {
+    while model.today < today { model.end_day() }
+    model.expect_standing(standings[at])
+  }
+}
+
+fn is_for(entry: Entry, customer: Customer) -> Bool {
+  entry.customer.trim().lower_ascii() == customer.name
 }
