@@ -4,6 +4,7 @@ import time { Date }
 import unicode
 import ./account { Notice }
 import ./aging
+import ./demand { Demand }
 import ./followup { Standing }
 import ./money { Money }
 import ./policy { Action, Policy }
@@ -43,15 +44,29 @@ fn section(title: Str, body: Str) -> Text {
 // Names come from the history, so one could hold a line break or a terminal's escape.
 fn line(words: Str) -> Text { printf.replace_control_chars(words) + "\n" }
 
-fn notice_text(policy: Policy, standing: Standing, notice: Notice, today: Date) -> Text {
+// A heading, a row for each balance, and the total. An amount is the last cell of its row.
+fn demand_rows(demand: Demand, today: Date) -> List<List<Text>> {
+  claim result.size == demand.balances.size + 2
+  claim every row in result { row.size == 4 }
+  claim every at, balance in demand.balances {
+    result[at + 1][0] == balance.invoice and result[at + 1][3] == dollars(balance.payable)
+  }
+
+  // The total is for just those rows.
+  claim result[result.size - 1][3] == dollars(demand.balances.sum(balance => balance.payable))
+
   var rows: List<List<Text>> = [["Invoice", "Due", "Days late", "Balance"]]
-  for balance in notice.demand.balances {
+  for balance in demand.balances {
     days_late = balance.days_overdue(today)
     rows.push([balance.invoice, "{balance.due}", "{days_late}", dollars(balance.payable)])
   }
 
-  rows.push(["Total", "", "", dollars(notice.demand.total)])
+  rows.push(["Total", "", "", dollars(demand.total)])
+  rows
+}
 
+fn notice_text(policy: Policy, standing: Standing, notice: Notice, today: Date) -> Text {
+  rows = demand_rows(notice.demand, today)
   var block = line("{standing.customer}: {policy.ladder[notice.stage].name}")
   for row in unicode.format_table(rows, [:left, :left, :right, :right]).lines() {
     block += "  {row}\n"
