@@ -1,7 +1,7 @@
 // What one customer was billed and has paid, and the balances that follow from that.
 import time { Date }
 import ./money { Amount, Money, Total }
-import ./placement { Invoice, Placement, payable_before }
+import ./placement { Invoice, Placement, nothing_bounced, one_more_bounced, payable_before }
 import ./purse { Share }
 
 pub data Payment {
@@ -58,7 +58,13 @@ pub type Ledger {
 }
   // Each payment is counted once, unless it bounced.
   claim @placement.total() == @payments.sum(payment => payment.value())
+  // And each one's own money is all there, so a bounce leaves none behind and takes no other's.
+  claim every at: Size { @placement.from(at) == value_at(@payments, at) }
   claim @placement.is_settled()
+
+spec fn value_at(payments: [Payment], at: Int) -> Money {
+  if 0 <= at < payments.size { payments[at].value() } else { 0 }
+}
 
 pub fn Ledger.new() -> Ledger { Ledger {} }
 
@@ -96,10 +102,15 @@ pub fn Ledger.bounce(edit self, check: Str) {
   if latest.has_bounced { fail Refusal.already_bounced(check) }
   received = latest.date
   var amount: Total = 0
+  proof nothing_bounced(@placement, @payments)
   for at in 0..@payments.size {
+    invariant amount == @placement.bounced(@payments)
+
     if @payments[at].check == check and @payments[at].date == received {
+      spec before = @payments
       amount += @payments[at].value()
       @payments[at].has_bounced = true
+      proof one_more_bounced(@placement, before, @payments, at)
     }
   }
 

@@ -1,4 +1,6 @@
 // Which of a customer's invoices each part of their money is on.
+part proofs/placement
+
 import time { Date }
 import ./ledger { Payment }
 import ./money { Amount, Money, Total }
@@ -21,6 +23,8 @@ fn Invoice.unpaid_undisputed(self) -> Total { @amount - @named.total - @unpaid_i
 
 // What spare money could still pay on it.
 pub fn Invoice.payable(self) -> Total { @unpaid_undisputed() - @kept.total }
+
+pub spec fn Invoice.from(self, payment: Int) -> Money { @named.from(payment) + @kept.from(payment) }
 
 // Frees the kept money that the undisputed part no longer needs, the latest first.
 fn Invoice.free_unneeded(edit self) -> Purse { @kept.take_beyond(@unpaid_undisputed()) }
@@ -66,6 +70,28 @@ pub spec fn Placement.total(self) -> Money {
   @invoices.sum(invoice => invoice.named.total + invoice.kept.total) + @spare.total
 }
 
+// How much of one payment's money is here, on any invoice or spare.
+pub spec fn Placement.from(self, payment: Int) -> Money {
+  @invoices.sum(invoice => invoice.from(payment)) + @spare.from(payment)
+}
+
+pub spec fn has_bounced(payments: [Payment], payment: Int) -> Bool {
+  0 <= payment < payments.size and payments[payment].has_bounced
+}
+
+spec fn bounced_in(purse: Purse, payments: [Payment]) -> Money {
+  purse.shares.sum(share => if has_bounced(payments, share.payment) { share.amount } else { 0 })
+}
+
+spec fn Invoice.bounced(self, payments: [Payment]) -> Money {
+  bounced_in(@named, payments) + bounced_in(@kept, payments)
+}
+
+// How much of the money here is from payments that have bounced.
+pub spec fn Placement.bounced(self, payments: [Payment]) -> Money {
+  @invoices.sum(invoice => invoice.bounced(payments)) + bounced_in(@spare, payments)
+}
+
 // Whether these are the same invoices, with the same disputes, and none has more to pay.
 pub spec fn only_pays(before: [Invoice], after: [Invoice]) -> Bool {
   after.size == before.size and every at, invoice in before {
@@ -83,6 +109,7 @@ pub fn Placement.find(self, number: Str) -> Size? {
 
 pub fn Placement.bill(edit self, number: Str, amount: Amount, due: Date) {
   claim @total() == (old self).total()
+  claim every payment: Size { @from(payment) == (old self).from(payment) }
 
   at = @invoices.partition_point(invoice => invoice.due <= due)
   @uncover_from(at)
@@ -92,37 +119,63 @@ pub fn Placement.bill(edit self, number: Str, amount: Amount, due: Date) {
 // Adds money for the invoice at this position, or for none.
 pub fn Placement.receive(edit self, share: Share, invoice: Size?, payments: [Payment]) {
   claim @total() == (old self).total() + share.amount
+  claim every payment: Size {
+    @from(payment) == (old self).from(payment) + share.from(payment)
+  }
 
   if invoice is some(at) { @place(@pay(at, share), payments) } else { @spare.add(share) }
 }
 
-// Takes back this much money, which is all that's left here of the payments that have bounced.
+// Takes back the money of the payments that have bounced. Knowing how much that is saves going
+// through all the old invoices.
 pub fn Placement.take_back(edit self, amount: Total, payments: [Payment]) {
-  claim @total() == (old self).total() - amount
+  proved require amount == @bounced(payments)
 
-  var left: Total = amount - @spare.take_from(payment => payments[payment].has_bounced).total
+  claim @total() == (old self).total() - amount
+  claim every payment: Size {
+    @from(payment) == if has_bounced(payments, payment) { 0 } else { (old self).from(payment) }
+  }
+
+  var left: Total = amount - take_bounced(edit @spare, payments)
   var short = Set<Text>()
   for at in reverse 0..@invoices.size {
     invariant @total() - left == (old self).total() - amount
+    invariant left == @bounced(payments) and bounced_in(@spare, payments) == 0
+    invariant every later in at..@invoices.size { @invoices[later].bounced(payments) == 0 }
+    invariant every payment: Size {
+      has_bounced(payments, payment) or @from(payment) == (old self).from(payment)
+    }
 
     if left == 0 { break }
     @uncover_from(at)
     edit invoice = @invoices[at]
-    named = invoice.named.take_from(payment => payments[payment].has_bounced)
-    kept = invoice.kept.take_from(payment => payments[payment].has_bounced)
-    left -= named.total + kept.total
-    if named.total > 0 { _ = short.add(invoice.number) }
+    named = take_bounced(edit invoice.named, payments)
+    left -= named + take_bounced(edit invoice.kept, payments)
+    if named > 0 { _ = short.add(invoice.number) }
   }
 
-  if left > 0 { panic("all of a payment's money is somewhere") }
+  prove left == 0
+  proof nothing_bounced(self, payments)
   @reopened.add_all(short)
 
   // An invoice that lost its own money gets back what other payments had left over from it.
   @place(@spare.take_from(payment => payments[payment].names_any(short)), payments)
 }
 
+// Returns how much it took.
+fn take_bounced(edit purse: Purse, payments: [Payment]) -> Total {
+  claim result == bounced_in(old purse, payments) and bounced_in(purse, payments) == 0
+  claim purse.total == old purse.total - result
+  claim every payment: Size {
+    has_bounced(payments, payment) or purse.from(payment) == (old purse).from(payment)
+  }
+
+  purse.take_from(payment => payments[payment].has_bounced).total
+}
+
 pub fn Placement.dispute(edit self, at: Size, amount: Amount, payments: [Payment]) {
   claim @total() == (old self).total()
+  claim every payment: Size { @from(payment) == (old self).from(payment) }
   claim @invoices.size == old @invoices.size and @invoices[at].number == (old @invoices)[at].number
   claim @invoices[at].disputed == (old @invoices)[at].disputed + amount
 
@@ -140,6 +193,7 @@ pub fn Placement.resolve(edit self, at: Size) {
 // A notice only lists invoices with something to pay, so none of these is covered.
 pub fn Placement.mark_listed(edit self, numbers: Set<Text>) {
   claim @total() == (old self).total()
+  claim every payment: Size { @from(payment) == (old self).from(payment) }
 
   for at in @covered..@invoices.size {
     if numbers.has(@invoices[at].number) { @invoices[at].is_listed = true }
@@ -150,10 +204,12 @@ pub fn Placement.mark_listed(edit self, numbers: Set<Text>) {
 pub fn Placement.settle(edit self) {
   claim @is_settled()
   claim @total() == (old self).total() and only_pays(old @invoices, @invoices)
+  claim every payment: Size { @from(payment) == (old self).from(payment) }
 
   while @covered_total > @spare.total { @uncover_from(@covered - 1) }
   while @covered < @invoices.size {
     invariant @covered_total <= @spare.total
+    invariant every payment: Size { @from(payment) == (old self).from(payment) }
     invariant @total() == (old self).total() and only_pays(old @invoices, @invoices)
 
     edit invoice = @invoices[@covered]
@@ -181,6 +237,9 @@ fn Placement.uncover_from(edit self, at: Size) {
 fn Placement.pay(edit self, at: Size, share: Share) -> Purse {
   claim @total() + result.total == (old self).total() + share.amount
   claim only_pays(old @invoices, @invoices)
+  claim every payment: Size {
+    @from(payment) + result.from(payment) == (old self).from(payment) + share.from(payment)
+  }
 
   @uncover_from(at)
   edit invoice = @invoices[at]
@@ -193,17 +252,30 @@ fn Placement.pay(edit self, at: Size, share: Share) -> Purse {
 // more.
 fn Placement.place(edit self, take freed: Purse, payments: [Payment]) {
   claim @total() == (old self).total() + freed.total and only_pays(old @invoices, @invoices)
+  claim every payment: Size {
+    @from(payment) == (old self).from(payment) + freed.from(payment)
+  }
 
   spec total = @total() + freed.total
+  spec at_first = freed
   var pending = freed
   while pending.total > 0 {
     invariant @total() + pending.total == total and only_pays(old @invoices, @invoices)
+    invariant every payment: Size {
+      @from(payment) + pending.from(payment) == (old self).from(payment) + at_first.from(payment)
+    }
 
     returning = pending.take_from(payment => payments[payment].names_any(@reopened))
     @spare.add_all(replace(edit pending, Purse.new()))
     for done, share in returning.shares {
       invariant @total() + pending.total + returning.shares[done..].sum(each => each.amount)
         == total
+      invariant every payment: Size {
+        @from(payment)
+            + pending.from(payment)
+            + returning.shares[done..].sum(each => each.from(payment))
+          == (old self).from(payment) + at_first.from(payment)
+      }
 
       at = @invoices.find_last_where(invoice => invoice.number == payments[share.payment].invoice)
         else panic("a payment's invoice is kept")

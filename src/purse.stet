@@ -1,5 +1,5 @@
 // Money that remembers which payment each part of it came from.
-import ./money { Amount, Total }
+import ./money { Amount, Money, Total }
 
 // A payment is a position in its ledger's list, so an older one has a lower number.
 pub data Share { payment: Size, amount: Amount }
@@ -12,8 +12,18 @@ pub type Purse {
 
 pub fn Purse.new() -> Purse { Purse {} }
 
+// How much of this money came from one payment.
+pub spec fn Share.from(self, payment: Int) -> Money {
+  if @payment == payment { @amount } else { 0 }
+}
+
+pub spec fn Purse.from(self, payment: Int) -> Money { @shares.sum(share => share.from(payment)) }
+
 pub fn Purse.add(edit self, share: Share) {
   claim @total == old @total + share.amount
+  claim every payment: Size {
+    @from(payment) == (old self).from(payment) + share.from(payment)
+  }
 
   @total += share.amount
   at = @shares.partition_point(each => each.payment < share.payment)
@@ -26,6 +36,9 @@ pub fn Purse.add(edit self, share: Share) {
 
 pub fn Purse.add_all(edit self, take other: Purse) {
   claim @total == old @total + other.total
+  claim every payment: Size {
+    @from(payment) == (old self).from(payment) + other.from(payment)
+  }
 
   if @total == 0 {
     self = other
@@ -34,6 +47,10 @@ pub fn Purse.add_all(edit self, take other: Purse) {
 
   for at, share in other.shares {
     invariant @total == old @total + other.shares[..at].sum(each => each.amount)
+    invariant every payment: Size {
+      @from(payment)
+        == (old self).from(payment) + other.shares[..at].sum(each => each.from(payment))
+    }
 
     @add(share)
   }
@@ -42,10 +59,17 @@ pub fn Purse.add_all(edit self, take other: Purse) {
 // Leaves the oldest money, up to the limit, and takes out the rest.
 pub fn Purse.take_beyond(edit self, limit: Total) -> Purse {
   claim @total == min(old @total, limit) and result.total == old @total - @total
+  claim every payment: Size {
+    @from(payment) + result.from(payment) == (old self).from(payment)
+  }
 
   if limit == 0 { return replace(edit self, Purse {}) }
   var taken = Purse {}
   while @total > limit {
+    invariant every payment: Size {
+      @from(payment) + taken.from(payment) == (old self).from(payment)
+    }
+
     latest = @shares.pop() else panic("a purse with money has a share")
     amount = min(latest.amount, @total - limit)
     if amount < latest.amount {
@@ -64,6 +88,14 @@ pub fn Purse.take_beyond(edit self, limit: Total) -> Purse {
 // Takes out all the money from the chosen payments.
 pub fn Purse.take_from(edit self, is_chosen: pure fn(Size) -> Bool) -> Purse {
   claim result.total == old @total - @total
+  claim result.total
+    == (old @shares).sum(share => if is_chosen(share.payment) { share.amount } else { 0 })
+  claim every payment: Size {
+    @from(payment) + result.from(payment) == (old self).from(payment)
+  }
+
+  claim every share in @shares { not is_chosen(share.payment) }
+  claim every share in result.shares { is_chosen(share.payment) }
 
   shares = @shares.filter(share => is_chosen(share.payment))
   if shares.is_empty() { return Purse {} }
