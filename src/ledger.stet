@@ -1,7 +1,7 @@
 // What one customer was billed and has paid, and the balances that follow from that.
 import time { Date }
 import ./money { Amount, Money, Total }
-import ./placement { Invoice, Placement, nothing_bounced, one_more_bounced, payable_before }
+import ./placement { Invoice, Placement, Terms, payable_before }
 import ./purse { Share }
 
 pub data Payment {
@@ -61,6 +61,13 @@ pub type Ledger {
   // And each one's own money is all there, so a bounce leaves none behind and takes no other's.
   claim every at: Size { @placement.from(at) == value_at(@payments, at) }
   claim @placement.is_settled()
+  claim every number: Text { @numbers.has(number) == (@terms(number) is not none) }
+  claim every pub method except [bill, dispute, resolve] {
+    every number: Text { @terms(number) == (old self).terms(number) }
+  }
+  claim every pub method except [mark_listed] {
+    every number: Text { @is_listed(number) == (old self).is_listed(number) }
+  }
 
 spec fn value_at(payments: [Payment], at: Int) -> Money {
   if 0 <= at < payments.size { payments[at].value() } else { 0 }
@@ -68,7 +75,22 @@ spec fn value_at(payments: [Payment], at: Int) -> Money {
 
 pub fn Ledger.new() -> Ledger { Ledger {} }
 
+// This is none if there's no such invoice.
+pub spec fn Ledger.terms(self, number: Text) -> Terms? {
+  placement.terms_in(@placement.invoices, number)
+}
+
+pub spec fn Ledger.is_listed(self, number: Text) -> Bool {
+  any invoice in @placement.invoices { invoice.number == number and invoice.is_listed }
+}
+
 pub fn Ledger.bill(edit self, number: Str, amount: Amount, due: Date) {
+  claim if succeeds { (old self).terms(number) is none }
+  claim every each: Text {
+    @terms(each)
+      == if succeeds and each == number { Terms { due, amount } } else { (old self).terms(each) }
+  }
+
   if @numbers.has(number) { fail Refusal.duplicate_invoice(number) }
   @turnover = @turnover_with(amount)
   _ = @numbers.add(number)
@@ -102,7 +124,7 @@ pub fn Ledger.bounce(edit self, check: Str) {
   if latest.has_bounced { fail Refusal.already_bounced(check) }
   received = latest.date
   var amount: Total = 0
-  proof nothing_bounced(@placement, @payments)
+  proof placement.nothing_bounced(@placement, @payments)
   for at in 0..@payments.size {
     invariant amount == @placement.bounced(@payments)
 
@@ -110,7 +132,7 @@ pub fn Ledger.bounce(edit self, check: Str) {
       spec before = @payments
       amount += @payments[at].value()
       @payments[at].has_bounced = true
-      proof one_more_bounced(@placement, before, @payments, at)
+      proof placement.one_more_bounced(@placement, before, @payments, at)
     }
   }
 
@@ -120,13 +142,16 @@ pub fn Ledger.bounce(edit self, check: Str) {
 
 // Adds to what's already in dispute on the invoice. With no amount, all of it is disputed.
 pub fn Ledger.dispute(edit self, number: Str, amount: Amount?) {
-  claim if succeeds {
-    any at, invoice in @placement.invoices {
-      invoice.number == number
-        and invoice.disputed
-          == (old @placement.invoices)[at].disputed + (amount else invoice.amount)
-    }
+  claim every each: Text {
+    @terms(each)
+      == if succeeds and each == number and (old self).terms(each) is some(terms) {
+        Terms { ..terms, disputed: terms.disputed + (amount else terms.amount) }
+      } else {
+        (old self).terms(each)
+      }
   }
+
+  claim if succeeds { @terms(number) is not none }
 
   position = @position_of(number)
   disputed = amount else @placement.invoices[position].amount
@@ -137,15 +162,22 @@ pub fn Ledger.dispute(edit self, number: Str, amount: Amount?) {
 
 // Closes all of the invoice's disputes.
 pub fn Ledger.resolve(edit self, number: Str) {
+  claim every each: Text {
+    @terms(each)
+      == if succeeds and each == number and (old self).terms(each) is some(terms) {
+        Terms { ..terms, disputed: 0 }
+      } else {
+        (old self).terms(each)
+      }
+  }
+
   // It never raises what's asked for on another invoice that a notice has listed.
   spec before = (old self).statement().balances
 
   claim every balance in @statement().balances {
     balance.invoice == number
       or balance.payable == 0
-      or any invoice in old @placement.invoices {
-        invoice.number == balance.invoice and not invoice.is_listed
-      }
+      or not (old self).is_listed(balance.invoice)
       or any earlier in before {
         earlier.invoice == balance.invoice and earlier.payable >= balance.payable
       }
@@ -159,6 +191,15 @@ pub fn Ledger.resolve(edit self, number: Str) {
 
 // Records that a notice in turn has listed these balances, so that the money on them stays there.
 pub fn Ledger.mark_listed(edit self, balances: [Balance]) {
+  proved require every balance in balances {
+    balance.payable > 0 and @statement().balances.has(balance)
+  }
+
+  claim every each: Text {
+    @is_listed(each)
+      == ((old self).is_listed(each) or balances.any(balance => balance.invoice == each))
+  }
+
   @placement.mark_listed(Set.of(balances.map(balance => balance.invoice)))
   @placement.settle()
 }
@@ -180,6 +221,14 @@ pub spec fn is_fair(balance: Balance, invoice: Invoice) -> Bool {
         <= invoice.amount)
 }
 
+// Whether the balance asks for nothing that's disputed, and shows the dispute until it's paid.
+pub spec fn keeps_to(balance: Balance, terms: Terms) -> Bool {
+  balance.due == terms.due
+    and balance.payable + balance.disputed <= terms.amount
+    and (balance.disputed == terms.disputed
+      or (balance.payable == 0 and 0 < balance.disputed < terms.disputed))
+}
+
 // Spare money pays the earliest due first. It never pays a disputed amount, since the customer's
 // other debts would then be demanded in its place.
 pub fn Ledger.statement(self) -> Statement {
@@ -193,6 +242,22 @@ pub fn Ledger.statement(self) -> Statement {
 
   claim every balance in result.balances {
     any invoice in @placement.invoices { is_fair(balance, invoice) }
+  }
+
+  claim every balance in result.balances {
+    @terms(balance.invoice) is some(terms) and keeps_to(balance, terms)
+  }
+
+  // Spare money pays all of a covered invoice.
+  claim every balance in result.balances {
+    every at in 0..@placement.covered {
+      balance.payable == 0 or balance.invoice != @placement.invoices[at].number
+    }
+  }
+
+  // No invoice is on it twice.
+  claim every at, balance in result.balances {
+    every earlier in 0..at { result.balances[earlier].invoice != balance.invoice }
   }
 
   // A listed invoice's balance doesn't depend on spare money, which other invoices could draw away.

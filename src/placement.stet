@@ -43,9 +43,10 @@ pub type Placement {
 
   // How many invoices `settle` has found to be covered, and how much spare money they take. With
   // these, an entry about a recent invoice needn't go through all the old ones.
-  covered: Size = 0,
-  covered_total: Total = 0,
+  pub readonly covered: Size = 0,
+  pub readonly covered_total: Total = 0,
 }
+  claim are_distinct(@invoices)
   claim every invoice in @invoices { invoice.named.total <= invoice.amount }
   claim every invoice in @invoices { invoice.kept.total <= invoice.unpaid_undisputed() }
   claim @covered <= @invoices.size and @covered_total == payable_before(@invoices, @covered)
@@ -57,14 +58,17 @@ pub spec fn payable_before(invoices: [Invoice], at: Int) -> Money {
   invoices[..at].sum(invoice => invoice.payable())
 }
 
-// Whether the spare money runs out before it reaches a listed invoice with something to pay.
+// Whether the spare money pays the covered invoices, and runs out before it reaches a listed one
+// with something to pay.
 pub spec fn Placement.is_settled(self) -> Bool {
-  every at, invoice in @invoices {
+  @covered_total <= @spare.total and every at, invoice in @invoices {
     not invoice.is_listed or invoice.payable() == 0 or @spare.total <= payable_before(@invoices, at)
   }
 }
 
 pub fn Placement.new() -> Placement { Placement {} }
+
+pub spec fn Placement.billed(self) -> Money { @invoices.sum(invoice => invoice.amount) }
 
 pub spec fn Placement.total(self) -> Money {
   @invoices.sum(invoice => invoice.named.total + invoice.kept.total) + @spare.total
@@ -92,13 +96,39 @@ pub spec fn Placement.bounced(self, payments: [Payment]) -> Money {
   @invoices.sum(invoice => invoice.bounced(payments)) + bounced_in(@spare, payments)
 }
 
-// Whether these are the same invoices, with the same disputes, and none has more to pay.
-pub spec fn only_pays(before: [Invoice], after: [Invoice]) -> Bool {
+// What an invoice is for, and how much of it is in dispute.
+pub spec data Terms { due: Date, amount: Money, disputed: Money = 0 }
+
+pub spec fn Invoice.terms(self) -> Terms {
+  Terms { due: @due, amount: @amount, disputed: @disputed }
+}
+
+// Whether these are the same invoices, on the same terms.
+pub spec fn only_moves_money(before: [Invoice], after: [Invoice]) -> Bool {
   after.size == before.size and every at, invoice in before {
     after[at].number == invoice.number
-      and after[at].disputed == invoice.disputed
+      and after[at].terms() == invoice.terms()
       and after[at].is_listed == invoice.is_listed
-      and after[at].payable() <= invoice.payable()
+  }
+}
+
+// Whether these are the same invoices, on the same terms, and none has more to pay.
+pub spec fn only_pays(before: [Invoice], after: [Invoice]) -> Bool {
+  only_moves_money(before, after)
+    and every at, invoice in before { after[at].payable() <= invoice.payable() }
+}
+
+pub spec fn terms_in(invoices: [Invoice], number: Text) -> Terms? {
+  if invoices.find_last_where(invoice => invoice.number == number) is some(at) {
+    invoices[at].terms()
+  } else {
+    none
+  }
+}
+
+pub spec fn are_distinct(invoices: [Invoice]) -> Bool {
+  every at, invoice in invoices {
+    every earlier in 0..at { invoices[earlier].number != invoice.number }
   }
 }
 
@@ -108,6 +138,14 @@ pub fn Placement.find(self, number: Str) -> Size? {
 }
 
 pub fn Placement.bill(edit self, number: Str, amount: Amount, due: Date) {
+  proved require terms_in(@invoices, number) is none
+
+  claim every each: Text {
+    terms_in(@invoices, each)
+      == if each == number { Terms { due, amount } } else { terms_in(old @invoices, each) }
+  }
+
+  claim @billed() == (old self).billed() + amount
   claim @total() == (old self).total()
   claim every payment: Size { @from(payment) == (old self).from(payment) }
 
@@ -118,7 +156,7 @@ pub fn Placement.bill(edit self, number: Str, amount: Amount, due: Date) {
 
 // Adds money for the invoice at this position, or for none.
 pub fn Placement.receive(edit self, share: Share, invoice: Size?, payments: [Payment]) {
-  claim @total() == (old self).total() + share.amount
+  claim @total() == (old self).total() + share.amount and only_pays(old @invoices, @invoices)
   claim every payment: Size {
     @from(payment) == (old self).from(payment) + share.from(payment)
   }
@@ -131,7 +169,7 @@ pub fn Placement.receive(edit self, share: Share, invoice: Size?, payments: [Pay
 pub fn Placement.take_back(edit self, amount: Total, payments: [Payment]) {
   proved require amount == @bounced(payments)
 
-  claim @total() == (old self).total() - amount
+  claim @total() == (old self).total() - amount and only_moves_money(old @invoices, @invoices)
   claim every payment: Size {
     @from(payment) == if has_bounced(payments, payment) { 0 } else { (old self).from(payment) }
   }
@@ -140,6 +178,7 @@ pub fn Placement.take_back(edit self, amount: Total, payments: [Payment]) {
   var short = Set<Text>()
   for at in reverse 0..@invoices.size {
     invariant @total() - left == (old self).total() - amount
+    invariant only_moves_money(old @invoices, @invoices)
     invariant left == @bounced(payments) and bounced_in(@spare, payments) == 0
     invariant every later in at..@invoices.size { @invoices[later].bounced(payments) == 0 }
     invariant every payment: Size {
@@ -176,8 +215,14 @@ fn take_bounced(edit purse: Purse, payments: [Payment]) -> Total {
 pub fn Placement.dispute(edit self, at: Size, amount: Amount, payments: [Payment]) {
   claim @total() == (old self).total()
   claim every payment: Size { @from(payment) == (old self).from(payment) }
-  claim @invoices.size == old @invoices.size and @invoices[at].number == (old @invoices)[at].number
-  claim @invoices[at].disputed == (old @invoices)[at].disputed + amount
+  claim @invoices.size == old @invoices.size
+  claim every each, before in old @invoices {
+    added = if each == at { amount } else { 0 }
+    @invoices[each].number == before.number
+      and @invoices[each].terms() == Terms { ..before.terms(), disputed: before.disputed + added }
+      and @invoices[each].is_listed == before.is_listed
+      and @invoices[each].payable() <= before.payable()
+  }
 
   @uncover_from(at)
   edit invoice = @invoices[at]
@@ -192,6 +237,13 @@ pub fn Placement.resolve(edit self, at: Size) {
 
 // A notice only lists invoices with something to pay, so none of these is covered.
 pub fn Placement.mark_listed(edit self, numbers: Set<Text>) {
+  proved require every at in 0..@covered { not numbers.has(@invoices[at].number) }
+
+  claim @invoices.size == old @invoices.size
+  claim every at, before in old @invoices {
+    @invoices[at] == Invoice { ..before, is_listed: before.is_listed or numbers.has(before.number) }
+  }
+
   claim @total() == (old self).total()
   claim every payment: Size { @from(payment) == (old self).from(payment) }
 
