@@ -2,7 +2,7 @@
 import time { Date }
 import ./demand { Demand, is_chased }
 import ./events { Event }
-import ./ledger { Balance, Ledger, Payment, is_fair }
+import ./ledger { Balance, Ledger, Payment, asks_no_more, is_fair }
 import ./money { Amount, Total }
 import ./policy { Days, Policy }
 import ./progress { Progress, Rung }
@@ -50,6 +50,8 @@ pub type Account {
   hold_rung: Size = 0,       // The notice that last put the customer on hold.
 }
   claim @progress.ladder == @policy.ladder
+  // An invoice keeps its money just if a notice in turn has listed it.
+  claim every invoice: Text { @ledger.is_listed(invoice) == @progress.rung_of.has(invoice) }
 
 pub fn Account.new(policy: Policy, opened: Date) -> Account {
   Account { policy, progress: Progress.new(policy.ladder, opened) }
@@ -135,6 +137,13 @@ pub fn Account.record(edit self, event: Event) {
     every balance in notice.demand.balances {
       @progress.next_stage(balance.invoice) == notice.stage + 1
     }
+  }
+
+  // An invoice that we've chased only grows by a bounce, or by the end of its own dispute.
+  claim every invoice, _ in old @progress.rung_of {
+    event is :bounce(_)
+      or (event is :resolved(number) and number == invoice)
+      or asks_no_more((old @ledger).statement(), @ledger.statement(), invoice)
   }
 
   // A promise pauses from today through its date and days of grace, up to the policy's limit. It

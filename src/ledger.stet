@@ -68,6 +68,9 @@ pub type Ledger {
   claim every pub method except [mark_listed] {
     every number: Text { @is_listed(number) == (old self).is_listed(number) }
   }
+  claim every pub method except [bounce, resolve] {
+    every number: Text { not grows(old self, self, number) }
+  }
 
 spec fn value_at(payments: [Payment], at: Int) -> Money {
   if 0 <= at < payments.size { payments[at].value() } else { 0 }
@@ -82,6 +85,29 @@ pub spec fn Ledger.terms(self, number: Text) -> Terms? {
 
 pub spec fn Ledger.is_listed(self, number: Text) -> Bool {
   any invoice in @placement.invoices { invoice.number == number and invoice.is_listed }
+}
+
+// What's left to pay on an invoice, before spare money.
+pub spec fn Ledger.unpaid(self, number: Text) -> Money {
+  if @placement.invoices.last_where(invoice => invoice.number == number) is some(invoice) {
+    invoice.payable()
+  } else {
+    0
+  }
+}
+
+// Whether a listed invoice has more to pay than it had.
+pub spec fn grows(before: Ledger, after: Ledger, number: Text) -> Bool {
+  before.is_listed(number) and after.unpaid(number) > before.unpaid(number)
+}
+
+// Whether the later statement asks for no more on this invoice.
+pub spec fn asks_no_more(before: Statement, after: Statement, number: Text) -> Bool {
+  every balance in after.balances {
+    balance.invoice != number or balance.payable == 0 or any earlier in before.balances {
+      earlier.invoice == number and earlier.payable >= balance.payable
+    }
+  }
 }
 
 pub fn Ledger.bill(edit self, number: Str, amount: Amount, due: Date) {
@@ -171,17 +197,7 @@ pub fn Ledger.resolve(edit self, number: Str) {
       }
   }
 
-  // It never raises what's asked for on another invoice that a notice has listed.
-  spec before = (old self).statement().balances
-
-  claim every balance in @statement().balances {
-    balance.invoice == number
-      or balance.payable == 0
-      or not (old self).is_listed(balance.invoice)
-      or any earlier in before {
-        earlier.invoice == balance.invoice and earlier.payable >= balance.payable
-      }
-  }
+  claim every each: Text { each == number or not grows(old self, self, each) }
 
   position = @position_of(number)
   if @placement.invoices[position].disputed == 0 { fail Refusal.not_disputed(number) }
@@ -261,9 +277,10 @@ pub fn Ledger.statement(self) -> Statement {
   }
 
   // A listed invoice's balance doesn't depend on spare money, which other invoices could draw away.
-  claim every invoice in @placement.invoices {
-    not invoice.is_listed or invoice.payable() == 0 or any balance in result.balances {
-      balance.invoice == invoice.number and balance.payable == invoice.payable()
+  claim every balance in result.balances { balance.payable <= @unpaid(balance.invoice) }
+  claim every number: Text {
+    not @is_listed(number) or @unpaid(number) == 0 or any balance in result.balances {
+      balance.invoice == number and balance.payable == @unpaid(number)
     }
   }
 

@@ -146,6 +146,7 @@ pub fn Placement.bill(edit self, number: Str, amount: Amount, due: Date) {
   }
 
   claim @billed() == (old self).billed() + amount
+  claim every invoice in old @invoices { @invoices.has(invoice) }
   claim @total() == (old self).total()
   claim every payment: Size { @from(payment) == (old self).from(payment) }
 

@@ -116,8 +116,17 @@ pub fn Progress.climb(edit self, balances: [Balance]) {
   proved require @position(balances).sent.size < @ladder.size
   proved require @position(balances).days_left == 0
 
-  claim @rungs.size == old @rungs.size + 1 and @rungs[..@rungs.size - 1] == old @rungs
+  claim @rungs.size == old @rungs.size + 1 and identical(@rungs[..@rungs.size - 1], old @rungs)
   claim @rungs[@rungs.size - 1].sent == (old self).position(balances).sent + [@today]
+
+  claim every invoice: Text {
+    @rung_of.get(invoice)
+      == if balances.any(balance => balance.invoice == invoice) {
+        @rungs.size - 1
+      } else {
+        (old @rung_of).get(invoice)
+      }
+  }
 
   claim every invoice: Text {
     @next_stage(invoice)
@@ -133,7 +142,18 @@ pub fn Progress.climb(edit self, balances: [Balance]) {
   sent.push(@today)
   invoices = Set.of(balances.map(balance => balance.invoice))
   @rungs.push(Rung { stage, invoices, sent, days_left: @ladder[stage].wait_days })
-  for balance in balances { @rung_of[balance.invoice] = @rungs.size - 1 }
+  for done, balance in balances {
+    invariant every invoice: Text {
+      @rung_of.get(invoice)
+        == if balances[..done].any(each => each.invoice == invoice) {
+          @rungs.size - 1
+        } else {
+          (old @rung_of).get(invoice)
+        }
+    }
+
+    @rung_of[balance.invoice] = @rungs.size - 1
+  }
 }
 
 pub fn Progress.restart_waits(edit self) {
