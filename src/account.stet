@@ -2,10 +2,12 @@
 import time { Date }
 import ./demand { Demand, is_chased }
 import ./events { Event }
+import ./facts
 import ./ledger { Balance, Ledger, Payment, asks_no_more, is_fair }
 import ./money { Amount, Total }
 import ./policy { Days, Policy }
 import ./progress { Progress, Rung }
+import ./rules
 
 // A stage is a position in the policy's ladder, from 0.
 pub data Notice { stage: Size, demand: Demand }
@@ -65,7 +67,7 @@ pub fn Account.advance(edit self, to: Date) {
   // Time alone moves nobody to another stage, and paused days don't count toward the wait.
   spec days = to.day_number() - (old self).today().day_number()
 
-  claim @today() == to and @policy == old @policy
+  claim @today() == to and @policy == old @policy and identical(@ledger, old @ledger)
   claim @progress.paused_days == max(old @progress.paused_days - days, 0)
   claim @progress.rung_of == old @progress.rung_of
   claim @progress.rungs.size == old @progress.rungs.size
@@ -108,14 +110,18 @@ spec fn only_goes_back(policy: Policy, before: [Rung], after: [Rung]) -> Bool {
   }
 }
 
-spec fn pause_for(policy: Policy, made: Date, by: Date) -> Int {
-  resumes = by.day_number() + policy.promise_grace_days + 1
-  min(resumes - made.day_number(), policy.max_promise_days else resumes - made.day_number())
-}
-
 // Records something that happened today.
 pub fn Account.record(edit self, event: Event) {
   claim @today() == (old self).today() and @policy == old @policy
+
+  // Each entry reaches the ledger, and no other changes what it has recorded.
+  claim if succeeds {
+    @ledger.placement.billed() == (old @ledger).placement.billed() + facts.billed_by(event)
+      and @ledger.payments == facts.payments_after(old @ledger.payments, @today(), event)
+      and every invoice: Text {
+        @ledger.terms(invoice) == facts.terms_after((old @ledger).terms(invoice), event, invoice)
+      }
+  }
 
   // A stage is only reached by sending its notice.
   claim every rung in @progress.rungs {
@@ -151,8 +157,10 @@ pub fn Account.record(edit self, event: Event) {
   claim if succeeds and event is :promise(_, by) {
     @progress.rungs == old @progress.rungs
       and @progress.rung_of == old @progress.rung_of
-      and @progress.paused_days == pause_for(@policy, @today(), by)
+      and @progress.paused_days == facts.pause_for(@policy, @today(), by)
   }
+
+  claim event is :promise(_, _) or @progress.paused_days == old @progress.paused_days
 
   match event {
     :invoice(number, amount, due) => @ledger.bill(number, amount, due)
@@ -243,7 +251,7 @@ fn Account.furthest_notice(self, balances: [Balance]) -> SentNotice? {
 // What should happen today.
 pub fn Account.next(self) -> Next {
   spec open = @ledger.statement().balances
-  spec chased = open.filter(balance => is_chased(@policy, balance, @today()))
+  spec chased = open.filter(balance => rules.is_late(@policy, balance, @today()))
 
   // No invoice on a notice goes back to a stage that it has had, or has its wait cut short.
   claim if result is :send(notice) {
@@ -267,6 +275,12 @@ pub fn Account.next(self) -> Next {
     every balance in notice.demand.balances {
       any invoice in @ledger.placement.invoices { is_fair(balance, invoice) }
     }
+  }
+
+  claim if result is :ladder_finished(demand) { demand.balances == chased }
+  claim (result is :nothing_to_demand) == chased.is_empty()
+  claim if result is :paused_by_dispute {
+    @policy.dispute_pauses is :customer and any balance in open { balance.disputed > 0 }
   }
 
   // A late payer whose wait is over is only left alone if something pauses them.

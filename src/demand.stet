@@ -3,6 +3,7 @@ import time { Date }
 import ./ledger { Balance }
 import ./money { Total }
 import ./policy { Policy }
+import ./rules
 
 // Each balance is listed for its payable part.
 pub type Demand { pub readonly balances: List<Balance>, pub readonly total: Total }
@@ -10,7 +11,7 @@ pub type Demand { pub readonly balances: List<Balance>, pub readonly total: Tota
   claim every balance in @balances { balance.payable > 0 }
 
 pub fn Demand.new(policy: Policy, balances: [Balance], today: Date) -> Demand {
-  claim result.balances == balances.filter(balance => is_chased(policy, balance, today))
+  claim result.balances == balances.filter(balance => rules.is_late(policy, balance, today))
 
   // No overdue debt is left off, unless the policy pauses it for a dispute.
   claim every balance in balances {
@@ -35,6 +36,8 @@ pub fn Demand.new(policy: Policy, balances: [Balance], today: Date) -> Demand {
 }
 
 pub fn is_chased(policy: Policy, balance: Balance, today: Date) -> Bool {
+  claim result == rules.is_late(policy, balance, today)
+
   is_paused = balance.disputed > 0 and policy.dispute_pauses is :invoice | :customer
   balance.payable > 0 and balance.days_overdue(today) > policy.grace_days and not is_paused
 }

@@ -3,10 +3,13 @@
 import time { Date }
 import unicode
 import ./account { Account, BrokenPromise, Next, SentNotice, sends }
+import ./demand { Demand }
 import ./events { Entry }
+import ./facts
 import ./ledger { Statement }
 import ./policy { Policy }
 import ./progress { Rung }
+import ./rules
 
 pub data Standing {
   customer: Text,  // As it's spelled in their earliest entry.
@@ -32,21 +35,73 @@ pub fn review(policy: Policy, history: [Entry], today: Date) -> List<Standing> {
     every each in result { is_in_turn(policy, each, history, today) }
   }
 
+  // Each standing keeps the rules, by what that customer's own entries say.
+  claim if succeeds {
+    every each in result {
+      rules.hold(policy, each, entries_of(history, unicode.name_key(each.customer), today), today)
+    }
+  }
+
+  // Each customer is there, just once.
+  claim if succeeds {
+    every entry in history {
+      entry.date.day_number() > today.day_number()
+        or result.count(each => unicode.name_key(each.customer) == unicode.name_key(entry.customer))
+          == 1
+    }
+  }
+
   past = history.filter(entry => entry.date.day_number() <= today.day_number())
   var standings = List<Standing>()
-  for key, entries in past.group_by(entry => unicode.name_key(entry.customer)) {
+  customers = past.group_by(entry => unicode.name_key(entry.customer))
+  for key, entries in customers {
+    invariant every name: Text {
+      standings.count(each => unicode.name_key(each.customer) == name)
+        == if customers.has(name) and not _rest.has(name) { 1 } else { 0 }
+    }
+
     invariant every each in standings { is_in_turn(policy, each, history, today) }
+    invariant every each in standings {
+      rules.hold(policy, each, entries_of(history, unicode.name_key(each.customer), today), today)
+    }
 
     in_order = entries.sorted_by(entry => entry.date.day_number())
     prove every entry in entries {
       history.has(entry) and unicode.name_key(entry.customer) == key
     }
 
+    spec own = past.filter(entry => unicode.name_key(entry.customer) == key)
+    prove identical(entries, own)
+    proof stable_sorts_agree(
+      in_order,
+      own.sorted_by(entry => entry.date.day_number()),
+      own,
+      (a, b) => a.date.day_number() < b.date.day_number(),
+    )
+    prove identical(in_order, entries_of(history, key, today))
     found = standing(policy, in_order, today)
     standings.push(found)
   }
 
   standings.sorted_by(each => unicode.name_key(each.customer))
+}
+
+// One customer's entries up to today, in order of date.
+spec fn entries_of(history: [Entry], key: Text, today: Date) -> [Entry] {
+  history
+    .filter(entry => entry.date.day_number() <= today.day_number())
+    .filter(entry => unicode.name_key(entry.customer) == key)
+    .sorted_by(entry => entry.date.day_number())
+}
+
+// Whether the account has recorded just what these entries say.
+spec fn has_recorded(account: Account, entries: [Entry]) -> Bool {
+  account.ledger.placement.billed() == facts.billed(entries)
+    and account.ledger.payments == facts.payments(entries)
+    and account.progress.paused_days == facts.paused_days(account.policy, entries, account.today())
+    and every invoice: Text {
+      account.ledger.terms(invoice) == facts.terms(entries, invoice)
+    }
 }
 
 spec fn is_in_turn(policy: Policy, each: Standing, history: [Entry], today: Date) -> Bool {
@@ -76,13 +131,14 @@ spec fn is_on_record(policy: Policy, rungs: [Rung], entries: [Entry]) -> Bool {
 // Takes one customer's entries, in order of date.
 fn standing(policy: Policy, entries: [Entry], today: Date) -> Standing {
   claim if succeeds { result.customer == entries[0].customer }
+  claim if succeeds { rules.hold(policy, result, entries, today) }
   claim if succeeds and result.next is :send(notice) and notice.stage > 0 {
     any entry in entries { has_waited_since(policy, entry, notice.stage - 1, today) }
   }
 
   account = replay(policy, entries, today)
   statement = account.ledger.statement()
-  Standing {
+  found = Standing {
     customer: entries[0].customer,
     last_notice: account.last_notice(),
     next: account.next(),
@@ -102,6 +158,29 @@ fn standing(policy: Policy, entries: [Entry], today: Date) -> Standing {
     was_billed: not account.ledger.placement.invoices.is_empty(),
     statement,
   }
+
+  // One rule at a time is a much shorter search.
+  prove rules.shows_the_books(found.statement, entries)
+  prove rules.adds_up(found, entries) by {
+    if found.next is :send(notice) { total_is_owed(policy, found.statement, notice.demand, today) }
+  }
+
+  prove rules.spares_disputes(policy, found, entries)
+  prove rules.heeds_promises(policy, found, entries, today)
+  prove rules.forgets_no_debt(policy, found, today)
+  found
+}
+
+proof fn total_is_owed(policy: Policy, statement: Statement, demand: Demand, today: Date) {
+  require demand.balances.size > 0
+  require demand.balances
+    == statement.balances.filter(balance => rules.is_late(policy, balance, today))
+  require statement.credit == 0 or statement.balances.all(balance => balance.payable == 0)
+
+  claim statement.credit == 0
+  claim 0 < demand.total
+  claim demand.total + statement.balances.sum(balance => balance.disputed)
+    <= statement.balances.sum(balance => balance.payable + balance.disputed)
 }
 
 // What happened on a date is of no more interest once all that was due by then has been paid.
@@ -113,11 +192,14 @@ fn replay(policy: Policy, entries: [Entry], today: Date) -> Account {
   claim if succeeds {
     result.policy == policy
       and result.today() == today
+      and has_recorded(result, entries)
       and is_on_record(policy, result.progress.rungs, entries)
   }
 
   var account = Account.new(policy, entries[0].date)
-  for entry in entries {
+  for at, entry in entries {
+    invariant has_recorded(account, entries[..at])
+
     // An account only reaches a stage by recording an entry that sends that stage's notice.
     invariant account.policy == policy and is_on_record(policy, account.progress.rungs, entries)
 

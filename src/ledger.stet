@@ -1,5 +1,6 @@
 // What one customer was billed and has paid, and the balances that follow from that.
 import time { Date }
+import ./facts
 import ./money { Amount, Money, Total }
 import ./placement { Invoice, Placement, Terms, payable_before }
 import ./purse { Share }
@@ -65,6 +66,8 @@ pub type Ledger {
   claim every pub method except [bill, dispute, resolve] {
     every number: Text { @terms(number) == (old self).terms(number) }
   }
+  claim every pub method except [bill] { @placement.billed() == (old self).placement.billed() }
+  claim every pub method except [receive, bounce] { @payments == old @payments }
   claim every pub method except [mark_listed] {
     every number: Text { @is_listed(number) == (old self).is_listed(number) }
   }
@@ -112,6 +115,10 @@ pub spec fn asks_no_more(before: Statement, after: Statement, number: Text) -> B
 
 pub fn Ledger.bill(edit self, number: Str, amount: Amount, due: Date) {
   claim if succeeds { (old self).terms(number) is none }
+  claim if succeeds {
+    @placement.billed() == (old self).placement.billed() + amount
+  }
+
   claim every each: Text {
     @terms(each)
       == if succeeds and each == number { Terms { due, amount } } else { (old self).terms(each) }
@@ -125,6 +132,8 @@ pub fn Ledger.bill(edit self, number: Str, amount: Amount, due: Date) {
 }
 
 pub fn Ledger.receive(edit self, take payment: Payment) {
+  claim if succeeds { @payments == old @payments + [payment] }
+
   turnover = @turnover_with(payment.amount)
   invoice = payment.invoice.map(number => @position_of(number))
   @turnover = turnover
@@ -141,6 +150,8 @@ pub fn Ledger.receive(edit self, take payment: Payment) {
 // Takes back all that a check paid, which may be several payments on one day. Earlier days are left
 // alone, since a customer who changes banks may use a check's number again.
 pub fn Ledger.bounce(edit self, check: Str) {
+  claim if succeeds { @payments == facts.after_bounce(old @payments, check) }
+
   // No other check's payment is taken back.
   claim @payments.size == old @payments.size
   claim every at, payment in old @payments { payment.check == check or @payments[at] == payment }
@@ -153,6 +164,14 @@ pub fn Ledger.bounce(edit self, check: Str) {
   proof placement.nothing_bounced(@placement, @payments)
   for at in 0..@payments.size {
     invariant amount == @placement.bounced(@payments)
+    invariant every each, payment in old @payments {
+      @payments[each]
+        == if each < at and payment.check == check and payment.date == received {
+          Payment { ..payment, has_bounced: true }
+        } else {
+          payment
+        }
+    }
 
     if @payments[at].check == check and @payments[at].date == received {
       spec before = @payments
