@@ -2,7 +2,7 @@
 import time { Date }
 import ./demand { Demand, is_chased }
 import ./events { Event }
-import ./facts
+import ./facts { Listing }
 import ./ledger { Balance, Ledger, Payment, asks_no_more, is_fair }
 import ./money { Amount, Total }
 import ./policy { Days, Policy }
@@ -68,12 +68,14 @@ pub fn Account.advance(edit self, to: Date) {
   spec days = to.day_number() - (old self).today().day_number()
 
   claim @today() == to and @policy == old @policy and identical(@ledger, old @ledger)
+  claim @is_on_hold == old @is_on_hold
   claim @progress.paused_days == max(old @progress.paused_days - days, 0)
   claim @progress.rung_of == old @progress.rung_of
   claim @progress.rungs.size == old @progress.rungs.size
   claim every at, before in old @progress.rungs {
     after = @progress.rungs[at]
     after.sent == before.sent
+      and after.stage == before.stage
       and after.days_left >= before.days_left - max(days - old @progress.paused_days, 0)
       and after.days_left <= before.days_left
   }
@@ -104,10 +106,23 @@ pub spec fn was_sent(rungs: [Rung], stage: Int, date: Date) -> Bool {
 // Whether each notice is where it was, or has gone back to just before a hold.
 spec fn only_goes_back(policy: Policy, before: [Rung], after: [Rung]) -> Bool {
   after.size == before.size and every at, rung in after {
-    every stage, date in rung.sent { before[at].sent.get(stage) == date }
+    rung.stage == before[at].stage
+      and every stage, date in rung.sent { before[at].sent.get(stage) == date }
       and (rung.sent.size == before[at].sent.size
         or policy.ladder.get(rung.sent.size)?.action is some(:hold))
   }
+}
+
+// Whether this is the invoice's last notice, as the progress has it.
+pub spec fn is_at(progress: Progress, invoice: Text, listing: Listing?) -> Bool {
+  rung = progress.rung(invoice) else return listing is none
+  listing is some(last)
+    and rung.stage == last.stage
+    and if rung.sent.size > rung.stage {
+      rung.sent[rung.stage] == last.date
+    } else {
+      last.was_lifted
+    }
 }
 
 // Records something that happened today.
@@ -142,6 +157,20 @@ pub fn Account.record(edit self, event: Event) {
   claim if succeeds and (old self).next() is :send(notice) and sends(@policy, event, notice.stage) {
     every balance in notice.demand.balances {
       @progress.next_stage(balance.invoice) == notice.stage + 1
+    }
+  }
+
+  claim if succeeds {
+    @is_on_hold == facts.is_on_hold_after(@policy, old @is_on_hold, event)
+  }
+
+  // An invoice's last notice only changes when another is sent in turn, or a hold is lifted.
+  claim if succeeds {
+    every invoice: Text {
+      every listing: Listing? {
+        not is_at(old @progress, invoice, listing)
+          or is_at(@progress, invoice, facts.listing_after(listing, old self, event, invoice))
+      }
     }
   }
 

@@ -1,6 +1,7 @@
 // What one customer's entries say, read straight from them. The claims on `review` are in these
 // terms. The entries are in order of date, and nothing here is run.
 import time { Date }
+import ./account { Account, Notice, sends }
 import ./events { Entry, Event }
 import ./ledger { Payment }
 import ./money { Money }
@@ -77,4 +78,82 @@ pub spec fn paused_days(policy: Policy, entries: [Entry], today: Date) -> Int {
 pub spec fn pause_for(policy: Policy, made: Date, by: Date) -> Int {
   resumes = by.day_number() + policy.promise_grace_days + 1
   min(resumes - made.day_number(), policy.max_promise_days else resumes - made.day_number())
+}
+
+pub spec fn is_on_hold(policy: Policy, entries: [Entry]) -> Bool {
+  last = entries.last() else return false
+  is_on_hold_after(policy, is_on_hold(policy, entries[..entries.size - 1]), last.event)
+}
+
+pub spec fn is_on_hold_after(policy: Policy, before: Bool, event: Event) -> Bool {
+  event is not :released
+    and (before
+      or any at, stage in policy.ladder { stage.action is :hold and sends(policy, event, at) })
+}
+
+// A notice that was sent in turn, and whether a hold has been lifted since.
+pub data Listing { stage: Size, date: Date, was_lifted: Bool = false }
+
+// The last notice that listed this invoice. A `sent` entry only counts if its notice was the one
+// that was due, by the entries before it.
+pub spec fn listing(policy: Policy, entries: [Entry], invoice: Text) -> Listing? {
+  last = try entries.last()
+  earlier = entries[..entries.size - 1]
+  account = try account_on(policy, earlier, last.date)
+  listing_after(listing(policy, earlier, invoice), account, last.event, invoice)
+}
+
+pub spec fn listing_after(
+  before: Listing?,
+  account: Account,
+  event: Event,
+  invoice: Text,
+) -> Listing? {
+  if due_notice(account) is some(notice)
+      and sends(account.policy, event, notice.stage)
+      and any balance in notice.demand.balances { balance.invoice == invoice } {
+    return Listing { stage: notice.stage, date: account.today() }
+  }
+
+  known = try before
+  if event is :released and account.is_on_hold {
+    Listing { ..known, was_lifted: true }
+  } else {
+    known
+  }
+}
+
+// The account that has recorded these entries. It's none if there are none, or one is refused.
+pub spec fn account_after(policy: Policy, entries: [Entry]) -> Account? {
+  last = try entries.last()
+  earlier = entries[..entries.size - 1]
+  before = if earlier.is_empty() {
+    opened(policy, last.date)
+  } else {
+    account_after(policy, earlier)
+  }
+
+  recorded(try advanced(try before, last.date), last.event)
+}
+
+pub spec fn account_on(policy: Policy, entries: [Entry], date: Date) -> Account? {
+  advanced(try account_after(policy, entries), date)
+}
+
+// A claim can't edit an account, so it goes through these.
+fn opened(policy: Policy, date: Date) -> Account? { Account.new(policy, date) }
+
+fn advanced(take account: Account, date: Date) -> Account? {
+  if date.day_number() < account.today().day_number() { return none }
+  account.advance(date)
+  account
+}
+
+fn recorded(take account: Account, event: Event) -> Account? {
+  account.record(event) catch _ { return none }
+  account
+}
+
+pub fn due_notice(account: Account) -> Notice? {
+  if account.next() is :send(notice) { notice } else { none }
 }

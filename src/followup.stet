@@ -1,8 +1,10 @@
 // The library's front door: give `review` a policy and a history, and it says where each customer
 // stands. It reads no file and no clock.
+part proofs/followup
+
 import time { Date }
 import unicode
-import ./account { Account, BrokenPromise, Next, SentNotice, sends }
+import ./account { Account, BrokenPromise, Next, SentNotice, is_at, sends }
 import ./demand { Demand }
 import ./events { Entry }
 import ./facts
@@ -94,16 +96,6 @@ spec fn entries_of(history: [Entry], key: Text, today: Date) -> [Entry] {
     .sorted_by(entry => entry.date.day_number())
 }
 
-// Whether the account has recorded just what these entries say.
-spec fn has_recorded(account: Account, entries: [Entry]) -> Bool {
-  account.ledger.placement.billed() == facts.billed(entries)
-    and account.ledger.payments == facts.payments(entries)
-    and account.progress.paused_days == facts.paused_days(account.policy, entries, account.today())
-    and every invoice: Text {
-      account.ledger.terms(invoice) == facts.terms(entries, invoice)
-    }
-}
-
 spec fn is_in_turn(policy: Policy, each: Standing, history: [Entry], today: Date) -> Bool {
   :send(notice) = each.next else return true
   notice.stage == 0 or any entry in history {
@@ -117,15 +109,6 @@ spec fn has_waited_since(policy: Policy, entry: Entry, stage: Int, today: Date) 
   0 <= stage < policy.ladder.size
     and sends(policy, entry.event, stage)
     and entry.date.day_number() + policy.ladder[stage].wait_days <= today.day_number()
-}
-
-// Whether each stage's notice is among the entries, on the date given for it.
-spec fn is_on_record(policy: Policy, rungs: [Rung], entries: [Entry]) -> Bool {
-  every rung in rungs {
-    every stage, date in rung.sent {
-      any entry in entries { entry.date == date and sends(policy, entry.event, stage) }
-    }
-  }
 }
 
 // Takes one customer's entries, in order of date.
@@ -168,19 +151,11 @@ fn standing(policy: Policy, entries: [Entry], today: Date) -> Standing {
   prove rules.spares_disputes(policy, found, entries)
   prove rules.heeds_promises(policy, found, entries, today)
   prove rules.forgets_no_debt(policy, found, today)
+  prove rules.is_what_was_due(policy, found, entries, today)
+  prove rules.shows_the_hold(policy, found, entries)
+  proof stage_is_right(account, found, entries)
+  proof previous_was_sent(account, entries)
   found
-}
-
-proof fn total_is_owed(policy: Policy, statement: Statement, demand: Demand, today: Date) {
-  require demand.balances.size > 0
-  require demand.balances
-    == statement.balances.filter(balance => rules.is_late(policy, balance, today))
-  require statement.credit == 0 or statement.balances.all(balance => balance.payable == 0)
-
-  claim statement.credit == 0
-  claim 0 < demand.total
-  claim demand.total + statement.balances.sum(balance => balance.disputed)
-    <= statement.balances.sum(balance => balance.payable + balance.disputed)
 }
 
 // What happened on a date is of no more interest once all that was due by then has been paid.
@@ -193,18 +168,40 @@ fn replay(policy: Policy, entries: [Entry], today: Date) -> Account {
     result.policy == policy
       and result.today() == today
       and has_recorded(result, entries)
+      and has_listings(result, entries)
+      and identical(facts.account_on(policy, entries, today), result)
       and is_on_record(policy, result.progress.rungs, entries)
   }
 
   var account = Account.new(policy, entries[0].date)
   for at, entry in entries {
     invariant has_recorded(account, entries[..at])
+    invariant has_listings(account, entries[..at])
+    invariant if at == 0 {
+      identical(account, Account.new(policy, entries[0].date))
+    } else {
+      identical(facts.account_after(policy, entries[..at]), account)
+    }
 
     // An account only reaches a stage by recording an entry that sends that stage's notice.
     invariant account.policy == policy and is_on_record(policy, account.progress.rungs, entries)
 
     account.advance(entry.date)
+    prove at == 0 or identical(facts.account_on(policy, entries[..at], entry.date), account)
+    prove has_listings(account, entries[..at])
+    spec before = account
+    prove at > 0 or facts.due_notice(account) is none
+    prove every invoice: Text {
+      facts.listing(policy, entries[..at + 1], invoice) == facts.listing_after(
+        facts.listing(policy, entries[..at], invoice),
+        before,
+        entry.event,
+        invoice,
+      )
+    }
+
     account.record(entry.event) catch e { fail BadEntry { line: entry.line, reason: "{e}" } }
+    prove has_listings(account, entries[..at + 1])
   }
 
   account.advance(today)

@@ -29,6 +29,17 @@ pub type Progress {
 }
   claim every _, at in @rung_of { at < @rungs.size }
   claim every rung in @rungs { is_in_order(@ladder, rung, @today) }
+  claim every rung in @rungs {
+    rung.stage < @ladder.size
+      and (rung.sent.size == rung.stage + 1 or is_last_hold(@ladder, rung.sent.size, rung.stage))
+  }
+
+// Whether `hold` is the last hold that a debt at this stage has had.
+pub spec fn is_last_hold(ladder: Stages, hold: Int, stage: Int) -> Bool {
+  0 <= hold <= stage < ladder.size
+    and ladder[hold].action is :hold
+    and every later in hold + 1..stage + 1 { ladder[later].action is not :hold }
+}
 
 pub spec fn is_in_order(ladder: Stages, rung: Rung, today: Date) -> Bool {
   rung.sent.size <= ladder.size
@@ -54,6 +65,11 @@ pub fn Progress.new(ladder: Stages, today: Date) -> Progress { Progress { ladder
 // The stage after the last notice that listed this invoice.
 pub spec fn Progress.next_stage(self, invoice: Text) -> Int {
   if @rung_of.get(invoice) is some(at) { @rungs[at].sent.size } else { 0 }
+}
+
+// The last notice that listed this invoice.
+pub spec fn Progress.rung(self, invoice: Text) -> Rung? {
+  if @rung_of.get(invoice) is some(at) { @rungs[at] } else { none }
 }
 
 pub spec fn Progress.days_left(self, invoice: Text) -> Int {
@@ -118,6 +134,7 @@ pub fn Progress.climb(edit self, balances: [Balance]) {
 
   claim @rungs.size == old @rungs.size + 1 and identical(@rungs[..@rungs.size - 1], old @rungs)
   claim @rungs[@rungs.size - 1].sent == (old self).position(balances).sent + [@today]
+  claim @rungs[@rungs.size - 1].stage == (old self).position(balances).sent.size
 
   claim every invoice: Text {
     @rung_of.get(invoice)
@@ -158,7 +175,9 @@ pub fn Progress.climb(edit self, balances: [Balance]) {
 
 pub fn Progress.restart_waits(edit self) {
   claim @rungs.size == old @rungs.size
-  claim every at, rung in @rungs { rung.sent == (old @rungs)[at].sent }
+  claim every at, rung in @rungs {
+    rung.sent == (old @rungs)[at].sent and rung.stage == (old @rungs)[at].stage
+  }
 
   for edit rung in @rungs {
     if not rung.sent.is_empty() { rung.days_left = @ladder[rung.sent.size - 1].wait_days }

@@ -2,10 +2,11 @@
 // which are in order of date. Nothing here is run.
 import time { Date }
 import ./events { Entry }
-import ./facts
+import ./facts { Listing }
 import ./followup { Standing }
 import ./ledger { Balance, Statement, keeps_to }
 import ./policy { Policy }
+import ./progress { is_last_hold }
 
 pub spec fn hold(policy: Policy, each: Standing, entries: [Entry], today: Date) -> Bool {
   shows_the_books(each.statement, entries)
@@ -13,6 +14,10 @@ pub spec fn hold(policy: Policy, each: Standing, entries: [Entry], today: Date) 
     and spares_disputes(policy, each, entries)
     and heeds_promises(policy, each, entries, today)
     and forgets_no_debt(policy, each, today)
+    and is_what_was_due(policy, each, entries, today)
+    and skips_no_stage(policy, each, entries, today)
+    and repeats_no_stage(policy, each, entries, today)
+    and shows_the_hold(policy, each, entries)
 }
 
 // Each balance is for a different invoice of theirs, and together they come to what's owed.
@@ -76,4 +81,51 @@ pub spec fn is_late(policy: Policy, balance: Balance, today: Date) -> Bool {
   balance.payable > 0
     and balance.due.day_number() + policy.grace_days < today.day_number()
     and (policy.dispute_pauses is :amount or balance.disputed == 0)
+}
+
+// The notice that `facts.listing` takes to be due after some entries is the one that's reported.
+pub spec fn is_what_was_due(policy: Policy, each: Standing, entries: [Entry], today: Date) -> Bool {
+  account = facts.account_on(policy, entries, today) else return false
+  facts.due_notice(account) == if each.next is :send(notice) { notice } else { none }
+}
+
+// A later notice is only for a debt whose last notice was the one before it, and has had its wait,
+// or for a debt whose hold was lifted.
+pub spec fn skips_no_stage(policy: Policy, each: Standing, entries: [Entry], today: Date) -> Bool {
+  :send(notice) = each.next else return true
+  notice.stage == 0 or any balance in notice.demand.balances {
+    facts.listing(policy, entries, balance.invoice) is some(last)
+      and ((last.stage == notice.stage - 1 and has_waited(policy, last, today))
+        or (last.was_lifted and is_last_hold(policy.ladder, notice.stage, last.stage)))
+  }
+}
+
+// Every debt on a notice is past its own last notice, and has had that one's wait. If its hold was
+// lifted, it can go back as far as that hold.
+pub spec fn repeats_no_stage(
+  policy: Policy,
+  each: Standing,
+  entries: [Entry],
+  today: Date,
+) -> Bool {
+  :send(notice) = each.next else return true
+  every balance in notice.demand.balances {
+    if facts.listing(policy, entries, balance.invoice) is some(last) {
+      (last.stage < notice.stage and has_waited(policy, last, today))
+        or (last.was_lifted
+          and any hold in 0..=notice.stage { is_last_hold(policy.ladder, hold, last.stage) })
+    }
+  }
+}
+
+spec fn has_waited(policy: Policy, last: Listing, today: Date) -> Bool {
+  policy.ladder.get(last.stage) is some(stage)
+    and last.date.day_number() + stage.wait_days <= today.day_number()
+}
+
+// A hold lasts from its `sent` entry to a release, and is to be lifted once nothing can be
+// demanded.
+pub spec fn shows_the_hold(policy: Policy, each: Standing, entries: [Entry]) -> Bool {
+  each.is_on_hold == facts.is_on_hold(policy, entries)
+    and each.should_lift_hold == (each.is_on_hold and each.next is :nothing_to_demand)
 }
