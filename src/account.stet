@@ -80,6 +80,17 @@ pub fn Account.advance(edit self, to: Date) {
       and after.days_left <= before.days_left
   }
 
+  // Every other day does count, unless a dispute stops that wait.
+  claim every at, before in old @progress.rungs {
+    counted = if (old self).is_stopped(before) {
+      0
+    } else {
+      max(days - old @progress.paused_days, 0)
+    }
+
+    @progress.rungs[at].days_left == max(before.days_left - counted, 0)
+  }
+
   if to == @today() { return }
 
   // The balances are only worked out when they could make a difference.
@@ -88,11 +99,26 @@ pub fn Account.advance(edit self, to: Date) {
   disputed = balances.filter(balance => balance.disputed > 0)
   chased = balances.filter(balance => is_chased(@policy, balance, @today()))
 
+  prove every rung in @progress.rungs {
+    rung.days_left == 0
+      or @is_stopped(rung)
+        == (is_paused or (rung.lists_any(disputed) and not rung.lists_any(chased)))
+  }
+
   // A notice's wait stops while disputes leave nothing on it to demand.
   @progress.advance(
     to,
     rung => is_paused or (rung.lists_any(disputed) and not rung.lists_any(chased)),
   )
+}
+
+// Whether disputes pause the whole customer, or leave nothing on this notice to demand.
+spec fn Account.is_stopped(self, rung: Rung) -> Bool {
+  open = @ledger.statement().balances
+  listed = open.filter(balance => rung.invoices.has(balance.invoice))
+  (@policy.dispute_pauses is :customer and any balance in open { balance.disputed > 0 })
+    or (any balance in listed { balance.disputed > 0 }
+      and every balance in listed { not rules.is_late(@policy, balance, @today()) })
 }
 
 pub spec fn sends(policy: Policy, event: Event, stage: Int) -> Bool {
@@ -157,8 +183,26 @@ pub fn Account.record(edit self, event: Event) {
   claim if succeeds and (old self).next() is :send(notice) and sends(@policy, event, notice.stage) {
     every balance in notice.demand.balances {
       @progress.next_stage(balance.invoice) == notice.stage + 1
+        and @progress.days_left(balance.invoice) == @policy.ladder[notice.stage].wait_days
     }
   }
+
+  // Any other is noted, moves nobody along, and restarts every wait.
+  claim if succeeds
+      and event is :sent(name)
+      and @policy.find_stage(name) is some(stage)
+      and facts.due_notice(old self)?.stage != stage {
+    @out_of_turn == SentNotice { stage, date: @today() }
+      and @progress.rung_of == old @progress.rung_of
+      and every rung in @progress.rungs {
+        rung.sent.is_empty() or rung.days_left == @policy.ladder[rung.sent.size - 1].wait_days
+      }
+  }
+
+  // Only a notice or a release changes a stage or a wait.
+  claim event is :sent(_) | :released
+    or (identical(@progress.rungs, old @progress.rungs)
+      and @progress.rung_of == old @progress.rung_of)
 
   claim if succeeds {
     @is_on_hold == facts.is_on_hold_after(@policy, old @is_on_hold, event)
@@ -306,7 +350,13 @@ pub fn Account.next(self) -> Next {
     }
   }
 
-  claim if result is :ladder_finished(demand) { demand.balances == chased }
+  claim if result is :ladder_finished(demand) {
+    demand.balances == chased
+      and @progress.position(chased).sent.size == @policy.ladder.size
+      and @progress.position(chased).days_left == 0
+  }
+
+  claim if result is :wait(days) { days == @progress.position(chased).days_left and days > 0 }
   claim (result is :nothing_to_demand) == chased.is_empty()
   claim if result is :paused_by_dispute {
     @policy.dispute_pauses is :customer and any balance in open { balance.disputed > 0 }

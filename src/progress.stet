@@ -112,6 +112,14 @@ pub fn Progress.is_waiting(self) -> Bool { @rungs.any(rung => rung.days_left > 0
 pub fn Progress.advance(edit self, to: Date, is_stopped: pure fn(Rung) -> Bool) {
   require to.day_number() >= @today.day_number()
 
+  spec unpaused = max(to.day_number() - old @today.day_number() - old @paused_days, 0)
+
+  claim @rungs.size == old @rungs.size
+  claim every at, before in old @rungs {
+    @rungs[at].days_left
+      == if is_stopped(before) { before.days_left } else { max(before.days_left - unpaused, 0) }
+  }
+
   days = to.day_number() - @today.day_number()
   paused = min(days, @paused_days)
   for edit rung in @rungs {
@@ -135,6 +143,7 @@ pub fn Progress.climb(edit self, balances: [Balance]) {
   claim @rungs.size == old @rungs.size + 1 and identical(@rungs[..@rungs.size - 1], old @rungs)
   claim @rungs[@rungs.size - 1].sent == (old self).position(balances).sent + [@today]
   claim @rungs[@rungs.size - 1].stage == (old self).position(balances).sent.size
+  claim @rungs[@rungs.size - 1].days_left == @ladder[@rungs[@rungs.size - 1].stage].wait_days
 
   claim every invoice: Text {
     @rung_of.get(invoice)
@@ -174,6 +183,10 @@ pub fn Progress.climb(edit self, balances: [Balance]) {
 }
 
 pub fn Progress.restart_waits(edit self) {
+  claim every rung in @rungs {
+    rung.sent.is_empty() or rung.days_left == @ladder[rung.sent.size - 1].wait_days
+  }
+
   claim @rungs.size == old @rungs.size
   claim every at, rung in @rungs {
     rung.sent == (old @rungs)[at].sent and rung.stage == (old @rungs)[at].stage

@@ -16,6 +16,7 @@ pub spec fn hold(policy: Policy, each: Standing, entries: [Entry], today: Date) 
     and forgets_no_debt(policy, each, today)
     and is_what_was_due(policy, each, entries, today)
     and skips_no_stage(policy, each, entries, today)
+    and ends_no_sooner(policy, each, entries, today)
     and repeats_no_stage(policy, each, entries, today)
     and shows_the_hold(policy, each, entries)
 }
@@ -97,6 +98,16 @@ pub spec fn skips_no_stage(policy: Policy, each: Standing, entries: [Entry], tod
     facts.listing(policy, entries, balance.invoice) is some(last)
       and ((last.stage == notice.stage - 1 and has_waited(policy, last, today))
         or (last.was_lifted and is_last_hold(policy.ladder, notice.stage, last.stage)))
+  }
+}
+
+// The ladder only ends for a debt that has had its last notice, and that one's wait.
+pub spec fn ends_no_sooner(policy: Policy, each: Standing, entries: [Entry], today: Date) -> Bool {
+  :ladder_finished(demand) = each.next else return true
+  any balance in demand.balances {
+    facts.listing(policy, entries, balance.invoice) is some(last)
+      and last.stage == policy.ladder.size - 1
+      and has_waited(policy, last, today)
   }
 }
 

@@ -42,6 +42,7 @@ proof fn stage_is_right(account: Account, each: Standing, entries: [Entry]) {
   require has_listings(account, entries), each.next == account.next()
 
   claim rules.skips_no_stage(account.policy, each, entries, account.today())
+  claim rules.ends_no_sooner(account.policy, each, entries, account.today())
   claim rules.repeats_no_stage(account.policy, each, entries, account.today())
 }
 
