@@ -199,6 +199,14 @@ pub fn Account.record(edit self, event: Event) {
       }
   }
 
+  // A hold that's lifted while its debt stands isn't due again.
+  claim if event is :released {
+    every balance in @ledger.statement().balances {
+      not rules.is_late(@policy, balance, @today())
+        or @progress.next_stage(balance.invoice) == (old @progress).next_stage(balance.invoice)
+    }
+  }
+
   // Only a notice or a release changes a stage or a wait.
   claim event is :sent(_) | :released
     or (identical(@progress.rungs, old @progress.rungs)
@@ -216,6 +224,11 @@ pub fn Account.record(edit self, event: Event) {
           or is_at(@progress, invoice, facts.listing_after(listing, old self, event, invoice))
       }
     }
+  }
+
+  // A payment that names an invoice comes off what's left to pay on that one.
+  claim if succeeds and event is :payment(amount, some(invoice), _) {
+    @ledger.unpaid(invoice) <= max((old @ledger).unpaid(invoice) - amount, 0)
   }
 
   // An invoice that we've chased only grows by a bounce, or by the end of its own dispute.
@@ -298,11 +311,21 @@ fn Account.record_notice(edit self, stage: Size) {
 // this one are left alone.
 fn Account.record_release(edit self) {
   claim only_goes_back(@policy, old @progress.rungs, @progress.rungs)
+  claim every balance in @ledger.statement().balances {
+    not rules.is_late(@policy, balance, @today())
+      or @progress.next_stage(balance.invoice) == (old @progress).next_stage(balance.invoice)
+  }
 
   if not @is_on_hold { return }
   @is_on_hold = false
   demand = Demand.new(@policy, @ledger.statement().balances, @today())
   for at in @hold_rung..@progress.rungs.size {
+    invariant only_goes_back(@policy, old @progress.rungs, @progress.rungs)
+    invariant every each, before in old @progress.rungs {
+      @progress.rungs[each].invoices == before.invoices
+        and (not before.lists_any(demand.balances) or @progress.rungs[each].sent == before.sent)
+    }
+
     if not @progress.rungs[at].lists_any(demand.balances) { @progress.return_to_hold(at) }
   }
 }

@@ -133,6 +133,9 @@ pub fn Ledger.bill(edit self, number: Str, amount: Amount, due: Date) {
 
 pub fn Ledger.receive(edit self, take payment: Payment) {
   claim if succeeds { @payments == old @payments + [payment] }
+  claim if succeeds and payment.invoice is some(number) {
+    @unpaid(number) <= max((old self).unpaid(number) - payment.value(), 0)
+  }
 
   turnover = @turnover_with(payment.amount)
   invoice = payment.invoice.map(number => @position_of(number))

@@ -162,6 +162,10 @@ pub fn Placement.receive(edit self, share: Share, invoice: Size?, payments: [Pay
     @from(payment) == (old self).from(payment) + share.from(payment)
   }
 
+  claim if invoice is some(at) {
+    @invoices[at].payable() <= max((old @invoices)[at].payable() - share.amount, 0)
+  }
+
   if invoice is some(at) { @place(@pay(at, share), payments) } else { @spare.add(share) }
 }
 
@@ -290,6 +294,7 @@ fn Placement.uncover_from(edit self, at: Size) {
 fn Placement.pay(edit self, at: Size, share: Share) -> Purse {
   claim @total() + result.total == (old self).total() + share.amount
   claim only_pays(old @invoices, @invoices)
+  claim @invoices[at].payable() == max((old @invoices)[at].payable() - share.amount, 0)
   claim every payment: Size {
     @from(payment) + result.from(payment) == (old self).from(payment) + share.from(payment)
   }

@@ -41,7 +41,13 @@ pub fn parse(text: Str) -> Policy { json.decode_strict<Policy>(text) }
 
 // Names are typed by hand, so case and the spaces around them don't count.
 pub fn Policy.find_stage(self, name: Str) -> Size? {
-  claim if result is some(stage) { stage < @ladder.size }
+  claim if result is some(stage) {
+    stage < @ladder.size and unicode.name_key(@ladder[stage].name) == unicode.name_key(name)
+  }
+
+  claim if result is none {
+    every stage in @ladder { unicode.name_key(stage.name) != unicode.name_key(name) }
+  }
 
   key = unicode.name_key(name)
   @ladder.find_where(stage => unicode.name_key(stage.name) == key)

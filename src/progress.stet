@@ -27,7 +27,7 @@ pub type Progress {
   pub readonly rung_of: Map<Text, Size> = Map(),
   pub readonly paused_days: Size = 0,  // How many days a promise still pauses, including today.
 }
-  claim every _, at in @rung_of { at < @rungs.size }
+  claim every invoice, at in @rung_of { at < @rungs.size and @rungs[at].invoices.has(invoice) }
   claim every rung in @rungs { is_in_order(@ladder, rung, @today) }
   claim every rung in @rungs {
     rung.stage < @ladder.size
