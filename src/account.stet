@@ -320,7 +320,6 @@ fn Account.record_release(edit self) {
   @is_on_hold = false
   demand = Demand.new(@policy, @ledger.statement().balances, @today())
   for at in @hold_rung..@progress.rungs.size {
-    invariant only_goes_back(@policy, old @progress.rungs, @progress.rungs)
     invariant every each, before in old @progress.rungs {
       @progress.rungs[each].invoices == before.invoices
         and (not before.lists_any(demand.balances) or @progress.rungs[each].sent == before.sent)

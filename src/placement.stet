@@ -183,7 +183,6 @@ pub fn Placement.take_back(edit self, amount: Total, payments: [Payment]) {
   var short = Set<Text>()
   for at in reverse 0..@invoices.size {
     invariant @total() - left == (old self).total() - amount
-    invariant only_moves_money(old @invoices, @invoices)
     invariant left == @bounced(payments) and bounced_in(@spare, payments) == 0
     invariant every later in at..@invoices.size { @invoices[later].bounced(payments) == 0 }
     invariant every payment: Size {

@@ -22,17 +22,14 @@ pub proof fn nothing_bounced(placement: Placement, payments: [Payment]) {
     prove every invoice in placement.invoices { invoice.bounced(payments) == 0 } by {
       prove every share in invoice.named.shares { not has_bounced(payments, share.payment) } by {
         is_part_of(placement, invoice, share.payment)
-        prove invoice.named.from(share.payment) > 0
       }
 
       prove every share in invoice.kept.shares { not has_bounced(payments, share.payment) } by {
         is_part_of(placement, invoice, share.payment)
-        prove invoice.kept.from(share.payment) > 0
       }
     }
 
     prove every share in placement.spare.shares { not has_bounced(payments, share.payment) } by {
-      prove placement.spare.from(share.payment) > 0
       prove every invoice in placement.invoices { 0 <= invoice.from(share.payment) }
     }
   }
