@@ -52,7 +52,7 @@ pub type Account {
   hold_rung: Size = 0,       // The notice that last put the customer on hold.
 }
   claim @progress.ladder == @policy.ladder
-  // An invoice keeps its money just if a notice in turn has listed it.
+  // The ledger marks an invoice as listed when a notice in turn lists it, and at no other time.
   claim every invoice: Text { @ledger.is_listed(invoice) == @progress.rung_of.has(invoice) }
 
 pub fn Account.new(policy: Policy, opened: Date) -> Account {
@@ -246,6 +246,7 @@ pub fn Account.record(edit self, event: Event) {
       and @progress.paused_days == facts.pause_for(@policy, @today(), by)
   }
 
+  // Nothing else starts or ends a pause.
   claim event is :promise(_, _) or @progress.paused_days == old @progress.paused_days
 
   match event {

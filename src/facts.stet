@@ -1,9 +1,9 @@
-// What one customer's entries say, read straight from them. The claims on `review` are in these
-// terms. The entries are in order of date, and nothing here is run.
+// What one customer's entries say, for the claims on `review`. The entries are in order of date,
+// and nothing here is run. Only whether a notice was in turn takes an account to work out.
 import time { Date }
-import ./account { Account, Notice, sends }
+import ./account { Account, Next, Notice, sends }
 import ./events { Entry, Event }
-import ./ledger { Payment }
+import ./ledger { Payment, Statement }
 import ./money { Money }
 import ./placement { Terms }
 import ./policy { Policy }
@@ -140,7 +140,8 @@ pub spec fn account_on(policy: Policy, entries: [Entry], date: Date) -> Account?
   advanced(try account_after(policy, entries), date)
 }
 
-// A claim can't edit an account, so it goes through these.
+// A spec function can't edit an account, or suppose that a call returns, so it goes through these.
+// To a proof, each is none if it doesn't return.
 fn opened(policy: Policy, date: Date) -> Account? { Account.new(policy, date) }
 
 fn advanced(take account: Account, date: Date) -> Account? {
@@ -156,4 +157,8 @@ fn recorded(take account: Account, event: Event) -> Account? {
 
 pub fn due_notice(account: Account) -> Notice? {
   if account.next() is :send(notice) { notice } else { none }
+}
+
+pub fn statement_and_next(account: Account) -> (Statement, Next)? {
+  (account.ledger.statement(), account.next())
 }

@@ -40,7 +40,12 @@ pub fn review(policy: Policy, history: [Entry], today: Date) -> List<Standing> {
   // Each standing keeps the rules, by what that customer's own entries say.
   claim if succeeds {
     every each in result {
-      rules.hold(policy, each, entries_of(history, unicode.name_key(each.customer), today), today)
+      rules.are_kept(
+        policy,
+        each,
+        entries_of(history, unicode.name_key(each.customer), today),
+        today,
+      )
     }
   }
 
@@ -64,7 +69,12 @@ pub fn review(policy: Policy, history: [Entry], today: Date) -> List<Standing> {
 
     invariant every each in standings { is_in_turn(policy, each, history, today) }
     invariant every each in standings {
-      rules.hold(policy, each, entries_of(history, unicode.name_key(each.customer), today), today)
+      rules.are_kept(
+        policy,
+        each,
+        entries_of(history, unicode.name_key(each.customer), today),
+        today,
+      )
     }
 
     in_order = entries.sorted_by(entry => entry.date.day_number())
@@ -114,7 +124,7 @@ spec fn has_waited_since(policy: Policy, entry: Entry, stage: Int, today: Date) 
 // Takes one customer's entries, in order of date.
 fn standing(policy: Policy, entries: [Entry], today: Date) -> Standing {
   claim if succeeds { result.customer == entries[0].customer }
-  claim if succeeds { rules.hold(policy, result, entries, today) }
+  claim if succeeds { rules.are_kept(policy, result, entries, today) }
   claim if succeeds and result.next is :send(notice) and notice.stage > 0 {
     any entry in entries { has_waited_since(policy, entry, notice.stage - 1, today) }
   }
@@ -151,7 +161,7 @@ fn standing(policy: Policy, entries: [Entry], today: Date) -> Standing {
   prove rules.spares_disputes(policy, found, entries)
   prove rules.heeds_promises(policy, found, entries, today)
   prove rules.forgets_no_debt(policy, found, today)
-  prove rules.is_what_was_due(policy, found, entries, today)
+  prove rules.reports_the_account(policy, found, entries, today)
   prove rules.shows_the_hold(policy, found, entries)
   proof stage_is_right(account, found, entries)
   proof previous_was_sent(account, entries)

@@ -8,13 +8,13 @@ import ./ledger { Balance, Statement, keeps_to }
 import ./policy { Policy }
 import ./progress { is_last_hold }
 
-pub spec fn hold(policy: Policy, each: Standing, entries: [Entry], today: Date) -> Bool {
+pub spec fn are_kept(policy: Policy, each: Standing, entries: [Entry], today: Date) -> Bool {
   shows_the_books(each.statement, entries)
     and adds_up(each, entries)
     and spares_disputes(policy, each, entries)
     and heeds_promises(policy, each, entries, today)
     and forgets_no_debt(policy, each, today)
-    and is_what_was_due(policy, each, entries, today)
+    and reports_the_account(policy, each, entries, today)
     and skips_no_stage(policy, each, entries, today)
     and ends_no_sooner(policy, each, entries, today)
     and repeats_no_stage(policy, each, entries, today)
@@ -84,10 +84,17 @@ pub spec fn is_late(policy: Policy, balance: Balance, today: Date) -> Bool {
     and (policy.dispute_pauses is :amount or balance.disputed == 0)
 }
 
-// The notice that `facts.listing` takes to be due after some entries is the one that's reported.
-pub spec fn is_what_was_due(policy: Policy, each: Standing, entries: [Entry], today: Date) -> Bool {
+// The standing is that of the account which has recorded the entries. So the claims on an account
+// carry over, and the notice that `facts.listing` takes to be due is the one that was reported.
+pub spec fn reports_the_account(
+  policy: Policy,
+  each: Standing,
+  entries: [Entry],
+  today: Date,
+) -> Bool {
   account = facts.account_on(policy, entries, today) else return false
-  facts.due_notice(account) == if each.next is :send(notice) { notice } else { none }
+  facts.statement_and_next(account) == (each.statement, each.next)
+    and facts.due_notice(account) == if each.next is :send(notice) { notice } else { none }
 }
 
 // A later notice is only for a debt whose last notice was the one before it, and has had its wait,
