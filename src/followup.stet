@@ -39,14 +39,7 @@ pub fn review(policy: Policy, history: [Entry], today: Date) -> List<Standing> {
 
   // Each standing keeps the rules, by what that customer's own entries say.
   claim if succeeds {
-    every each in result {
-      rules.are_kept(
-        policy,
-        each,
-        entries_of(history, unicode.name_key(each.customer), today),
-        today,
-      )
-    }
+    every each in result { keeps_the_rules(policy, each, history, today) }
   }
 
   // Each customer is there, just once.
@@ -68,22 +61,15 @@ pub fn review(policy: Policy, history: [Entry], today: Date) -> List<Standing> {
     }
 
     invariant every each in standings { is_in_turn(policy, each, history, today) }
-    invariant every each in standings {
-      rules.are_kept(
-        policy,
-        each,
-        entries_of(history, unicode.name_key(each.customer), today),
-        today,
-      )
-    }
+    invariant every each in standings { keeps_the_rules(policy, each, history, today) }
 
     in_order = entries.sorted_by(entry => entry.date.day_number())
-    prove every entry in entries {
+    spec own = past.filter(entry => unicode.name_key(entry.customer) == key)
+    prove identical(entries, own)
+    prove every entry in own {
       history.has(entry) and unicode.name_key(entry.customer) == key
     }
 
-    spec own = past.filter(entry => unicode.name_key(entry.customer) == key)
-    prove identical(entries, own)
     proof stable_sorts_agree(
       in_order,
       own.sorted_by(entry => entry.date.day_number()),
@@ -96,6 +82,10 @@ pub fn review(policy: Policy, history: [Entry], today: Date) -> List<Standing> {
   }
 
   standings.sorted_by(each => unicode.name_key(each.customer))
+}
+
+spec fn keeps_the_rules(policy: Policy, each: Standing, history: [Entry], today: Date) -> Bool {
+  rules.are_kept(policy, each, entries_of(history, unicode.name_key(each.customer), today), today)
 }
 
 // One customer's entries up to today, in order of date.
