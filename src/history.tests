@@ -69,3 +69,20 @@ test "a damaged history is read or refused, without a panic" (position: u16, new
   if new_byte is some(byte) { input[at] = byte } else { input.truncate(at) }
   _ = complaint(input.utf8_lossy())
 }
+
+const header_with_note = "date,customer,event,invoice,amount,due,check,stage,note\n"
+
+test "ditto marks in two notes don't hide a payment" {
+  expect complaint(
+    header_with_note + """
+      2027-01-01,Acme,invoice,A,100,2027-01-31,,,by post
+      2027-01-01,Acme,invoice,B,100,2027-01-31,,,"
+      2027-01-02,Acme,payment,,200,,,,"
+      """
+  ) == "a quote runs on into a later row, on line 3"
+}
+
+test "a note can have several lines, with dates and commas" {
+  row = "2027-01-01,Acme,payment,,5,,,,\"They called on\n2026-12-30, and again, twice\"\n"
+  expect parse(header_with_note + row + row).map(entry => entry.line) == [2, 4]
+}
