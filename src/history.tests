@@ -86,3 +86,39 @@ test "a note can have several lines, with dates and commas" {
   row = "2027-01-01,Acme,payment,,5,,,,\"They called on\n2026-12-30, and again, twice\"\n"
   expect parse(header_with_note + row + row).map(entry => entry.line) == [2, 4]
 }
+
+table Note  | cell: Str {
+  empty     | ""
+  quoted    | "\"late, again\""
+  two_lines | "\"late,\nagain\""
+  ditto     | "\""
+  unclosed  | "\"rush"
+  inches    | "pipe 12\""
+}
+
+type Column = Int where 0 <= it <= 8
+
+fn with_note(row: Str, column: Column, note: Str) -> Text {
+  var cells: List<Text> = row.split(',').map(cell => "{cell}")
+  cells.insert(column, note)
+  cells.join(",")
+}
+
+test "no row goes missing, whatever is typed in the notes" (
+  column: Column,
+  notes: [Note; 4],
+  is_crlf: Bool,
+) {
+  var lines: List<Text> = [with_note(header.trim(), column, "note")]
+  for at, note in notes {
+    lines.push(with_note("2027-01-0{at + 1},Acme,payment,,{at + 1},,,", column, note.cell))
+  }
+
+  entries = parse(lines.join(if is_crlf { "\r\n" } else { "\n" })) catch _ {
+    expect notes.any(note => note is :ditto | :unclosed | :inches)
+    return
+  }
+
+  expect entries.map(entry => (entry.date, entry.event))
+    == List.filled_by(4, at => (day(at), Event.payment(Amount.units(100 * (at + 1)), none, none)))
+}
