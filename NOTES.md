@@ -34,3 +34,4 @@ Each has the answer that the program gives today.
 - Customers' and stages' names ignore case and the spaces around them. Invoice and check numbers have to match exactly, and belong to one customer.
 - The list points out a customer with no invoices, rows dated after today (which are left out), and the latest notice sent out of turn, until a right one is sent or the debts due by then are paid.
 - A row that can't be read, has a cell that its event doesn't use, or contradicts earlier rows stops the run with its line number, since a list made without it could be wrong. Renaming a stage means renaming it in the history too.
+- A quoted cell may have several lines, but stops the run if it holds a row's worth of cells with an event among them, as it does when two rows have stray quotes.

@@ -60,6 +60,10 @@ fn read_entries(text: Str) -> List<Entry> {
   var entries = List<Entry>()
   while reader.next() {
     if reader.row.all(cell => cell.is_blank()) { continue }
+    if reader.row.any(cell => hides_a_row(cell, reader.names.size)) {
+      fail BadRow { line: reader.line, reason: "a quote runs on into a later row" }
+    }
+
     row = reader.decode<Row>(csv.RecordOptions { trim_cells: true })
     for column in detail_columns {
       is_filled = reader.get(column) is some(cell) and not cell.is_blank()
@@ -76,6 +80,14 @@ fn read_entries(text: Str) -> List<Entry> {
   }
 
   entries
+}
+
+// Stray quotes in two rows, such as ditto marks, make one cell of all that's between them. That's
+// valid CSV, and only differs from a note of several lines by holding a whole row's cells.
+fn hides_a_row(cell: Str, columns: Size) -> Bool {
+  if not cell.has('\n') { return false }
+  parts = cell.replace("\n", ",").split(',').map(part => "{part.trim()}")
+  parts.size > columns and parts.any(part => Kind.from_name(part) is not none)
 }
 
 data Missing { column: Text }
