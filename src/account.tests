@@ -264,6 +264,36 @@ test "a hold that was lifted as a favor stays lifted when a later one is lifted"
   expect account.next_on(50) == "wait 3"
 }
 
+test "a favor stands when another debt's hold was placed a day early" {
+  var account = on_hold()
+  account.on(23, :released)
+  account = reminded_of_another(account)
+  for (due, name) in [(36, "Call"), (43, "Final"), (47, "Hold")] { account.on(due, :sent(name)) }
+  if each(true, false) { account.on(52, :sent("Hold")) }  // This one is in turn.
+  account.on(53, :payment(50, "B", none))
+  account.on(53, :released)
+  account.on(54, :bounce("7"))
+  expect account.next_on(54) == "wait 23"
+}
+
+test "a favor ends if the hold is put back while the debt stands" {
+  var account = on_hold()
+  account.on(23, :released)
+  account = reminded_of_another(account)
+  if each(true, false) {
+    for (due, name) in [(36, "Call"), (43, "Final"), (48, "Hold")] { account.on(due, :sent(name)) }
+  }
+
+  account.on(49, :payment(50, "B", none))
+  account.on(49, :released)
+  account.on(50, :bounce("7"))
+  account.on(50, :sent("Hold"))
+  account.on(51, :payment(100, "A", "8"))
+  account.on(51, :released)
+  account.on(52, :bounce("8"))
+  expect account.next_on(52) == "Hold 100.00"
+}
+
 test "the stage is that of what can be demanded, or else that of what's open" {
   var account = reminded()
   account.on(11, :sent("Call"))
