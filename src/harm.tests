@@ -1,5 +1,6 @@
 // Draws histories, and looks in what `review` says for harm that must never happen. Unlike the
 // model, this doesn't work out the right answer, so it can't share a mistake in the rules.
+import ./demand { Demand }
 import ./events { Entry, Event }
 import ./followup { Standing }
 import ./helpers { day, four_stages }
@@ -24,8 +25,14 @@ type Step =
   | send(stage: Stage)
   | release
 
-// The last notice that listed an invoice, and whether a hold has been lifted since then.
-data Listing { stage: Int, day: Int, was_lifted: Bool = false }
+// The last notice that listed an invoice.
+data Listing {
+  stage: Int,
+  day: Int,
+  entry: Int,                // Where it is in the history.
+  is_held: Bool = false,     // Whether its debt has been chased during the hold that's in force.
+  was_lifted: Bool = false,  // Whether such a hold was lifted after that debt went away.
+}
 
 data Books {
   policy: Policy,
@@ -63,11 +70,22 @@ fn Books.write(edit self, take event: Event) {
 fn Books.send(edit self, stage: Int) {
   if @standing().next is :send(notice) and notice.stage == stage {
     for balance in notice.demand.balances {
-      @listings[balance.invoice] = Listing { stage, day: @today }
+      @listings[balance.invoice] = Listing { stage, day: @today, entry: @history.size }
     }
   }
 
   @write(:sent(@policy.ladder[stage].name))
+  if not @standing().is_on_hold { return }
+  unpaid = @unpaid_listings()
+  for _, edit listing in @listings {
+    if unpaid.has(listing) { listing.is_held = true }
+  }
+}
+
+// The last notices of the invoices that can be demanded.
+fn Books.unpaid_listings(self) -> List<Listing> {
+  Demand.new(@policy, @standing().statement.balances, day(@today)).balances
+    .filter_map(balance => @listings.get(balance.invoice))
 }
 
 fn Books.invoice(self, back: Few) -> Text { "{@invoices - back % @invoices}" }
@@ -106,8 +124,10 @@ fn Books.take_step(edit self, step: Step) {
     :promise(days_ahead) => @write(:promise(1, day(@today + days_ahead)))
     :send(stage) => @send(stage)
     :release => {
-      if @standing().is_on_hold {
-        for _, edit listing in @listings { listing.was_lifted = true }
+      unpaid = @unpaid_listings()
+      for _, edit listing in @listings {
+        if listing.is_held and not unpaid.has(listing) { listing.was_lifted = true }
+        listing.is_held = false
       }
 
       @write(:released)
@@ -147,6 +167,27 @@ test "no debt loses a stage, skips one or has its wait cut short" (
   for step in steps {
     books.take_step(step)
     books.expect_right_turn()
+  }
+}
+
+type HoldStep = follow_the_list | bill | pay_the_oldest | bounce(Few) | hold | release
+
+test "a lifted hold comes back with its own debt, and with no other" (steps: [HoldStep; 30]) {
+  var books = Books.new(:amount, [false, false, false, true])
+  for step in steps {
+    books.take_step(match step {
+      :follow_the_list => :follow_the_list(9)
+      :bill => :bill(1, 0)
+      :pay_the_oldest => :pay_the_oldest
+      :bounce(back) => :bounce(back)
+      :hold => :send(3)
+      :release => :release
+    })
+
+    unpaid = books.unpaid_listings()
+    if unpaid.is_empty() { continue }
+    is_past_the_hold = books.standing().last_notice?.stage == 3
+    expect is_past_the_hold == unpaid.any(listing => listing.stage == 3 and not listing.was_lifted)
   }
 }
 
