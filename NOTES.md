@@ -5,7 +5,6 @@ Each has the answer that the program gives today.
 
 - **Is a lifted hold due again if another debt has had its own hold since?** Not while that other debt can be demanded, even if its hold was lifted as a favor. The customer stands at the furthest notice, and goes on from there. If the hold is the last stage, they reach the end of the ladder, where a person decides.
 - **Does left-over money go back to the invoice that it names?** Say two checks name invoice 1, the second is left over and pays listed invoice 2, and then the first bounces. The second stays on invoice 2, so invoice 1 is asked for again, though a good check named it. The customer's total is the same either way. It goes back if invoice 2 frees it, or was never listed.
-- **Does a hold that was placed out of turn undo a favor?** Say a hold is lifted as a favor, and later one is placed out of turn. If that one is lifted while the first hold's debt is paid or disputed, and the debt comes back, its hold is due again. That's so even if the second hold was meant for another debt, since a `sent` row doesn't say which.
 
 ## Rules that must always hold
 1. No customer reaches a stage until the previous notice has been sent and its waiting period has passed.
@@ -29,6 +28,7 @@ Each has the answer that the program gives today.
 - A notice's wait stops while disputes leave nothing that it listed to demand, or for any open dispute if the policy pauses the whole customer.
 - A credit note doesn't close a dispute. Only `resolved` does.
 - A promise pauses the whole customer, from the day it's made through its date and days of grace, even if the money comes early. It's broken if the payments and credit notes recorded after it, up to the end of its grace, come to less. If it's made during a call, record the call first. A customer may promise again and again, and each promise replaces the last.
+- A hold, in turn or not, is for what could be demanded when it was placed, or when any notice was sent during it. Invoices with the same last notice count as one debt.
 - A hold is listed for lifting once nothing can be demanded. If it was lifted after its debt went away, and that debt comes back, the hold is due again, whatever was sent in between, once the other invoices' waits are over. Until it's placed, those invoices count as at the stage before it. If the debt had had several holds, it's the last of them. If it was lifted while the debt stood, it isn't due again. A `released` row changes nothing if the customer isn't on hold.
 - After the last stage's wait, the customer is listed every day for a person to decide on.
 - Customers' and stages' names ignore case and the spaces around them. Invoice and check numbers have to match exactly, and belong to one customer.

@@ -46,10 +46,10 @@ pub type Account {
   pub readonly ledger: Ledger = Ledger.new(),
   pub readonly progress: Progress,
   pub readonly is_on_hold: Bool = false,
+  pub readonly held_rungs: Set<Size> = Set(),  // The notices whose debts that hold is for.
   // The latest wrong notice since the last right one.
   pub readonly out_of_turn: SentNotice? = none,
   promise: Promise? = none,  // The latest promise since that notice.
-  hold_rung: Size = 0,       // The notice that last put the customer on hold.
 }
   claim @progress.ladder == @policy.ladder
   // The ledger marks an invoice as listed when a notice in turn lists it, and at no other time.
@@ -293,10 +293,8 @@ fn Account.record_notice(edit self, stage: Size) {
     }
   }
 
-  is_new_hold = @policy.ladder[stage].action is :hold and not @is_on_hold
-  if is_new_hold { @is_on_hold = true }
+  if @policy.ladder[stage].action is :hold { @is_on_hold = true }
   if @next() is :send(notice) and notice.stage == stage {
-    if is_new_hold { @hold_rung = @progress.rungs.size }
     @progress.climb(notice.demand.balances)
     @ledger.mark_listed(notice.demand.balances)
     @promise = none
@@ -305,11 +303,19 @@ fn Account.record_notice(edit self, stage: Size) {
     @out_of_turn = SentNotice { stage, date: @today() }
     @progress.restart_waits()
   }
+
+  if @is_on_hold { @held_rungs.add_all(@unpaid_rungs()) }
+}
+
+// The last notices of the invoices that can be demanded.
+fn Account.unpaid_rungs(self) -> Set<Size> {
+  demand = Demand.new(@policy, @ledger.statement().balances, @today())
+  Set.of(demand.balances.filter_map(balance => @progress.rung_of.get(balance.invoice)))
 }
 
 // If the hold was lifted because its debt went away, it's due again should that debt come back, as
-// it does when a check bounces. One that was lifted as a favor stays lifted, so the holds before
-// this one are left alone.
+// it does when a check bounces. One that was lifted as a favor stays lifted, so the debts that
+// this hold wasn't for are left alone.
 fn Account.record_release(edit self) {
   claim only_goes_back(@policy, old @progress.rungs, @progress.rungs)
   claim every balance in @ledger.statement().balances {
@@ -320,14 +326,18 @@ fn Account.record_release(edit self) {
   if not @is_on_hold { return }
   @is_on_hold = false
   demand = Demand.new(@policy, @ledger.statement().balances, @today())
-  for at in @hold_rung..@progress.rungs.size {
+  for at in 0..@progress.rungs.size {
     invariant every each, before in old @progress.rungs {
       @progress.rungs[each].invoices == before.invoices
         and (not before.lists_any(demand.balances) or @progress.rungs[each].sent == before.sent)
     }
 
-    if not @progress.rungs[at].lists_any(demand.balances) { @progress.return_to_hold(at) }
+    if @held_rungs.has(at) and not @progress.rungs[at].lists_any(demand.balances) {
+      @progress.return_to_hold(at)
+    }
   }
+
+  @held_rungs = Set()
 }
 
 pub fn Account.should_lift_hold(self) -> Bool { @is_on_hold and @next() is :nothing_to_demand }

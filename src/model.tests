@@ -47,7 +47,7 @@ data Sent {
   stage: Int,  // This is -1 if the first stage is a hold, and is due again.
   listed: List<Int>,
   days_waited: Int = 0,
-  is_before_hold: Bool = false,
+  is_held: Bool = false,
   is_hold_due_again: Bool = false,
 }
 
@@ -202,10 +202,6 @@ fn Model.write(edit self, take event: Event) {
 fn Model.send(edit self, stage: Int) {
   chased = @chased()
   if @due_stage() == stage {
-    if @settings.is_hold[stage] and not @is_on_hold {
-      for edit sent in @notices { sent.is_before_hold = true }
-    }
-
     for at in chased { @bills[at].notice = @notices.size }
     @notices.push(Sent { stage, listed: chased })
     @promise = none
@@ -216,6 +212,10 @@ fn Model.send(edit self, stage: Int) {
   }
 
   if @settings.is_hold[stage] { @is_on_hold = true }
+  for at in chased {
+    if @is_on_hold and @bills[at].notice is some(notice) { @notices[notice].is_held = true }
+  }
+
   @write(:sent("stage {stage}"))
 }
 
@@ -295,7 +295,7 @@ fn Model.take_step(edit self, step: Step) {
 fn Model.release(edit self) {
   chased = @chased()
   for edit sent in @notices {
-    if not @is_on_hold or sent.is_before_hold or sent.is_hold_due_again { continue }
+    if not replace(edit sent.is_held, false) or sent.is_hold_due_again { continue }
     hold = @settings.is_hold[..sent.stage + 1].find_last_where(is_hold => is_hold) else continue
     if sent.has_any(chased) { continue }
     sent.stage = hold - 1
