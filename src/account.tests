@@ -72,6 +72,25 @@ test "a check that bounces wins neither time nor a fresh start" {
   expect account.next_on(11) == "Call 100.00"
 }
 
+test "a bad check for the undisputed part wins no time" {
+  var account = late()
+  account.on(0, :dispute("A", 1))
+  account.on(1, :sent("Reminder"))
+  account.on(2, :payment(99, each(some("A"), none), "7"))
+  account.on(11, :bounce("7"))
+  expect account.next_on(11) == "Call 99.00"
+}
+
+test "a bad check doesn't use up a wait that a dispute would have stopped anyway" {
+  (scope, disputed) = each((policy.DisputeScope.amount, 100), (:invoice, 1), (:customer, 1))
+  var account = reminded(Policy { ..four_stages(), dispute_pauses: scope })
+  account.on(5, :dispute("A", Amount.units(disputed * 100)))
+  account.on(5, :payment(99, "A", "7"))
+  account.on(20, :resolved("A"))
+  account.on(20, :bounce("7"))
+  expect account.next_on(20) == "wait 6"
+}
+
 test "a notice that skips a stage, comes early or is repeated only restarts the wait" {
   var account = reminded()
   account.on(10, :sent(each("Final", "Call", "Reminder")))
