@@ -218,3 +218,66 @@ test "an invoice that we chased only grows by a bounce or the end of its own dis
     }
   }
 }
+
+type CheckStep =
+  | idle
+  | good_check(invoice: Few, cents: Cents)
+  | bad_check(invoice: Few?, cents: Cents)
+  | bounce(check: Few)
+  | dispute(invoice: Few, cents: Few)
+  | resolve(invoice: Few)
+  | promise(days_ahead: Few)
+  | wrong_notice
+
+// Ends the disputes and outlasts any promise, and says how many days are then left to wait.
+fn Books.wait_after_pauses(edit self) -> Int {
+  for number in 1..=@invoices { @write(:resolved("{number}")) }
+  @today += 3
+  next = @standing().next
+  if next is :wait(days) { return days }
+  expect next is :send(_)
+  0
+}
+
+test "nobody has longer to pay than if they had never written their bad checks" (
+  scope: DisputeScope,
+  steps: [CheckStep; 16],
+) {
+  var books = Books { policy: Policy { ..four_stages(), dispute_pauses: scope } }
+  for step in [Step.bill(5, -1), :bill(3, -1), :send(0)] { books.take_step(step) }
+
+  // The good checks name their invoices and never pay all of one, so bad ones can't displace them.
+  var honest = copy books, bad = List<Text>()
+  for step in steps {
+    for_both: Step = match step {
+      :idle => {
+        books.today += 1
+        honest.today += 1
+        continue
+      }
+      :bad_check(invoice, cents) => {
+        books.take_step(:pay(cents, invoice))
+        bad.push("{books.checks}")
+        continue
+      }
+      :bounce(back) => {
+        if bad.get(bad.size - 1 - back) is some(check) { books.write(:bounce(check)) }
+        continue
+      }
+      :good_check(invoice, cents) => {
+        if books.standing().payable(books.invoice(invoice)).units <= cents { continue }
+        :pay(cents, invoice)
+      }
+      :dispute(invoice, cents) => :dispute(invoice, cents + 1)
+      :resolve(invoice) => :resolve(invoice)
+      :promise(days_ahead) => :promise(days_ahead)
+      :wrong_notice => :send(2)
+    }
+
+    books.take_step(for_both)
+    honest.take_step(for_both)
+  }
+
+  for check in bad { books.write(:bounce(check)) }
+  expect books.wait_after_pauses() <= honest.wait_after_pauses()
+}
