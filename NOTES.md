@@ -25,7 +25,7 @@ Each has the answer that the program gives today.
 - Money that names no invoice, or is left over, stays on an invoice once it has paid some of it and a notice in turn has listed that invoice, in either order. Its own check's bounce takes it back. A dispute of that invoice, or a payment or credit that names it, frees what the undisputed part no longer needs, the latest money first. Nothing else draws it away.
 - All other such money is placed afresh after each row: the oldest money to the undisputed parts of the earliest due invoices. The rest is kept as credit.
 - A bounce takes back the payments with that check's number from the latest day that has one. A notice's wait goes on running while its debt looks paid, so a bad check wins no time.
-- A notice's wait stops while disputes leave nothing that it listed to demand, or for any open dispute if the policy pauses the whole customer.
+- A notice's wait stops while disputes leave nothing that it listed to demand, or for any open dispute if the policy pauses the whole customer. If something on it could have been demanded on such a day but for a check that later bounces, that day counts after all, from the bounce on.
 - A credit note doesn't close a dispute. Only `resolved` does.
 - A promise pauses the whole customer, from the day it's made through its date and days of grace, even if the money comes early. It's broken if the payments and credit notes recorded after it, up to the end of its grace, come to less. If it's made during a call, record the call first. A customer may promise again and again, and each promise replaces the last.
 - A hold, in turn or not, is for what could be demanded when it was placed, or when any notice was sent during it. Invoices with the same last notice count as one debt.

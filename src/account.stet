@@ -5,8 +5,9 @@ import ./events { Event }
 import ./facts { Listing }
 import ./ledger { Balance, Ledger, Payment, asks_no_more, is_fair }
 import ./money { Amount, Total }
+import ./placement { Invoice }
 import ./policy { Days, Policy }
-import ./progress { Progress, Rung }
+import ./progress { Progress, Rung, only_counts_stops }
 import ./rules
 
 // A stage is a position in the policy's ladder, from 0.
@@ -109,7 +110,14 @@ pub fn Account.advance(edit self, to: Date) {
   @progress.advance(
     to,
     rung => is_paused or (rung.lists_any(disputed) and not rung.lists_any(chased)),
+    rung => if is_paused { [] } else { unpaused_on(rung, @policy, @ledger) },
   )
+}
+
+// A notice's invoices, except those that the policy pauses whole for a dispute.
+fn unpaused_on(rung: Rung, policy: Policy, ledger: Ledger) -> List<Invoice> {
+  listed = ledger.placement.find_overdue(rung.invoices, rung.date)
+  listed.filter(invoice => policy.dispute_pauses is :amount or invoice.disputed == 0)
 }
 
 // Whether disputes pause the whole customer, or leave nothing on this notice to demand.
@@ -207,8 +215,14 @@ pub fn Account.record(edit self, event: Event) {
     }
   }
 
-  // Only a notice or a release changes a stage or a wait.
-  claim event is :sent(_) | :released
+  // A bounce changes no stage, and can only take off a wait the days that disputes stopped it for.
+  claim if event is :bounce(_) {
+    @progress.rung_of == old @progress.rung_of
+      and only_counts_stops(old @progress.rungs, @progress.rungs)
+  }
+
+  // Otherwise only a notice or a release changes a stage or a wait.
+  claim event is :sent(_) | :released | :bounce(_)
     or (identical(@progress.rungs, old @progress.rungs)
       and @progress.rung_of == old @progress.rung_of)
 
@@ -253,7 +267,10 @@ pub fn Account.record(edit self, event: Event) {
     :invoice(number, amount, due) => @ledger.bill(number, amount, due)
     :payment(amount, invoice, check) =>
       @ledger.receive(Payment { date: @today(), amount, invoice, check })
-    :bounce(check) => @ledger.bounce(check)
+    :bounce(check) => {
+      @ledger.bounce(check)
+      @progress.count_bought_days(@ledger.payments)
+    }
     :dispute(invoice, amount) => @ledger.dispute(invoice, amount)
     :resolved(invoice) => @ledger.resolve(invoice)
     :promise(amount, by) => @record_promise(amount, by)

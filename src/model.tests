@@ -43,10 +43,14 @@ data Cent { payment: Int, stays_on: Int? = none }
 data Promised { cents: Int, by: Int, payments: List<Int> = [] }  // Those that came in time.
 data Owed { payable: Int, disputed: Int }
 
+// An invoice's undisputed cents, and the payment behind each cent that was on it.
+data Cover { needed: Int, payments: List<Int> }
+
 data Sent {
   stage: Int,  // This is -1 if the first stage is a hold, and is due again.
   listed: List<Int>,
   days_waited: Int = 0,
+  stopped_days: List<List<Cover>> = [],
   is_held: Bool = false,
   is_hold_due_again: Bool = false,
 }
@@ -182,13 +186,26 @@ fn Model.reported_out_of_turn(self) -> SentNotice? {
   if @open().any(at => day(@bills[at].due) <= notice.date) { notice } else { none }
 }
 
+fn Model.cover(self, at: Int) -> Cover {
+  bill = @bills[at]
+  named = @cents.filter(cent => cent.stays_on is none and @payments[cent.payment].invoice == at)
+  on_it = @cents.filter(cent => cent.stays_on == at) + named.first_items(bill.cents)
+  is_paused = bill.disputed > 0 and @settings.scope is not :amount
+  Cover {
+    needed: if is_paused { 0 } else { bill.cents - bill.disputed },
+    payments: on_it.map(cent => cent.payment),
+  }
+}
+
 fn Model.end_day(edit self) {
   owed = @owed()
   chased = @chased()
   is_paused = @today <= @paused_through or @is_all_paused()
+  covers = List.filled_by(@bills.size, at => @cover(at))
   for edit sent in @notices {
     is_disputed = not sent.has_any(chased) and sent.listed.any(at => owed[at].disputed > 0)
     if not (is_paused or is_disputed) { sent.days_waited += 1 }
+    if is_disputed and not is_paused { sent.stopped_days.push(sent.listed.map(at => covers[at])) }
   }
 
   @today += 1
@@ -208,7 +225,10 @@ fn Model.send(edit self, stage: Int) {
     @out_of_turn = none
   } else {
     @out_of_turn = SentNotice { stage, date: day(@today) }
-    for edit sent in @notices { sent.days_waited = 0 }
+    for edit sent in @notices {
+      sent.days_waited = 0
+      sent.stopped_days.clear()
+    }
   }
 
   if @settings.is_hold[stage] { @is_on_hold = true }
@@ -250,6 +270,16 @@ fn Model.bounce(edit self, choice: Int) {
   returned = @paid_by(check)
   for at in returned { @payments[at].has_bounced = true }
   @cents.retain(cent => not returned.has(cent.payment))
+  for edit sent in @notices {
+    stopped = sent.stopped_days.size
+    sent.stopped_days.retain(
+      covers => covers.all(
+        cover => cover.payments.count(at => not @payments[at].has_bounced) >= cover.needed
+      )
+    )
+    sent.days_waited += stopped - sent.stopped_days.size
+  }
+
   @write(:bounce("{check}"))
 }
 
@@ -424,6 +454,30 @@ test "review agrees with the model about promises" (settings: Settings, steps: [
 
     model.expect_agreement()
     model.end_day()
+    model.expect_agreement()
+  }
+}
+
+type StopStep = pay(Few, Few?) | bounce(Pick) | dispute(Few) | resolve(Few) | idle | promise | send
+
+// With little to pay and some of it disputed, a wait often stops, and a bounce often follows.
+test "review agrees with the model about stopped waits" (
+  settings: Settings,
+  steps: [StopStep; 20],
+) {
+  var model = Model { settings }
+  for step in [Step.bill(3, -4), :bill(1, -4), :send(0), :dispute(0, 1)] { model.take_step(step) }
+  for step in steps {
+    model.take_step(match step {
+      :pay(cents, invoice) => :pay(cents + 1, invoice, :new_check)
+      :bounce(choice) => :bounce(choice)
+      :dispute(invoice) => :dispute(invoice, 1)
+      :resolve(invoice) => :resolve(invoice)
+      :idle => :idle(1)
+      :promise => :promise(1, 0)
+      :send => :send(3)
+    })
+
     model.expect_agreement()
   }
 }

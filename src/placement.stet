@@ -137,6 +137,18 @@ pub fn Placement.find(self, number: Str) -> Size? {
   @invoices.find_last_where(invoice => invoice.number == number)
 }
 
+// Finds invoices that were overdue on a date. It searches back from there, so that an old notice's
+// invoices are found as quickly as a new one's.
+pub fn Placement.find_overdue(self, numbers: Set<Text>, date: Date) -> List<Invoice> {
+  var found = List<Invoice>()
+  for invoice in reverse @invoices[..@invoices.partition_point(each => each.due < date)] {
+    if found.size == numbers.size { break }
+    if numbers.has(invoice.number) { found.push(invoice) }
+  }
+
+  found
+}
+
 pub fn Placement.bill(edit self, number: Str, amount: Amount, due: Date) {
   proved require terms_in(@invoices, number) is none
 

@@ -1,17 +1,24 @@
 // How far up the ladder each of a customer's invoices is, and how long it has until the next stage.
 import time { Date }
-import ./ledger { Balance }
+import ./ledger { Balance, Payment }
+import ./placement { Invoice }
 import ./policy { Days, Stages }
+import ./stops { Stop, Stops }
 
 // Where a notice that was sent in turn left the invoices that it listed.
 pub data Rung {
   stage: Size,
+  date: Date,
   invoices: Set<Text>,
   // When each stage's notice was sent, up to and including this one, or up to a hold that's due
   // again.
   sent: List<Date>,
-  days_left: Days,  // What remains of its waiting period.
+  days_left: Days,             // What remains of its waiting period.
+  stops: Stops = Stops.new(),  // The days that disputes have kept from counting toward it.
 }
+
+// What would remain of the wait if all of its stopped days counted.
+pub spec fn Rung.fewest_days_left(self) -> Int { max(@days_left - @stops.days(), 0) }
 
 pub fn Rung.is_hold_due_again(self) -> Bool { @sent.size <= @stage }
 
@@ -50,7 +57,8 @@ pub spec fn is_in_order(ladder: Stages, rung: Rung, today: Date) -> Bool {
     }
     // The countdown never ends before the calendar does.
     and (rung.sent.is_empty()
-      or wait_ends(ladder, rung.sent, rung.sent.size - 1) <= today.day_number() + rung.days_left)
+      or wait_ends(ladder, rung.sent, rung.sent.size - 1)
+        <= today.day_number() + rung.fewest_days_left())
 }
 
 // The day on which a stage's waiting period is over, if nothing pauses it.
@@ -108,8 +116,14 @@ pub fn Progress.position(self, balances: [Balance]) -> Position {
 
 pub fn Progress.is_waiting(self) -> Bool { @rungs.any(rung => rung.days_left > 0) }
 
-// Moves on to a later day. The days in between don't count toward a wait that `is_stopped`.
-pub fn Progress.advance(edit self, to: Date, is_stopped: pure fn(Rung) -> Bool) {
+// Moves on to a later day. The days in between don't count toward a wait that `is_stopped`, and
+// are noted with its `paid` invoices.
+pub fn Progress.advance(
+  edit self,
+  to: Date,
+  is_stopped: pure fn(Rung) -> Bool,
+  paid: pure fn(Rung) -> List<Invoice>,
+) {
   require to.day_number() >= @today.day_number()
 
   spec unpaused = max(to.day_number() - old @today.day_number() - old @paused_days, 0)
@@ -123,13 +137,36 @@ pub fn Progress.advance(edit self, to: Date, is_stopped: pure fn(Rung) -> Bool) 
   days = to.day_number() - @today.day_number()
   paused = min(days, @paused_days)
   for edit rung in @rungs {
-    if rung.days_left > 0 and not is_stopped(rung) {
+    if rung.days_left == 0 { continue }
+    if is_stopped(rung) {
+      rung.stops.add(Stop { days: days - paused, paid: paid(rung) })
+    } else {
       rung.days_left = max(rung.days_left - (days - paused), 0)
     }
   }
 
   @paused_days -= paused
   @today = to
+}
+
+// Whether each notice is as it was, except that some of its stopped days may have been counted.
+pub spec fn only_counts_stops(before: [Rung], after: [Rung]) -> Bool {
+  after.size == before.size and every at, rung in after {
+    rung.stage == before[at].stage
+      and rung.sent == before[at].sent
+      and rung.days_left <= before[at].days_left
+      and rung.fewest_days_left() == before[at].fewest_days_left()
+  }
+}
+
+// Counts the days on which a wait was only stopped because of checks that have now bounced.
+pub fn Progress.count_bought_days(edit self, payments: [Payment]) {
+  claim only_counts_stops(old @rungs, @rungs)
+
+  for edit rung in @rungs {
+    bought = rung.stops.take_bought(payments)
+    rung.days_left = max(rung.days_left - bought, 0)
+  }
 }
 
 // Replaces any pause that's running.
@@ -167,7 +204,7 @@ pub fn Progress.climb(edit self, balances: [Balance]) {
   stage = sent.size
   sent.push(@today)
   invoices = Set.of(balances.map(balance => balance.invoice))
-  @rungs.push(Rung { stage, invoices, sent, days_left: @ladder[stage].wait_days })
+  @rungs.push(Rung { stage, date: @today, invoices, sent, days_left: @ladder[stage].wait_days })
   for done, balance in balances {
     invariant every invoice: Text {
       @rung_of.get(invoice)
@@ -194,6 +231,7 @@ pub fn Progress.restart_waits(edit self) {
 
   for edit rung in @rungs {
     if not rung.sent.is_empty() { rung.days_left = @ladder[rung.sent.size - 1].wait_days }
+    rung.stops = Stops.new()
   }
 }
 
