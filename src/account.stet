@@ -215,6 +215,13 @@ pub fn Account.record(edit self, event: Event) {
     }
   }
 
+  // A release leaves alone the debts that its hold wasn't for.
+  claim if event is :released {
+    every at, before in old @progress.rungs {
+      (old @held_rungs).has(at) or identical(@progress.rungs[at], before)
+    }
+  }
+
   // A bounce changes no stage, and can only take off a wait the days that disputes stopped it for.
   claim if event is :bounce(_) {
     @progress.rung_of == old @progress.rung_of
@@ -338,6 +345,10 @@ fn Account.record_release(edit self) {
   claim every balance in @ledger.statement().balances {
     not rules.is_late(@policy, balance, @today())
       or @progress.next_stage(balance.invoice) == (old @progress).next_stage(balance.invoice)
+  }
+
+  claim every at, before in old @progress.rungs {
+    (old @held_rungs).has(at) or identical(@progress.rungs[at], before)
   }
 
   if not @is_on_hold { return }

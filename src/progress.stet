@@ -134,6 +134,13 @@ pub fn Progress.advance(
       == if is_stopped(before) { before.days_left } else { max(before.days_left - unpaused, 0) }
   }
 
+  // A day that a promise paused isn't noted as stopped, so no bounce can count it later.
+  claim every at, before in old @rungs {
+    @rungs[at].stops.days()
+      == before.stops.days()
+        + if before.days_left > 0 and is_stopped(before) { unpaused } else { 0 }
+  }
+
   days = to.day_number() - @today.day_number()
   paused = min(days, @paused_days)
   for edit rung in @rungs {

@@ -21,7 +21,11 @@ pub type Stops { list: List<Stop> = [] }
 
 pub fn Stops.new() -> Stops { Stops {} }
 
-pub spec fn Stops.days(self) -> Int { @list.sum(stop => stop.days) }
+pub spec fn Stops.days(self) -> Int {
+  claim result >= 0
+
+  @list.sum(stop => stop.days)
+}
 
 pub fn Stops.add(edit self, take stop: Stop) {
   claim @days() == (old self).days() + stop.days
