@@ -159,6 +159,25 @@ pub spec fn is_at(progress: Progress, invoice: Text, listing: Listing?) -> Bool 
     }
 }
 
+// Whether this is the last notice of an invoice that can be demanded.
+spec fn Account.is_unpaid(self, at: Size) -> Bool {
+  any balance in @ledger.statement().balances {
+    rules.is_late(@policy, balance, @today()) and @progress.rung_of.get(balance.invoice) == at
+  }
+}
+
+// Whether each held notice that had reached a hold, and has nothing to demand, has it due again.
+spec fn Account.returns_to_hold(self, after: [Rung]) -> Bool {
+  after.size == @progress.rungs.size and every at, rung in @progress.rungs {
+    after[at].is_hold_due_again()
+      or not @held_rungs.has(at)
+      or every stage in @policy.ladder[..rung.stage + 1] { stage.action is not :hold }
+      or any balance in @ledger.statement().balances {
+        rules.is_late(@policy, balance, @today()) and rung.invoices.has(balance.invoice)
+      }
+  }
+}
+
 // Records something that happened today.
 pub fn Account.record(edit self, event: Event) {
   claim @today() == (old self).today() and @policy == old @policy
@@ -214,6 +233,20 @@ pub fn Account.record(edit self, event: Event) {
         or @progress.next_stage(balance.invoice) == (old @progress).next_stage(balance.invoice)
     }
   }
+
+  // A hold is for the debts that could be demanded when it, or a notice during it, was sent.
+  claim if succeeds and event is :sent(_) and @is_on_hold {
+    every at: Size {
+      @held_rungs.has(at) == ((old @held_rungs).has(at) or @is_unpaid(at))
+    }
+  } else if event is :released and old @is_on_hold {
+    @held_rungs.is_empty()
+  } else {
+    @held_rungs == old @held_rungs
+  }
+
+  // If it's lifted after such a debt went away, it's due again for that debt.
+  claim if event is :released and old @is_on_hold { (old self).returns_to_hold(@progress.rungs) }
 
   // A release leaves alone the debts that its hold wasn't for.
   claim if event is :released {
@@ -333,8 +366,10 @@ fn Account.record_notice(edit self, stage: Size) {
 
 // The last notices of the invoices that can be demanded.
 fn Account.unpaid_rungs(self) -> Set<Size> {
+  claim every at: Size { result.has(at) == @is_unpaid(at) }
+
   demand = Demand.new(@policy, @ledger.statement().balances, @today())
-  Set.of(demand.balances.filter_map(balance => @progress.rung_of.get(balance.invoice)))
+  @progress.rungs_of(demand.balances)
 }
 
 // If the hold was lifted because its debt went away, it's due again should that debt come back, as
@@ -342,6 +377,7 @@ fn Account.unpaid_rungs(self) -> Set<Size> {
 // this hold wasn't for are left alone.
 fn Account.record_release(edit self) {
   claim only_goes_back(@policy, old @progress.rungs, @progress.rungs)
+  claim if old @is_on_hold { (old self).returns_to_hold(@progress.rungs) }
   claim every balance in @ledger.statement().balances {
     not rules.is_late(@policy, balance, @today())
       or @progress.next_stage(balance.invoice) == (old @progress).next_stage(balance.invoice)

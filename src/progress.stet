@@ -114,6 +114,15 @@ pub fn Progress.position(self, balances: [Balance]) -> Position {
   position
 }
 
+// The last notices of these invoices.
+pub fn Progress.rungs_of(self, balances: [Balance]) -> Set<Size> {
+  claim every at: Size {
+    result.has(at) == any balance in balances { @rung_of.get(balance.invoice) == at }
+  }
+
+  Set.of(balances.filter_map(balance => @rung_of.get(balance.invoice)))
+}
+
 pub fn Progress.is_waiting(self) -> Bool { @rungs.any(rung => rung.days_left > 0) }
 
 // Moves on to a later day. The days in between don't count toward a wait that `is_stopped`, and
