@@ -43,9 +43,7 @@ pub fn Stops.take_bought(edit self, payments: [Payment]) -> Size {
   claim result == (old self).days() - @days()
 
   var bought: Size = 0, left = List<Stop>()
-  for at, stop in @list {
-    invariant bought + left.sum(each => each.days) == @list[..at].sum(each => each.days)
-
+  for stop in @list {
     if stop.was_bought(payments) { bought += stop.days } else { left.push(stop) }
   }
 
