@@ -57,6 +57,15 @@ pub spec fn after_bounce(before: [Payment], check: Text) -> [Payment] {
   })
 }
 
+// The payments and credit notes that name this invoice and haven't bounced, added up.
+pub spec fn paid_on(received: [Payment], invoice: Text) -> Money {
+  received.sum(payment => if payment.invoice == invoice and not payment.has_bounced {
+    payment.amount
+  } else {
+    0
+  })
+}
+
 // All that was billed, less all that was paid and hasn't bounced.
 pub spec fn owed(entries: [Entry]) -> Money {
   billed(entries)

@@ -149,6 +149,7 @@ fn standing(policy: Policy, entries: [Entry], today: Date) -> Standing {
   }
 
   prove rules.spares_disputes(policy, found, entries)
+  prove rules.spares_what_was_paid(found, entries)
   prove rules.heeds_promises(policy, found, entries, today)
   prove rules.forgets_no_debt(policy, found, today)
   prove rules.reports_the_account(policy, found, entries, today)

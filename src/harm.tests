@@ -219,6 +219,33 @@ test "an invoice that we chased only grows by a bounce or the end of its own dis
   }
 }
 
+type ReplacingStep = pay(Cents, Few?) | bounce(Few) | dispute(Few, Cents) | resolve(Few)
+
+fn Books.paid_on(self, invoice: Str) -> Total {
+  @history.sum(entry => {
+    :payment(amount, named, some(check)) = entry.event else return 0
+    has_bounced = @history.any(each => each.event == :bounce(check))
+    if named == invoice and not has_bounced { amount } else { 0 }
+  })
+}
+
+test "what good checks have paid on an invoice is never owed again" (steps: [ReplacingStep; 16]) {
+  var books = Books { policy: four_stages() }
+  for step in [Step.bill(5, -3), :bill(5, -2), :bill(5, -1), :send(0)] { books.take_step(step) }
+  for step in steps {
+    books.take_step(match step {
+      :pay(cents, invoice) => :pay(cents, invoice)
+      :bounce(back) => :bounce(back)
+      :dispute(invoice, cents) => :dispute(invoice, cents)
+      :resolve(invoice) => :resolve(invoice)
+    })
+
+    for balance in books.standing().statement.balances {
+      expect balance.payable + balance.disputed + books.paid_on(balance.invoice) <= 0.05
+    }
+  }
+}
+
 type CheckStep =
   | idle
   | good_check(invoice: Few, cents: Cents)

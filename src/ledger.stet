@@ -286,6 +286,13 @@ pub fn Ledger.statement(self) -> Statement {
     @terms(balance.invoice) is some(terms) and keeps_to(balance, terms)
   }
 
+  // Every good payment that names an invoice has come off its balance.
+  claim every balance in result.balances {
+    @terms(balance.invoice) is some(terms)
+      and balance.payable + balance.disputed
+        <= terms.amount - facts.paid_on(@payments, balance.invoice)
+  }
+
   // Spare money pays all of a covered invoice.
   claim every balance in result.balances {
     every at in 0..@placement.covered {

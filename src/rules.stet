@@ -12,6 +12,7 @@ pub spec fn are_kept(policy: Policy, each: Standing, entries: [Entry], today: Da
   shows_the_books(each.statement, entries)
     and adds_up(each, entries)
     and spares_disputes(policy, each, entries)
+    and spares_what_was_paid(each, entries)
     and heeds_promises(policy, each, entries, today)
     and forgets_no_debt(policy, each, today)
     and reports_the_account(policy, each, entries, today)
@@ -52,6 +53,17 @@ pub spec fn spares_disputes(policy: Policy, each: Standing, entries: [Entry]) ->
     and (policy.dispute_pauses is not :customer or every balance in each.statement.balances {
       facts.terms(entries, balance.invoice) is some(terms) and terms.disputed == 0
     })
+}
+
+// No notice asks for the part of an invoice that good payments naming it have paid. That's counted
+// from the entries, so it doesn't depend on where the money was placed.
+pub spec fn spares_what_was_paid(each: Standing, entries: [Entry]) -> Bool {
+  :send(notice) = each.next else return true
+  every balance in notice.demand.balances {
+    paid = facts.paid_on(facts.payments(entries), balance.invoice)
+    facts.terms(entries, balance.invoice) is some(terms)
+      and balance.payable <= terms.amount - terms.disputed - paid
+  }
 }
 
 // Nothing is due while the latest promise pauses the ladder, and the pause lasts no longer.
