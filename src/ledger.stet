@@ -142,11 +142,7 @@ pub fn Ledger.receive(edit self, take payment: Payment) {
   @turnover = turnover
   @payments.push(payment)
   if payment.has_bounced { return }
-  @placement.receive(
-    Share { payment: @payments.size - 1, amount: payment.amount },
-    invoice,
-    @payments,
-  )
+  @placement.receive(Share { payment: @payments.size - 1, amount: payment.amount }, invoice)
   @placement.settle()
 }
 
@@ -204,7 +200,7 @@ pub fn Ledger.dispute(edit self, number: Str, amount: Amount?) {
   position = @position_of(number)
   disputed = amount else @placement.invoices[position].amount
   @turnover = @turnover_with(disputed)
-  @placement.dispute(position, disputed, @payments)
+  @placement.dispute(position, disputed)
   @placement.settle()
 }
 

@@ -163,14 +163,29 @@ fn paid_twice(listed: [Text]) -> Ledger {
   ledger
 }
 
-test "left-over money goes back to the invoice that it names, unless a listed one keeps it" {
-  (listed, payable) = each(("A", "B 50.00"), ("B", "A 50.00"))
-  var ledger = paid_twice([listed])
+test "left-over money goes back to the invoice that it names, even if a listed one keeps it" {
+  var ledger = paid_twice([each("A", "B")])
   ledger.bounce("7")
-  expect ledger.payable() == payable
+  expect ledger.payable() == "B 50.00"
 }
 
-test "freed money goes back to the invoice that it names, and frees what that one kept" {
+test "the oldest payment goes back first, even if a later one is only credit" {
+  var ledger = two_invoices()
+  ledger.chase(["B"])
+  for check in ["6", "7", "8", "9"] { ledger.pay(50, "A", check) }  // B keeps check 8.
+  ledger.bill("C", 70, day(0))
+  ledger.bounce("7")
+  expect ledger.payable() == "C 20.00, B 50.00"
+}
+
+test "left-over money goes back to the disputed part too" {
+  var ledger = paid_twice(["B"])
+  ledger.dispute("A", 60)
+  ledger.bounce("7")
+  expect ledger.payable() == "B 50.00"
+}
+
+test "an invoice that lost left-over money can keep other money, and free it" {
   var ledger = paid_twice(["A", "B"])
   ledger.bounce("7")
   ledger.pay(50, check: "9")
@@ -180,7 +195,7 @@ test "freed money goes back to the invoice that it names, and frees what that on
   expect ledger.payable() == "B 0.00" and ledger.statement().credit == 0
 }
 
-test "freed money still goes back to the invoice that it names after some other bounce" {
+test "money that went back to the invoice that it names stays there after some other bounce" {
   var ledger = paid_twice(["B"])
   ledger.bounce("7")
   ledger.bill("C", 70, day(0))

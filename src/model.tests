@@ -263,6 +263,21 @@ fn Model.paid_by(self, check: Int) -> List<Int> {
   numbered.filter(at => @payments[at].day == last_day and not @payments[at].has_bounced)
 }
 
+// Frees as many of the cents that name an invoice as it needs, the oldest payment's first. Of one
+// payment, it's those that stay nowhere, and then those on the latest due invoice.
+fn Model.call_back(edit self, invoice: Int) {
+  latest_first = @by_due().reversed()
+  own = List
+    .filled_by(@cents.size, number => number)
+    .filter(number => @payments[@cents[number].payment].invoice == invoice)
+    .sorted_by(number => {
+      cent = @cents[number]
+      (cent.payment, latest_first.find_where(at => cent.stays_on == at) else -1)
+    })
+
+  for number in own.first_items(@bills[invoice].cents) { @cents[number].stays_on = none }
+}
+
 fn Model.bounce(edit self, choice: Int) {
   good = List.filled_by(@checks, at => at).filter(check => not @paid_by(check).is_empty())
   if good.is_empty() { return }
@@ -270,6 +285,7 @@ fn Model.bounce(edit self, choice: Int) {
   returned = @paid_by(check)
   for at in returned { @payments[at].has_bounced = true }
   @cents.retain(cent => not returned.has(cent.payment))
+  for at in 0..@bills.size { @call_back(at) }
   for edit sent in @notices {
     stopped = sent.stopped_days.size
     sent.stopped_days.retain(

@@ -37,9 +37,9 @@ pub type Placement {
   // the earliest due, the oldest money first.
   pub readonly spare: Purse = Purse.new(),
 
-  // The invoices that a bounce has taken named money from. Any other that has money left over is
-  // still paid in full by older money, so none can go back to it.
-  reopened: Set<Text> = Set(),
+  // How much of each payment the invoice that it names didn't need. This is only a record of that
+  // money, which is spare or kept by other invoices.
+  pub readonly left_over: Purse = Purse.new(),
 
   // How many invoices `settle` has found to be covered, and how much spare money they take. With
   // these, an entry about a recent invoice needn't go through all the old ones.
@@ -168,7 +168,7 @@ pub fn Placement.bill(edit self, number: Str, amount: Amount, due: Date) {
 }
 
 // Adds money for the invoice at this position, or for none.
-pub fn Placement.receive(edit self, share: Share, invoice: Size?, payments: [Payment]) {
+pub fn Placement.receive(edit self, share: Share, invoice: Size?) {
   claim @total() == (old self).total() + share.amount and only_pays(old @invoices, @invoices)
   claim every payment: Size {
     @from(payment) == (old self).from(payment) + share.from(payment)
@@ -178,7 +178,9 @@ pub fn Placement.receive(edit self, share: Share, invoice: Size?, payments: [Pay
     @invoices[at].payable() <= max((old @invoices)[at].payable() - share.amount, 0)
   }
 
-  if invoice is some(at) { @place(@pay(at, share), payments) } else { @spare.add(share) }
+  rest = if invoice is some(at) { @pay(at, share) } else { Purse.of(share) }
+  if invoice is not none { @left_over.add_all(rest) }
+  @spare.add_all(rest)
 }
 
 // Takes back the money of the payments that have bounced. Knowing how much that is saves going
@@ -191,6 +193,7 @@ pub fn Placement.take_back(edit self, amount: Total, payments: [Payment]) {
     @from(payment) == if has_bounced(payments, payment) { 0 } else { (old self).from(payment) }
   }
 
+  _ = take_bounced(edit @left_over, payments)
   var left: Total = amount - take_bounced(edit @spare, payments)
   var short = Set<Text>()
   for at in reverse 0..@invoices.size {
@@ -211,10 +214,33 @@ pub fn Placement.take_back(edit self, amount: Total, payments: [Payment]) {
 
   prove left == 0
   proof nothing_bounced(self, payments)
-  @reopened.add_all(short)
 
   // An invoice that lost its own money gets back what other payments had left over from it.
-  @place(@spare.take_from(payment => payments[payment].names_any(short)), payments)
+  for share in @left_over.shares.filter(each => payments[each.payment].names_any(short)) {
+    at = @invoices.find_last_where(invoice => invoice.number == payments[share.payment].invoice)
+      else panic("a payment's invoice is kept")
+    @give_back(at, share)
+  }
+}
+
+// Moves left-over money back to the invoice at this position, as far as it's needed.
+fn Placement.give_back(edit self, at: Size, left_over: Share) {
+  needed = @invoices[at].amount - @invoices[at].named.total
+  if needed == 0 { return }
+  share = Share { ..left_over, amount: min(left_over.amount, needed) }
+  @withdraw(share)
+  _ = @pay(at, share)
+}
+
+// Takes out left-over money: first what's spare, and then what the latest due invoices keep.
+fn Placement.withdraw(edit self, share: Share) {
+  _ = @left_over.take_up_to(share.amount, share.payment)
+  var left: Total = share.amount - @spare.take_up_to(share.amount, share.payment)
+  for at in reverse 0..@invoices.size {
+    if left == 0 { break }
+    @uncover_from(at)
+    left -= @invoices[at].kept.take_up_to(left, share.payment)
+  }
 }
 
 // Returns how much it took.
@@ -228,7 +254,7 @@ fn take_bounced(edit purse: Purse, payments: [Payment]) -> Total {
   purse.take_from(payment => payments[payment].has_bounced).total
 }
 
-pub fn Placement.dispute(edit self, at: Size, amount: Amount, payments: [Payment]) {
+pub fn Placement.dispute(edit self, at: Size, amount: Amount) {
   claim @total() == (old self).total()
   claim every payment: Size { @from(payment) == (old self).from(payment) }
   claim @invoices.size == old @invoices.size
@@ -243,7 +269,7 @@ pub fn Placement.dispute(edit self, at: Size, amount: Amount, payments: [Payment
   @uncover_from(at)
   edit invoice = @invoices[at]
   invoice.disputed += amount
-  @place(invoice.free_unneeded(), payments)
+  @spare.add_all(invoice.free_unneeded())
 }
 
 pub fn Placement.resolve(edit self, at: Size) {
@@ -301,7 +327,7 @@ fn Placement.uncover_from(edit self, at: Size) {
   }
 }
 
-// Adds money that names the invoice at this position, and returns the kept money that this frees.
+// Adds money that names the invoice at this position, and returns what's left over.
 fn Placement.pay(edit self, at: Size, share: Share) -> Purse {
   claim @total() + result.total == (old self).total() + share.amount
   claim only_pays(old @invoices, @invoices)
@@ -313,42 +339,7 @@ fn Placement.pay(edit self, at: Size, share: Share) -> Purse {
   @uncover_from(at)
   edit invoice = @invoices[at]
   invoice.named.add(share)
-  @spare.add_all(invoice.named.take_beyond(invoice.amount))
-  invoice.free_unneeded()
-}
-
-// Makes freed money spare again. If some goes back to the invoice that it names, that can free
-// more.
-fn Placement.place(edit self, take freed: Purse, payments: [Payment]) {
-  claim @total() == (old self).total() + freed.total and only_pays(old @invoices, @invoices)
-  claim every payment: Size {
-    @from(payment) == (old self).from(payment) + freed.from(payment)
-  }
-
-  spec total = @total() + freed.total
-  spec at_first = freed
-  var pending = freed
-  while pending.total > 0 {
-    invariant @total() + pending.total == total and only_pays(old @invoices, @invoices)
-    invariant every payment: Size {
-      @from(payment) + pending.from(payment) == (old self).from(payment) + at_first.from(payment)
-    }
-
-    returning = pending.take_from(payment => payments[payment].names_any(@reopened))
-    @spare.add_all(replace(edit pending, Purse.new()))
-    for done, share in returning.shares {
-      invariant @total() + pending.total + returning.shares[done..].sum(each => each.amount)
-        == total
-      invariant every payment: Size {
-        @from(payment)
-            + pending.from(payment)
-            + returning.shares[done..].sum(each => each.from(payment))
-          == (old self).from(payment) + at_first.from(payment)
-      }
-
-      at = @invoices.find_last_where(invoice => invoice.number == payments[share.payment].invoice)
-        else panic("a payment's invoice is kept")
-      pending.add_all(@pay(at, share))
-    }
-  }
+  rest = invoice.named.take_beyond(invoice.amount)
+  @spare.add_all(invoice.free_unneeded())
+  rest
 }

@@ -12,6 +12,8 @@ pub type Purse {
 
 pub fn Purse.new() -> Purse { Purse {} }
 
+pub fn Purse.of(share: Share) -> Purse { Purse { shares: [share], total: share.amount } }
+
 // How much of this money came from one payment.
 pub spec fn Share.from(self, payment: Int) -> Money {
   if @payment == payment { @amount } else { 0 }
@@ -103,4 +105,16 @@ pub fn Purse.take_from(edit self, is_chosen: pure fn(Size) -> Bool) -> Purse {
   @shares.retain(share => not is_chosen(share.payment))
   @total -= total
   Purse { shares, total }
+}
+
+// Takes out one payment's money, up to the limit, and returns how much that was.
+pub fn Purse.take_up_to(edit self, limit: Total, payment: Size) -> Total {
+  claim result == min((old self).from(payment), limit) and @total == old @total - result
+  claim every each: Size {
+    @from(each) == (old self).from(each) - if each == payment { result } else { 0 }
+  }
+
+  var taken = @take_from(each => each == payment)
+  @add_all(taken.take_beyond(limit))
+  taken.total
 }
