@@ -91,6 +91,26 @@ test "a bad check doesn't use up a wait that a dispute would have stopped anyway
   expect account.next_on(20) == "wait 6"
 }
 
+test "a bad check wins no time for the invoice that its replacement seemed to pay" {
+  var account = reminded_of_another(reminded())
+  account.on(27, :dispute("B", 1))
+  account.on(27, :payment(100, "A", "8"))
+  account.on(36, :bounce("7"))
+  expect account.next_on(36) == "Call 49.00"
+}
+
+test "a bad check uses up no stopped days from after it was replaced" {
+  var account = late()
+  account.record(:invoice("B", 50, day(0)))
+  account.on(1, :sent("Reminder"))
+  account.on(2, :payment(100, "A", "7"))
+  account.on(2, :dispute("B", none))
+  account.on(5, :payment(100, "A", "8"))
+  account.on(20, :bounce("7"))
+  account.on(20, :resolved("B"))
+  expect account.next_on(20) == "wait 6"
+}
+
 test "a notice that skips a stage, comes early or is repeated only restarts the wait" {
   var account = reminded()
   account.on(10, :sent(each("Final", "Call", "Reminder")))
