@@ -42,15 +42,13 @@ data Paid { day: Int, invoice: Int?, check: Int?, has_bounced: Bool = false }
 data Cent { payment: Int, stays_on: Int? = none }
 data Promised { cents: Int, by: Int, payments: List<Int> = [] }  // Those that came in time.
 data Owed { payable: Int, disputed: Int }
-
-// An invoice's undisputed cents, and the payment behind each cent that was on it.
-data Cover { needed: Int, payments: List<Int> }
+data StoppedDay { bills: List<Bill>, cents: List<Cent> }
 
 data Sent {
   stage: Int,  // This is -1 if the first stage is a hold, and is due again.
   listed: List<Int>,
   days_waited: Int = 0,
-  stopped_days: List<List<Cover>> = [],
+  stopped_days: List<StoppedDay> = [],
   is_held: Bool = false,
   is_hold_due_again: Bool = false,
 }
@@ -186,26 +184,22 @@ fn Model.reported_out_of_turn(self) -> SentNotice? {
   if @open().any(at => day(@bills[at].due) <= notice.date) { notice } else { none }
 }
 
-fn Model.cover(self, at: Int) -> Cover {
+// Whether the cents that name an invoice or stay on it fall short of what no dispute pauses.
+fn Model.is_short(self, at: Int) -> Bool {
   bill = @bills[at]
-  named = @cents.filter(cent => cent.stays_on is none and @payments[cent.payment].invoice == at)
-  on_it = @cents.filter(cent => cent.stays_on == at) + named.first_items(bill.cents)
-  is_paused = bill.disputed > 0 and @settings.scope is not :amount
-  Cover {
-    needed: if is_paused { 0 } else { bill.cents - bill.disputed },
-    payments: on_it.map(cent => cent.payment),
-  }
+  on_it = @cents.count(cent => (cent.stays_on else @payments[cent.payment].invoice) == at)
+  (bill.disputed == 0 or @settings.scope is :amount) and on_it < bill.cents - bill.disputed
 }
 
 fn Model.end_day(edit self) {
   owed = @owed()
   chased = @chased()
   is_paused = @today <= @paused_through or @is_all_paused()
-  covers = List.filled_by(@bills.size, at => @cover(at))
+  books = StoppedDay { bills: @bills, cents: @cents }
   for edit sent in @notices {
     is_disputed = not sent.has_any(chased) and sent.listed.any(at => owed[at].disputed > 0)
     if not (is_paused or is_disputed) { sent.days_waited += 1 }
-    if is_disputed and not is_paused { sent.stopped_days.push(sent.listed.map(at => covers[at])) }
+    if is_disputed and not is_paused { sent.stopped_days.push(books) }
   }
 
   @today += 1
@@ -278,21 +272,33 @@ fn Model.call_back(edit self, invoice: Int) {
   for number in own.first_items(@bills[invoice].cents) { @cents[number].stays_on = none }
 }
 
+fn Model.drop_bounced(edit self) {
+  @cents.retain(cent => not @payments[cent.payment].has_bounced)
+  for at in 0..@bills.size { @call_back(at) }
+}
+
 fn Model.bounce(edit self, choice: Int) {
   good = List.filled_by(@checks, at => at).filter(check => not @paid_by(check).is_empty())
   if good.is_empty() { return }
   check = good[choice % good.size]
   returned = @paid_by(check)
   for at in returned { @payments[at].has_bounced = true }
-  @cents.retain(cent => not returned.has(cent.payment))
-  for at in 0..@bills.size { @call_back(at) }
+  @drop_bounced()
   for edit sent in @notices {
+    // A stopped day is lived again, as if the checks had bounced by then.
     stopped = sent.stopped_days.size
-    sent.stopped_days.retain(
-      covers => covers.all(
-        cover => cover.payments.count(at => not @payments[at].has_bounced) >= cover.needed
-      )
-    )
+    sent.stopped_days.retain(books => {
+      var then = Model {
+        settings: @settings,
+        payments: @payments,
+        bills: books.bills,
+        cents: books.cents,
+      }
+
+      then.drop_bounced()
+      not sent.listed.any(at => then.is_short(at))
+    })
+
     sent.days_waited += stopped - sent.stopped_days.size
   }
 
@@ -495,6 +501,43 @@ test "review agrees with the model about stopped waits" (
     })
 
     model.expect_agreement()
+  }
+}
+
+type ReplacingStep = pay(Few, Few) | replace(Few) | bounce(Pick) | idle
+
+// Each invoice has a notice of its own, and what's left over from the first often stops their
+// waits.
+test "review agrees with the model about waits that left-over money stopped" (
+  steps: [ReplacingStep; 8],
+) {
+  var model = Model { settings: plain_settings([false; 4]) }
+  for step in [Step.bill(3, -4), :pay(1, 0, :new_check), :pay(2, 0, :new_check)] {
+    model.take_step(step)
+  }
+
+  for invoice in 1..=3 {
+    for step in [Step.bill(2, -1), :send(0), :dispute(invoice, none)] { model.take_step(step) }
+  }
+
+  for invoice in 1..=3 {
+    for step in [Step.resolve(invoice), :dispute(invoice, 1)] { model.take_step(step) }
+  }
+
+  for step in steps {
+    model.take_step(match step {
+      :pay(cents, invoice) => :pay(cents + 1, invoice, :new_check)
+      :replace(cents) => :pay(cents + 1, 0, :new_check)
+      :bounce(choice) => :bounce(choice)
+      :idle => :idle(1)
+    })
+  }
+
+  // A wait only shows once its invoice can be demanded.
+  for invoice in 1..=3 {
+    var resolved = copy model
+    resolved.take_step(:resolve(invoice))
+    resolved.expect_agreement()
   }
 }
 
