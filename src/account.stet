@@ -5,10 +5,10 @@ import ./events { Event }
 import ./facts { Listing }
 import ./ledger { Balance, Ledger, Payment, asks_no_more, is_fair }
 import ./money { Amount, Total }
-import ./placement { Invoice }
 import ./policy { Days, Policy }
 import ./progress { Progress, Rung, only_counts_stops }
 import ./rules
+import ./stops { Paid }
 
 // A stage is a position in the policy's ladder, from 0.
 pub data Notice { stage: Size, demand: Demand }
@@ -110,14 +110,15 @@ pub fn Account.advance(edit self, to: Date) {
   @progress.advance(
     to,
     rung => is_paused or (rung.lists_any(disputed) and not rung.lists_any(chased)),
-    rung => if is_paused { [] } else { unpaused_on(rung, @policy, @ledger) },
+    rung => if is_paused { Paid {} } else { paid_on(rung, @policy, @ledger) },
   )
 }
 
-// A notice's invoices, except those that the policy pauses whole for a dispute.
-fn unpaused_on(rung: Rung, policy: Policy, ledger: Ledger) -> List<Invoice> {
+// What has paid a notice's invoices, except those that the policy pauses whole for a dispute.
+fn paid_on(rung: Rung, policy: Policy, ledger: Ledger) -> Paid {
   listed = ledger.placement.find_overdue(rung.invoices, rung.date)
-  listed.filter(invoice => policy.dispute_pauses is :amount or invoice.disputed == 0)
+  unpaused = listed.filter(invoice => policy.dispute_pauses is :amount or invoice.disputed == 0)
+  Paid.new(unpaused, ledger.placement, ledger.payments)
 }
 
 // Whether disputes pause the whole customer, or leave nothing on this notice to demand.
@@ -309,7 +310,7 @@ pub fn Account.record(edit self, event: Event) {
       @ledger.receive(Payment { date: @today(), amount, invoice, check })
     :bounce(check) => {
       @ledger.bounce(check)
-      @progress.count_bought_days(@ledger.payments)
+      @progress.count_bought_days(@ledger.payments, @ledger.placement.left_over)
     }
     :dispute(invoice, amount) => @ledger.dispute(invoice, amount)
     :resolved(invoice) => @ledger.resolve(invoice)

@@ -1,9 +1,9 @@
 // How far up the ladder each of a customer's invoices is, and how long it has until the next stage.
 import time { Date }
 import ./ledger { Balance, Payment }
-import ./placement { Invoice }
 import ./policy { Days, Stages }
-import ./stops { Stop, Stops }
+import ./purse { Purse }
+import ./stops { Paid, Stop, Stops }
 
 // Where a notice that was sent in turn left the invoices that it listed.
 pub data Rung {
@@ -126,12 +126,12 @@ pub fn Progress.rungs_of(self, balances: [Balance]) -> Set<Size> {
 pub fn Progress.is_waiting(self) -> Bool { @rungs.any(rung => rung.days_left > 0) }
 
 // Moves on to a later day. The days in between don't count toward a wait that `is_stopped`, and
-// are noted with its `paid` invoices.
+// are noted with what had `paid` its notice.
 pub fn Progress.advance(
   edit self,
   to: Date,
   is_stopped: pure fn(Rung) -> Bool,
-  paid: pure fn(Rung) -> List<Invoice>,
+  paid: pure fn(Rung) -> Paid,
 ) {
   require to.day_number() >= @today.day_number()
 
@@ -176,11 +176,11 @@ pub spec fn only_counts_stops(before: [Rung], after: [Rung]) -> Bool {
 }
 
 // Counts the days on which a wait was only stopped because of checks that have now bounced.
-pub fn Progress.count_bought_days(edit self, payments: [Payment]) {
+pub fn Progress.count_bought_days(edit self, payments: [Payment], left_over: Purse) {
   claim only_counts_stops(old @rungs, @rungs)
 
   for edit rung in @rungs {
-    bought = rung.stops.take_bought(payments)
+    bought = rung.stops.take_bought(payments, left_over)
     rung.days_left = max(rung.days_left - bought, 0)
   }
 }

@@ -13,9 +13,9 @@ fn reminded() -> Progress {
 
 test "each notice starts its own wait" {
   var progress = reminded()
-  progress.advance(day(9), _ => false, _ => [])
+  progress.advance(day(9), _ => false, _ => Paid {})
   expect progress.position(owing(["A"])).days_left == 1
-  progress.advance(day(50), _ => false, _ => [])
+  progress.advance(day(50), _ => false, _ => Paid {})
   expect progress.position(owing(["A"])).days_left == 0
   progress.climb(owing(["A"]))
   progress.climb(owing(["B"]))
@@ -28,8 +28,8 @@ test "each notice starts its own wait" {
 
 test "stopped days don't count, and a wait can be started again" {
   var progress = reminded()
-  progress.advance(day(4), _ => false, _ => [])
-  progress.advance(day(40), _ => true, _ => [])
+  progress.advance(day(4), _ => false, _ => Paid {})
+  progress.advance(day(40), _ => true, _ => Paid {})
   expect progress.position(owing(["A"])).days_left == 6
   progress.restart_waits()
   expect progress.position(owing(["A"])) == Position { sent: [day(0)], days_left: 10 }

@@ -21,6 +21,11 @@ pub spec fn Share.from(self, payment: Int) -> Money {
 
 pub spec fn Purse.from(self, payment: Int) -> Money { @shares.sum(share => share.from(payment)) }
 
+pub fn Purse.amount_from(self, payment: Size) -> Total {
+  at = @shares.partition_point(each => each.payment < payment)
+  if @shares.get(at) is some(share) and share.payment == payment { share.amount } else { 0 }
+}
+
 pub fn Purse.add(edit self, share: Share) {
   claim @total == old @total + share.amount
   claim every payment: Size {
