@@ -17,6 +17,10 @@ fn run_on(rows: Str, options: Str = "--today 2027-03-01") -> CommandResult {
   run_command("policy history {options}")
 }
 
+fn let_disputes_pause(scope: Str) {
+  write_file("policy", example_policy.utf8_lossy().replace(`"amount"`, "\"{scope}\""))
+}
+
 // The first customer's row of the aging table, with one space between its cells.
 fn aging_row(rows: Str, today: Str) -> Text {
   run_on(rows, "--today {today} --aging").stdout.lines()[3].words().list().join(" ")
@@ -282,6 +286,51 @@ test "credit goes back first, and then the money on the latest due invoice" with
         Invoice  Due         Days late  Balance
         3        2026-12-31         14   150.00
         Total                            150.00
+
+      """
+  })
+}
+
+const fir_reminded_of_one_invoice = """
+  2026-12-01,Fir,invoice,1,1000.00,2026-12-30,,
+  2026-12-01,Fir,invoice,2,400.00,2026-12-31,,
+  2026-12-10,Fir,dispute,1,100.00,,,
+  2027-01-04,Fir,sent,,,,,Friendly reminder
+
+  """
+
+test "paying a notice's total pays what it listed, and not a paused invoice" with scenarios {
+  with_example(() => {
+    let_disputes_pause("invoice")
+    rows = fir_reminded_of_one_invoice + "2027-01-08,Fir,payment,,400.00,,55,\n"
+    expect run_on(rows, "--today 2027-01-14").stdout
+      == "Follow-up for 2027-01-14\n\nNothing to do.\n"
+    expect run_on(rows + "2027-01-15,Fir,resolved,1,,,,", "--today 2027-01-15").stdout == """
+      Follow-up for 2027-01-15
+
+      LETTERS
+      Fir: Friendly reminder
+        Invoice  Due         Days late   Balance
+        1        2026-12-30         16  1,000.00
+        Total                           1,000.00
+
+      """
+  })
+}
+
+test "money that came before the notice stays with the paused invoice" with scenarios {
+  with_example(() => {
+    let_disputes_pause("invoice")
+    rows = fir_reminded_of_one_invoice + "2026-12-28,Fir,payment,,900.00,,54,"
+    expect run_on(rows, "--today 2027-01-14").stdout == """
+      Follow-up for 2027-01-14
+
+      CALLS
+      Fir: Phone call
+        Invoice  Due         Days late  Balance
+        2        2026-12-31         14   400.00
+        Total                            400.00
+        Not included: 100.00 in dispute.
 
       """
   })
