@@ -246,6 +246,30 @@ test "what good checks have paid on an invoice is never owed again" (steps: [Rep
   }
 }
 
+// Any notice that's due is sent and paid, on a copy of the books.
+fn Books.expect_total_to_pay_notice(take self, days_later: Int) {
+  :send(notice) = @standing().next else return
+  @send(notice.stage)
+  @today += days_later
+  @pay(notice.demand.total, none)
+  after = @standing()
+  for balance in notice.demand.balances { expect after.payable(balance.invoice) == 0 }
+}
+
+test "paying a notice's total leaves nothing on it to demand" (
+  scope: DisputeScope,
+  days_later: Few,
+  disputed: Few,
+  steps: [Step; 20],
+) {
+  var books = Books.new(scope, [false, false, false, true])
+  for step in [Step.bill(9, -2), :bill(9, -1), :dispute(disputed, 1)] { books.take_step(step) }
+  for step in steps {
+    books.take_step(step)
+    books.expect_total_to_pay_notice(days_later)
+  }
+}
+
 type CheckStep =
   | idle
   | good_check(invoice: Few, cents: Cents)
