@@ -307,7 +307,7 @@ pub fn Account.record(edit self, event: Event) {
   match event {
     :invoice(number, amount, due) => @ledger.bill(number, amount, due)
     :payment(amount, invoice, check) =>
-      @ledger.receive(Payment { date: @today(), amount, invoice, check })
+      @ledger.receive(Payment { date: @today(), amount, invoice, check }, @policy.dispute_pauses)
     :bounce(check) => {
       @ledger.bounce(check)
       @progress.count_bought_days(@ledger.payments, @ledger.placement.left_over)

@@ -3,6 +3,7 @@ import time { Date }
 import ./facts
 import ./money { Amount, Money, Total }
 import ./placement { Invoice, Placement, Terms, payable_before }
+import ./policy { DisputeScope }
 import ./purse { Share }
 
 pub data Payment {
@@ -131,7 +132,7 @@ pub fn Ledger.bill(edit self, number: Str, amount: Amount, due: Date) {
   @placement.settle()
 }
 
-pub fn Ledger.receive(edit self, take payment: Payment) {
+pub fn Ledger.receive(edit self, take payment: Payment, scope: DisputeScope) {
   claim if succeeds { @payments == old @payments + [payment] }
   claim if succeeds and payment.invoice is some(number) {
     @unpaid(number) <= max((old self).unpaid(number) - payment.value(), 0)
@@ -142,7 +143,7 @@ pub fn Ledger.receive(edit self, take payment: Payment) {
   @turnover = turnover
   @payments.push(payment)
   if payment.has_bounced { return }
-  @placement.receive(Share { payment: @payments.size - 1, amount: payment.amount }, invoice)
+  @placement.receive(Share { payment: @payments.size - 1, amount: payment.amount }, invoice, scope)
   @placement.settle()
 }
 

@@ -14,8 +14,9 @@ fn Ledger.pay(
   take invoice: Text? = none,
   take check: Text? = none,
   on: Int = 5,
+  scope: DisputeScope = :amount,
 ) {
-  @receive(Payment { date: day(on), amount, invoice, check })
+  @receive(Payment { date: day(on), amount, invoice, check }, scope)
 }
 
 fn Ledger.payable(self) -> Text {
@@ -228,4 +229,29 @@ test "money can go back to one invoice after another" {
   ledger.bill("D", 70, day(0))
   ledger.dispute("C", none)
   expect ledger.payable() == "D 70.00, A 50.00, C 0.00"
+}
+
+// A, for 100, is due first and has 10 in dispute. A notice has listed B and C, for 50 each.
+fn one_paused_and_two_listed() -> Ledger {
+  var ledger = two_invoices()
+  ledger.bill("C", 50, day(30))
+  ledger.dispute("A", 10)
+  ledger.chase(["B", "C"])
+  ledger
+}
+
+test "new money pays listed invoices first, but only if disputes pause the invoice" {
+  var ledger = one_paused_and_two_listed()
+  scope = each(DisputeScope.all)
+  ledger.pay(60, "B", scope: scope)
+  expect ledger.payable() == if scope is :invoice { "A 90.00, C 40.00" } else { "A 80.00, C 50.00" }
+  ledger.pay(60, scope: scope)
+  expect ledger.payable() == if scope is :invoice { "A 70.00" } else { "A 20.00, C 50.00" }
+}
+
+test "money that's freed later doesn't pay listed invoices first" {
+  var ledger = one_paused_and_two_listed()
+  ledger.pay(50, scope: :invoice)
+  if each(true, false) { ledger.dispute("B", 30) } else { ledger.pay(30, "B", scope: :invoice) }
+  expect ledger.payable().starts_with("A 60.00") and ledger.payable().ends_with("C 50.00")
 }

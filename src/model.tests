@@ -233,6 +233,19 @@ fn Model.send(edit self, stage: Int) {
   @write(:sent("stage {stage}"))
 }
 
+// Each of this payment's spare cents stays on the earliest listed invoice that no dispute pauses
+// and that still needs one.
+fn Model.pay_listed_first(edit self, payment: Int) {
+  (owed, spare) = @after_named()
+  for number in spare.filter(each => @cents[each].payment == payment) {
+    @cents[number].stays_on = @by_due().first_where(at => {
+      @bills[at].notice is not none
+        and owed[at].disputed == 0
+        and owed[at].payable > @cents.count(cent => cent.stays_on == at)
+    })
+  }
+}
+
 fn Model.pay(edit self, cents: Int, invoice: Int?, means: Means) {
   if means is :new_check or @checks == 0 { @checks += 1 }
   check: Int? = match means {
@@ -247,6 +260,7 @@ fn Model.pay(edit self, cents: Int, invoice: Int?, means: Means) {
 
   @cents.grow_by(cents, Cent { payment: @payments.size })
   @payments.push(Paid { day: @today, invoice, check })
+  if @settings.scope is :invoice { @pay_listed_first(@payments.size - 1) }
   @write(:payment(Amount.units(cents), invoice.map(at => "{at}"), check.map(each => "{each}")))
 }
 
@@ -438,8 +452,11 @@ type MoneyStep =
   | remind
 
 // Small amounts on a few invoices are often left over, kept, freed and taken back in one run.
-test "review agrees with the model when money moves about" (steps: [MoneyStep; 24]) {
-  var model = Model { settings: plain_settings([false, false, true, false]) }
+test "review agrees with the model when money moves about" (
+  scope: DisputeScope,
+  steps: [MoneyStep; 24],
+) {
+  var model = Model { settings: Settings { ..plain_settings([false, false, true, false]), scope } }
   for step in [Step.bill(1, 0), :bill(2, 0), :bill(3, 0), :follow_the_list(1), :bill(3, -1)] {
     model.take_step(step)
   }

@@ -4,6 +4,7 @@ part proofs/placement
 import time { Date }
 import ./ledger { Payment }
 import ./money { Amount, Money, Total }
+import ./policy { DisputeScope }
 import ./purse { Purse, Share }
 
 pub data Invoice {
@@ -23,6 +24,11 @@ fn Invoice.unpaid_undisputed(self) -> Total { @amount - @named.total - @unpaid_i
 
 // What spare money could still pay on it.
 pub fn Invoice.payable(self) -> Total { @unpaid_undisputed() - @kept.total }
+
+// What we've asked for on it and are still waiting for, if a dispute pauses its whole invoice.
+fn Invoice.awaited(self) -> Total {
+  if @is_listed and @unpaid_in_dispute() == 0 { @payable() } else { 0 }
+}
 
 pub spec fn Invoice.from(self, payment: Int) -> Money { @named.from(payment) + @kept.from(payment) }
 
@@ -45,12 +51,18 @@ pub type Placement {
   // these, an entry about a recent invoice needn't go through all the old ones.
   pub readonly covered: Size = 0,
   pub readonly covered_total: Total = 0,
+
+  // Nothing is awaited on the invoices before this one. It saves going through the old ones when a
+  // paused invoice keeps them from being covered.
+  awaited_from: Size = 0,
 }
   claim are_distinct(@invoices)
   claim every invoice in @invoices { invoice.named.total <= invoice.amount }
   claim every invoice in @invoices { invoice.kept.total <= invoice.unpaid_undisputed() }
   claim @covered <= @invoices.size and @covered_total == payable_before(@invoices, @covered)
   claim every at in 0..@covered { not @invoices[at].is_listed or @invoices[at].payable() == 0 }
+  claim @awaited_from <= @invoices.size
+  claim every at in 0..@awaited_from { @invoices[at].awaited() == 0 }
 
 pub spec fn payable_before(invoices: [Invoice], at: Int) -> Money {
   require 0 <= at <= invoices.size
@@ -168,7 +180,7 @@ pub fn Placement.bill(edit self, number: Str, amount: Amount, due: Date) {
 }
 
 // Adds money for the invoice at this position, or for none.
-pub fn Placement.receive(edit self, share: Share, invoice: Size?) {
+pub fn Placement.receive(edit self, share: Share, invoice: Size?, scope: DisputeScope) {
   claim @total() == (old self).total() + share.amount and only_pays(old @invoices, @invoices)
   claim every payment: Size {
     @from(payment) == (old self).from(payment) + share.from(payment)
@@ -178,9 +190,23 @@ pub fn Placement.receive(edit self, share: Share, invoice: Size?) {
     @invoices[at].payable() <= max((old @invoices)[at].payable() - share.amount, 0)
   }
 
-  rest = if invoice is some(at) { @pay(at, share) } else { Purse.of(share) }
+  var rest = if invoice is some(at) { @pay(at, share) } else { Purse.of(share) }
   if invoice is not none { @left_over.add_all(rest) }
+  if scope is :invoice { @pay_awaited(edit rest) }
   @spare.add_all(rest)
+}
+
+// Has the listed invoices that no dispute pauses keep what they need, the earliest due first.
+fn Placement.pay_awaited(edit self, edit money: Purse) {
+  while money.total > 0 and @awaited_from < @invoices.size {
+    edit invoice = @invoices[@awaited_from]
+    if invoice.awaited() == 0 {
+      @awaited_from += 1
+    } else {
+      rest = money.take_beyond(invoice.awaited())
+      invoice.kept.add_all(replace(edit money, rest))
+    }
+  }
 }
 
 // Takes back the money of the payments that have bounced. Knowing how much that is saves going
@@ -290,7 +316,10 @@ pub fn Placement.mark_listed(edit self, numbers: Set<Text>) {
   claim every payment: Size { @from(payment) == (old self).from(payment) }
 
   for at in @covered..@invoices.size {
-    if numbers.has(@invoices[at].number) { @invoices[at].is_listed = true }
+    if numbers.has(@invoices[at].number) {
+      @awaited_from = min(@awaited_from, at)
+      @invoices[at].is_listed = true
+    }
   }
 }
 
@@ -321,6 +350,7 @@ pub fn Placement.settle(edit self) {
 
 // This has to come before any change to the invoice at this position.
 fn Placement.uncover_from(edit self, at: Size) {
+  @awaited_from = min(@awaited_from, at)
   while @covered > at {
     @covered -= 1
     @covered_total -= @invoices[@covered].payable()
