@@ -336,6 +336,56 @@ test "money that came before the notice stays with the paused invoice" with scen
   })
 }
 
+fn put_on_hold(customers: [Str]) -> Text {
+  customers
+    .map(name => """
+      2026-12-01,{name},invoice,1,1000.00,2026-12-31,,
+      2027-01-04,{name},sent,,,,,Friendly reminder
+      2027-01-14,{name},sent,,,,,Phone call
+      2027-01-21,{name},sent,,,,,Final notice
+      2027-01-28,{name},sent,,,,,Credit hold
+
+      """)
+    .join("")
+}
+
+test "a hold stays while a paused invoice has an undisputed part" with scenarios {
+  with_example(() => {
+    let_disputes_pause("invoice")
+    rows = put_on_hold(["Gum", "Haw", "Ivy"]) + """
+      2027-02-01,Gum,dispute,1,0.01,,,
+      2027-02-01,Haw,dispute,1,,,,
+      2027-01-20,Ivy,invoice,2,500.00,2027-02-19,,
+      2027-02-01,Ivy,dispute,1,100.00,,,
+      2027-02-02,Ivy,payment,,900.00,,8,
+      """
+    expect run_on(rows, "--today 2027-02-02").stdout
+      == "Follow-up for 2027-02-02\n\nHOLDS TO LIFT\nHaw\nIvy\n"
+  })
+}
+
+test "the aging table says when disputes pause all that's overdue" with scenarios {
+  with_example(() => {
+    let_disputes_pause("customer")
+    rows = put_on_hold(["Gum", "Haw", "Koa"]) + """
+      2027-02-01,Gum,dispute,1,0.01,,,
+      2027-02-01,Haw,dispute,1,,,,
+      2026-12-01,Jay,invoice,1,1000.00,2026-12-31,,
+      2026-12-10,Jay,dispute,1,100.00,,,
+      2027-01-29,Koa,dispute,1,100.00,,,
+      2027-01-30,Koa,released,,,,,
+      2027-02-01,Koa,resolved,1,,,,
+      """
+    printed = run_on(rows, "--today 2027-02-02 --aging").stdout.lines()
+    expect printed[3..].map(line => line.words().list().join(" ")) == [
+      "Gum 0.00 0.00 999.99 0.00 0.00 0.01 0.00 Credit hold (on hold) paused by a dispute",
+      "Haw 0.00 0.00 0.00 0.00 0.00 1,000.00 0.00 Credit hold (on hold) lift the hold",
+      "Jay 0.00 0.00 900.00 0.00 0.00 100.00 0.00 - paused by a dispute",
+      "Koa 0.00 0.00 1,000.00 0.00 0.00 0.00 0.00 Final notice Credit hold today",
+    ]
+  })
+}
+
 test "a history with no rows leaves nothing to do" with scenarios {
   with_example(() => {
     expect run_on("") == CommandResult { stdout: "Follow-up for 2027-03-01\n\nNothing to do.\n" }
