@@ -455,10 +455,14 @@ pub fn Account.next(self) -> Next {
   }
 
   claim if result is :wait(days) { days == @progress.position(chased).days_left and days > 0 }
-  claim (result is :nothing_to_demand) == chased.is_empty()
-  claim if result is :paused_by_dispute {
-    @policy.dispute_pauses is :customer and any balance in open { balance.disputed > 0 }
-  }
+
+  // A debt that a dispute pauses is still a debt.
+  spec owes = any balance in open { rules.is_past_grace(@policy, balance, @today()) }
+  spec is_paused = chased.is_empty()
+    or (@policy.dispute_pauses is :customer and any balance in open { balance.disputed > 0 })
+
+  claim (result is :nothing_to_demand) == not owes
+  claim (result is :paused_by_dispute) == (owes and is_paused)
 
   // A late payer whose wait is over is only left alone if something pauses them.
   claim if chased.size > 0

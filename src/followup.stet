@@ -153,7 +153,7 @@ fn standing(policy: Policy, entries: [Entry], today: Date) -> Standing {
   prove rules.heeds_promises(policy, found, entries, today)
   prove rules.forgets_no_debt(policy, found, today)
   prove rules.reports_the_account(policy, found, entries, today)
-  prove rules.shows_the_hold(policy, found, entries)
+  prove rules.shows_the_hold(policy, found, entries, today)
   proof stage_is_right(account, found, entries)
   proof previous_was_sent(account, entries)
   found

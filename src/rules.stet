@@ -19,7 +19,7 @@ pub spec fn are_kept(policy: Policy, each: Standing, entries: [Entry], today: Da
     and skips_no_stage(policy, each, entries, today)
     and ends_no_sooner(policy, each, entries, today)
     and repeats_no_stage(policy, each, entries, today)
-    and shows_the_hold(policy, each, entries)
+    and shows_the_hold(policy, each, entries, today)
 }
 
 // Each balance is for a different invoice of theirs, and together they come to what's owed.
@@ -76,23 +76,29 @@ pub spec fn heeds_promises(policy: Policy, each: Standing, entries: [Entry], tod
   }
 }
 
-// A demand has just the balances that are past their grace and that no dispute pauses.
+// A demand has just the balances that are past their grace and that no dispute pauses. If disputes
+// pause them all, the standing says so.
 pub spec fn forgets_no_debt(policy: Policy, each: Standing, today: Date) -> Bool {
   balances = each.statement.balances
   late = balances.filter(balance => is_late(policy, balance, today))
+  owes = any balance in balances { is_past_grace(policy, balance, today) }
+  is_paused = late.is_empty()
+    or (policy.dispute_pauses is :customer and any balance in balances { balance.disputed > 0 })
   match each.next {
-    :send(notice) => notice.demand.balances == late
-    :ladder_finished(demand) => demand.balances == late
-    :nothing_to_demand => late.is_empty()
-    :paused_by_dispute => policy.dispute_pauses is :customer
-      and any balance in balances { balance.disputed > 0 }
-    :wait(_) | :paused_by_promise(_) => not late.is_empty()
+    :send(notice) => notice.demand.balances == late and not is_paused
+    :ladder_finished(demand) => demand.balances == late and not is_paused
+    :nothing_to_demand => not owes
+    :paused_by_dispute => owes and is_paused
+    :wait(_) | :paused_by_promise(_) => not is_paused
   }
 }
 
+pub spec fn is_past_grace(policy: Policy, balance: Balance, today: Date) -> Bool {
+  balance.payable > 0 and balance.due.day_number() + policy.grace_days < today.day_number()
+}
+
 pub spec fn is_late(policy: Policy, balance: Balance, today: Date) -> Bool {
-  balance.payable > 0
-    and balance.due.day_number() + policy.grace_days < today.day_number()
+  is_past_grace(policy, balance, today)
     and (policy.dispute_pauses is :amount or balance.disputed == 0)
 }
 
@@ -153,9 +159,10 @@ spec fn has_waited(policy: Policy, last: Listing, today: Date) -> Bool {
     and last.date.day_number() + stage.wait_days <= today.day_number()
 }
 
-// A hold lasts from its `sent` entry to a release, and is to be lifted once nothing can be
-// demanded.
-pub spec fn shows_the_hold(policy: Policy, each: Standing, entries: [Entry]) -> Bool {
+// A hold lasts from its `sent` entry to a release, and is to be lifted just when no undisputed
+// balance is past its grace.
+pub spec fn shows_the_hold(policy: Policy, each: Standing, entries: [Entry], today: Date) -> Bool {
+  owes = any balance in each.statement.balances { is_past_grace(policy, balance, today) }
   each.is_on_hold == facts.is_on_hold(policy, entries)
-    and each.should_lift_hold == (each.is_on_hold and each.next is :nothing_to_demand)
+    and each.should_lift_hold == (each.is_on_hold and not owes)
 }
