@@ -1,6 +1,6 @@
 // Follows one customer through their history, and decides what should happen next.
 import time { Date }
-import ./demand { Demand, is_chased }
+import ./demand { Demand, is_chased, is_past_grace }
 import ./events { Event }
 import ./facts { Listing }
 import ./ledger { Balance, Ledger, Payment, asks_no_more, is_fair }
@@ -17,9 +17,9 @@ pub type Next =
   | send(Notice)
   | wait(days_left: Days)
   | paused_by_promise(days_left: Size)
-  | paused_by_dispute
+  | paused_by_dispute        // Disputes pause all that would be demanded.
   | ladder_finished(Demand)  // The last stage's wait is over, so a person has to decide.
-  | nothing_to_demand
+  | nothing_to_demand        // No undisputed balance is past its grace.
 
 pub data SentNotice { stage: Size, date: Date }
 
@@ -473,9 +473,9 @@ pub fn Account.next(self) -> Next {
   }
 
   balances = @ledger.statement().balances
+  if not balances.any(each => is_past_grace(@policy, each, @today())) { return :nothing_to_demand }
   demand = Demand.new(@policy, balances, @today())
-  if demand.is_empty() { return :nothing_to_demand }
-  if @is_customer_paused(balances) { return :paused_by_dispute }
+  if demand.is_empty() or @is_customer_paused(balances) { return :paused_by_dispute }
   if @progress.paused_days > 0 { return :paused_by_promise(@progress.paused_days) }
 
   position = @progress.position(demand.balances)

@@ -39,7 +39,12 @@ pub fn is_chased(policy: Policy, balance: Balance, today: Date) -> Bool {
   claim result == rules.is_late(policy, balance, today)
 
   is_paused = balance.disputed > 0 and policy.dispute_pauses is :invoice | :customer
-  balance.payable > 0 and balance.days_overdue(today) > policy.grace_days and not is_paused
+  is_past_grace(policy, balance, today) and not is_paused
+}
+
+// Whether it has an undisputed part whose grace is over, even if a dispute pauses it.
+pub fn is_past_grace(policy: Policy, balance: Balance, today: Date) -> Bool {
+  balance.payable > 0 and balance.days_overdue(today) > policy.grace_days
 }
 
 pub fn Demand.is_empty(self) -> Bool { @balances.is_empty() }

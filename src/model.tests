@@ -132,13 +132,14 @@ fn Model.settle(edit self) {
   }
 }
 
+fn Model.overdue(self) -> List<Int> {
+  owed = @owed()
+  @by_due().filter(at => owed[at].payable > 0 and @today > @bills[at].due + @settings.grace)
+}
+
 fn Model.chased(self) -> List<Int> {
   owed = @owed()
-  @by_due().filter(at => {
-    owed[at].payable > 0
-      and @today > @bills[at].due + @settings.grace
-      and (@settings.scope is :amount or owed[at].disputed == 0)
-  })
+  @overdue().filter(at => @settings.scope is :amount or owed[at].disputed == 0)
 }
 
 fn Model.notices_of(self, bills: [Int]) -> List<Sent> {
@@ -405,7 +406,7 @@ fn Model.expect_standing(self, standing: Standing) {
   expect standing.statement.credit.units == @after_named().1.size - @placed().1.size
   expect standing.last_notice?.stage == (@furthest(@chased()) else @furthest(@open()))
   expect standing.is_on_hold == @is_on_hold
-  expect standing.should_lift_hold == (@is_on_hold and @chased().is_empty())
+  expect standing.should_lift_hold == (@is_on_hold and @overdue().is_empty())
   expect standing.broken_promise == @broken_promise()
   expect standing.out_of_turn == @reported_out_of_turn()
 
@@ -427,8 +428,11 @@ fn Model.expect_standing(self, standing: Standing) {
       expect days > 0 and @today + days - 1 == @paused_through
       expect not @is_all_paused() and not @chased().is_empty()
     }
-    :paused_by_dispute => expect @is_all_paused() and not @chased().is_empty()
-    :nothing_to_demand => expect @chased().is_empty()
+    :paused_by_dispute => {
+      expect not @overdue().is_empty()
+      expect @is_all_paused() or @chased().is_empty()
+    }
+    :nothing_to_demand => expect @overdue().is_empty()
   }
 }
 
