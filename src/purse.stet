@@ -119,6 +119,7 @@ pub fn Purse.take_up_to(edit self, limit: Total, payment: Size) -> Total {
     @from(each) == (old self).from(each) - if each == payment { result } else { 0 }
   }
 
+  if @total == 0 { return 0 }
   var taken = @take_from(each => each == payment)
   @add_all(taken.take_beyond(limit))
   taken.total

@@ -49,3 +49,11 @@ echo '2026-12-30,C0,bounce,,,,0,' >> history.csv
 "$PROGRAM" policy.json history.csv --today 2026-12-31 > out
 test "$(grep -c '^  0/.* 100\.01$' out)" = 1000
 grep -q 'Total  *200,020\.00$' out
+
+# A paused invoice stays open for ten years, while all the unnamed money goes past it.
+sed 's/^{"ladder"/{"dispute_pauses": "invoice", "ladder"/' policy.json > pausing.json
+history 1 1000 1
+echo '2016-12-01,C0,invoice,paused,1000.00,2016-12-10,,' >> history.csv
+echo '2016-12-02,C0,dispute,paused,0.01,,,' >> history.csv
+"$PROGRAM" pausing.json history.csv --today 2026-12-31 --aging > out
+grep -q ' 100,010\.00 .* 999\.99 .* Call today$' out
