@@ -63,6 +63,10 @@ pub type Ledger {
   // And each one's own money is all there, so a bounce leaves none behind and takes no other's.
   claim every at: Size { @placement.from(at) == value_at(@payments, at) }
   claim @placement.is_settled()
+  // An invoice has all that it needs of the good money that names it.
+  claim @placement.tracks(@payments)
+  claim every invoice in @placement.invoices { @placement.needs_none(invoice, @payments) }
+  claim every payment in @payments { payment.invoice is none or payment.names_any(@numbers) }
   claim every number: Text { @numbers.has(number) == (@terms(number) is not none) }
   claim every pub method except [bill, dispute, resolve] {
     every number: Text { @terms(number) == (old self).terms(number) }
@@ -140,6 +144,7 @@ pub fn Ledger.receive(edit self, take payment: Payment, scope: DisputeScope) {
 
   turnover = @turnover_with(payment.amount)
   invoice = payment.invoice.map(number => @position_of(number))
+  proof placement.left_over_is_here(@placement, @payments.size)
   @turnover = turnover
   @payments.push(payment)
   if payment.has_bounced { return }
@@ -181,7 +186,8 @@ pub fn Ledger.bounce(edit self, check: Str) {
     }
   }
 
-  @placement.take_back(amount, @payments)
+  reopened = @placement.take_back(amount, @payments)
+  @placement.refill(reopened, @payments)
   @placement.settle()
 }
 
@@ -310,6 +316,7 @@ pub fn Ledger.statement(self) -> Statement {
     }
   }
 
+  proof placement.named_money_is_in_place(@placement, @payments)
   invoices = @placement.invoices
   var spare = @placement.spare.total
   var balances = List<Balance>()
@@ -319,6 +326,11 @@ pub fn Ledger.statement(self) -> Statement {
         - @placement.spare.total
 
     invariant spare == max(@placement.spare.total - payable_before(invoices, at), 0)
+    invariant every each in invoices[..at] {
+      not each.is_listed or each.payable() == 0 or any balance in balances {
+        balance.invoice == each.number and balance.payable == each.payable()
+      }
+    }
 
     disputed = invoice.unpaid_in_dispute()
     applied = min(spare, invoice.payable())

@@ -2,6 +2,7 @@
 part proofs/placement
 
 import time { Date }
+import ./facts
 import ./ledger { Payment }
 import ./money { Amount, Money, Total }
 import ./policy { DisputeScope }
@@ -17,10 +18,13 @@ pub data Invoice {
   kept: Purse = Purse.new(),   // Other money, which stays on it because it has been listed.
 }
 
-// A payment goes to the undisputed part of its invoice first.
-pub fn Invoice.unpaid_in_dispute(self) -> Total { min(@disputed, @amount - @named.total) }
+// What payments that name it could still pay.
+fn Invoice.short(self) -> Total { @amount - @named.total }
 
-fn Invoice.unpaid_undisputed(self) -> Total { @amount - @named.total - @unpaid_in_dispute() }
+// A payment goes to the undisputed part of its invoice first.
+pub fn Invoice.unpaid_in_dispute(self) -> Total { min(@disputed, @short()) }
+
+fn Invoice.unpaid_undisputed(self) -> Total { @short() - @unpaid_in_dispute() }
 
 // What spare money could still pay on it.
 pub fn Invoice.payable(self) -> Total { @unpaid_undisputed() - @kept.total }
@@ -63,6 +67,7 @@ pub type Placement {
   claim every at in 0..@covered { not @invoices[at].is_listed or @invoices[at].payable() == 0 }
   claim @awaited_from <= @invoices.size
   claim every at in 0..@awaited_from { @invoices[at].awaited() == 0 }
+  claim every payment: Size { @left_over.from(payment) <= @loose(payment) }
 
 pub spec fn payable_before(invoices: [Invoice], at: Int) -> Money {
   require 0 <= at <= invoices.size
@@ -89,6 +94,28 @@ pub spec fn Placement.total(self) -> Money {
 // How much of one payment's money is here, on any invoice or spare.
 pub spec fn Placement.from(self, payment: Int) -> Money {
   @invoices.sum(invoice => invoice.from(payment)) + @spare.from(payment)
+}
+
+// How much of one payment's money is spare or kept.
+spec fn Placement.loose(self, payment: Int) -> Money {
+  @invoices.sum(invoice => invoice.kept.from(payment)) + @spare.from(payment)
+}
+
+// Whether each good payment that names an invoice is on that one, or is recorded as left over.
+pub spec fn Placement.tracks(self, payments: [Payment]) -> Bool {
+  every invoice in @invoices {
+    every at, payment in payments {
+      payment.invoice != invoice.number
+        or invoice.named.from(at) + @left_over.from(at) >= payment.value()
+    }
+  }
+}
+
+// Whether named money pays this invoice in full, or else none that names it is left over.
+pub spec fn Placement.needs_none(self, invoice: Invoice, payments: [Payment]) -> Bool {
+  invoice.short() == 0 or every at, payment in payments {
+    payment.invoice != invoice.number or @left_over.from(at) == 0
+  }
 }
 
 pub spec fn has_bounced(payments: [Payment], payment: Int) -> Bool {
@@ -128,6 +155,29 @@ pub spec fn only_moves_money(before: [Invoice], after: [Invoice]) -> Bool {
 pub spec fn only_pays(before: [Invoice], after: [Invoice]) -> Bool {
   only_moves_money(before, after)
     and every at, invoice in before { after[at].payable() <= invoice.payable() }
+}
+
+// Whether each invoice has the same named money on it.
+pub spec fn keeps_named(before: [Invoice], after: [Invoice]) -> Bool {
+  after.size == before.size
+    and every at, invoice in before { identical(after[at].named, invoice.named) }
+}
+
+// Whether the only change to named money is that the invoice at this position has this much more.
+pub spec fn adds_named(
+  before: [Invoice],
+  after: [Invoice],
+  at: Int,
+  payment: Int,
+  amount: Money,
+) -> Bool {
+  after.size == before.size and every each, invoice in before {
+    added = if each == at { amount } else { 0 }
+    after[each].named.total == invoice.named.total + added and every other: Size {
+      after[each].named.from(other)
+        == invoice.named.from(other) + if other == payment { added } else { 0 }
+    }
+  }
 }
 
 pub spec fn terms_in(invoices: [Invoice], number: Text) -> Terms? {
@@ -171,6 +221,7 @@ pub fn Placement.bill(edit self, number: Str, amount: Amount, due: Date) {
 
   claim @billed() == (old self).billed() + amount
   claim every invoice in old @invoices { @invoices.has(invoice) }
+  claim every invoice in @invoices { invoice.number == number or (old @invoices).has(invoice) }
   claim @total() == (old self).total()
   claim every payment: Size { @from(payment) == (old self).from(payment) }
 
@@ -190,15 +241,47 @@ pub fn Placement.receive(edit self, share: Share, invoice: Size?, scope: Dispute
     @invoices[at].payable() <= max((old @invoices)[at].payable() - share.amount, 0)
   }
 
-  var rest = if invoice is some(at) { @pay(at, share) } else { Purse.of(share) }
+  // The invoice gets what it needs of this money, and the rest is left over.
+  spec paid = if invoice is some(at) { min(share.amount, (old @invoices)[at].short()) } else { 0 }
+
+  claim adds_named(old @invoices, @invoices, invoice else 0, share.payment, paid)
+  claim every payment: Size {
+    @left_over.from(payment)
+      == (old @left_over).from(payment)
+        + if invoice is not none and payment == share.payment { share.amount - paid } else { 0 }
+  }
+
+  rest = if invoice is some(at) { @pay(at, share) } else { Purse.of(share) }
+  unplaced = if scope is :invoice { @pay_awaited(rest) } else { rest }
+  @spare.add_all(unplaced)
   if invoice is not none { @left_over.add_all(rest) }
-  if scope is :invoice { @pay_awaited(edit rest) }
-  @spare.add_all(rest)
 }
 
 // Has the listed invoices that no dispute pauses keep what they need, the earliest due first.
-fn Placement.pay_awaited(edit self, edit money: Purse) {
+// Returns the rest.
+fn Placement.pay_awaited(edit self, received: Purse) -> Purse {
+  claim @total() + result.total == (old self).total() + received.total
+  claim only_pays(old @invoices, @invoices) and keeps_named(old @invoices, @invoices)
+  claim every payment: Size {
+    @from(payment) + result.from(payment) == (old self).from(payment) + received.from(payment)
+  }
+
+  claim every payment: Size {
+    @loose(payment) + result.from(payment) == (old self).loose(payment) + received.from(payment)
+  }
+
+  var money = received
   while money.total > 0 and @awaited_from < @invoices.size {
+    invariant @total() + money.total == (old self).total() + received.total
+    invariant only_pays(old @invoices, @invoices) and keeps_named(old @invoices, @invoices)
+    invariant every payment: Size {
+      @from(payment) + money.from(payment) == (old self).from(payment) + received.from(payment)
+    }
+
+    invariant every payment: Size {
+      @loose(payment) + money.from(payment) == (old self).loose(payment) + received.from(payment)
+    }
+
     edit invoice = @invoices[@awaited_from]
     if invoice.awaited() == 0 {
       @awaited_from += 1
@@ -207,12 +290,26 @@ fn Placement.pay_awaited(edit self, edit money: Purse) {
       invoice.kept.add_all(replace(edit money, rest))
     }
   }
+
+  money
 }
 
-// Takes back the money of the payments that have bounced. Knowing how much that is saves going
-// through all the old invoices.
-pub fn Placement.take_back(edit self, amount: Total, payments: [Payment]) {
+// Takes back the money of the payments that have bounced, and returns the invoices that lost named
+// money. Knowing how much there is to take saves going through all the old invoices.
+pub fn Placement.take_back(edit self, amount: Total, payments: [Payment]) -> Set<Text> {
   proved require amount == @bounced(payments)
+
+  claim every payment: Size {
+    @left_over.from(payment)
+      == if has_bounced(payments, payment) { 0 } else { (old @left_over).from(payment) }
+  }
+
+  claim every at, before in old @invoices {
+    (result.has(before.number) or @invoices[at].short() == before.short()) and every payment: Size {
+      has_bounced(payments, payment)
+        or @invoices[at].named.from(payment) == before.named.from(payment)
+    }
+  }
 
   claim @total() == (old self).total() - amount and only_moves_money(old @invoices, @invoices)
   claim every payment: Size {
@@ -221,7 +318,7 @@ pub fn Placement.take_back(edit self, amount: Total, payments: [Payment]) {
 
   _ = take_bounced(edit @left_over, payments)
   var left: Total = amount - take_bounced(edit @spare, payments)
-  var short = Set<Text>()
+  var reopened = Set<Text>()
   for at in reverse 0..@invoices.size {
     invariant @total() - left == (old self).total() - amount
     invariant left == @bounced(payments) and bounced_in(@spare, payments) == 0
@@ -230,19 +327,55 @@ pub fn Placement.take_back(edit self, amount: Total, payments: [Payment]) {
       has_bounced(payments, payment) or @from(payment) == (old self).from(payment)
     }
 
+    invariant every each, before in old @invoices {
+      (reopened.has(before.number) or @invoices[each].short() == before.short())
+        and every payment: Size {
+          has_bounced(payments, payment)
+            or @invoices[each].named.from(payment) == before.named.from(payment)
+        }
+    }
+
     if left == 0 { break }
     @uncover_from(at)
     edit invoice = @invoices[at]
     named = take_bounced(edit invoice.named, payments)
     left -= named + take_bounced(edit invoice.kept, payments)
-    if named > 0 { _ = short.add(invoice.number) }
+    if named > 0 { _ = reopened.add(invoice.number) }
   }
 
   prove left == 0
   proof nothing_bounced(self, payments)
+  reopened
+}
 
-  // An invoice that lost its own money gets back what other payments had left over from it.
-  for share in @left_over.shares.filter(each => payments[each.payment].names_any(short)) {
+// Gives these invoices what they need of the money that's left over from them, the oldest first.
+pub fn Placement.refill(edit self, reopened: Set<Text>, payments: [Payment]) {
+  proved require @tracks(payments)
+  proved require every invoice in @invoices {
+    reopened.has(invoice.number) or @needs_none(invoice, payments)
+  }
+
+  claim @tracks(payments) and every invoice in @invoices { @needs_none(invoice, payments) }
+  claim @total() == (old self).total() and only_moves_money(old @invoices, @invoices)
+  claim every payment: Size { @from(payment) == (old self).from(payment) }
+
+  returning = @left_over.shares.filter(each => payments[each.payment].names_any(reopened))
+  for done, share in returning {
+    invariant @total() == (old self).total() and only_moves_money(old @invoices, @invoices)
+    invariant every payment: Size { @from(payment) == (old self).from(payment) }
+    invariant @tracks(payments)
+    invariant every payment: Size {
+      returning[done..].sum(each => each.from(payment)) <= @left_over.from(payment)
+    }
+
+    invariant every invoice in @invoices {
+      every number, payment in payments {
+        payment.invoice != invoice.number
+          or invoice.short() == 0
+          or @left_over.from(number) == returning[done..].sum(each => each.from(number))
+      }
+    }
+
     at = @invoices.find_last_where(invoice => invoice.number == payments[share.payment].invoice)
       else panic("a payment's invoice is kept")
     @give_back(at, share)
@@ -251,7 +384,19 @@ pub fn Placement.take_back(edit self, amount: Total, payments: [Payment]) {
 
 // Moves left-over money back to the invoice at this position, as far as it's needed.
 fn Placement.give_back(edit self, at: Size, left_over: Share) {
-  needed = @invoices[at].amount - @invoices[at].named.total
+  proved require left_over.amount <= @left_over.from(left_over.payment)
+
+  spec moved = min(left_over.amount, (old @invoices)[at].short())
+
+  claim @total() == (old self).total() and only_moves_money(old @invoices, @invoices)
+  claim adds_named(old @invoices, @invoices, at, left_over.payment, moved)
+  claim every payment: Size {
+    @from(payment) == (old self).from(payment)
+      and @left_over.from(payment)
+        == (old @left_over).from(payment) - if payment == left_over.payment { moved } else { 0 }
+  }
+
+  needed = @invoices[at].short()
   if needed == 0 { return }
   share = Share { ..left_over, amount: min(left_over.amount, needed) }
   @withdraw(share)
@@ -260,9 +405,26 @@ fn Placement.give_back(edit self, at: Size, left_over: Share) {
 
 // Takes out left-over money: first what's spare, and then what the latest due invoices keep.
 fn Placement.withdraw(edit self, share: Share) {
+  proved require share.amount <= @left_over.from(share.payment)
+
+  claim @total() == (old self).total() - share.amount
+  claim only_moves_money(old @invoices, @invoices) and keeps_named(old @invoices, @invoices)
+  claim every payment: Size {
+    @from(payment) == (old self).from(payment) - share.from(payment)
+      and @left_over.from(payment) == (old @left_over).from(payment) - share.from(payment)
+  }
+
   _ = @left_over.take_up_to(share.amount, share.payment)
   var left: Total = share.amount - @spare.take_up_to(share.amount, share.payment)
   for at in reverse 0..@invoices.size {
+    invariant left <= @invoices[..at].sum(invoice => invoice.kept.from(share.payment))
+    invariant @total() - left == (old self).total() - share.amount
+    invariant every payment: Size {
+      taken = if payment == share.payment { share.amount - left } else { 0 }
+      @from(payment) == (old self).from(payment) - taken
+        and @loose(payment) == (old self).loose(payment) - taken
+    }
+
     if left == 0 { break }
     @uncover_from(at)
     left -= @invoices[at].kept.take_up_to(left, share.payment)
@@ -274,13 +436,15 @@ fn take_bounced(edit purse: Purse, payments: [Payment]) -> Total {
   claim result == bounced_in(old purse, payments) and bounced_in(purse, payments) == 0
   claim purse.total == old purse.total - result
   claim every payment: Size {
-    has_bounced(payments, payment) or purse.from(payment) == (old purse).from(payment)
+    purse.from(payment)
+      == if has_bounced(payments, payment) { 0 } else { (old purse).from(payment) }
   }
 
   purse.take_from(payment => payments[payment].has_bounced).total
 }
 
 pub fn Placement.dispute(edit self, at: Size, amount: Amount) {
+  claim keeps_named(old @invoices, @invoices)
   claim @total() == (old self).total()
   claim every payment: Size { @from(payment) == (old self).from(payment) }
   claim @invoices.size == old @invoices.size
@@ -325,13 +489,14 @@ pub fn Placement.mark_listed(edit self, numbers: Set<Text>) {
 
 // Has each listed invoice keep the spare money that reaches it.
 pub fn Placement.settle(edit self) {
-  claim @is_settled()
+  claim @is_settled() and keeps_named(old @invoices, @invoices)
   claim @total() == (old self).total() and only_pays(old @invoices, @invoices)
   claim every payment: Size { @from(payment) == (old self).from(payment) }
 
   while @covered_total > @spare.total { @uncover_from(@covered - 1) }
   while @covered < @invoices.size {
     invariant @covered_total <= @spare.total
+    invariant every payment: Size { @loose(payment) == (old self).loose(payment) }
     invariant every payment: Size { @from(payment) == (old self).from(payment) }
     invariant @total() == (old self).total() and only_pays(old @invoices, @invoices)
 
@@ -350,6 +515,8 @@ pub fn Placement.settle(edit self) {
 
 // This has to come before any change to the invoice at this position.
 fn Placement.uncover_from(edit self, at: Size) {
+  claim @covered <= at and @awaited_from <= at
+
   @awaited_from = min(@awaited_from, at)
   while @covered > at {
     @covered -= 1
@@ -366,10 +533,24 @@ fn Placement.pay(edit self, at: Size, share: Share) -> Purse {
     @from(payment) + result.from(payment) == (old self).from(payment) + share.from(payment)
   }
 
+  spec paid = min(share.amount, (old @invoices)[at].short())
+
+  claim adds_named(old @invoices, @invoices, at, share.payment, paid)
+  claim result.total == share.amount - paid
+  claim every payment: Size {
+    @loose(payment) == (old self).loose(payment)
+      and result.from(payment) == if payment == share.payment { result.total } else { 0 }
+  }
+
   @uncover_from(at)
   edit invoice = @invoices[at]
-  invoice.named.add(share)
-  rest = invoice.named.take_beyond(invoice.amount)
+  var money = Purse.of(share)
+  rest = money.take_beyond(invoice.short())
+  prove every payment: Size {
+    money.from(payment) == if payment == share.payment { paid } else { 0 }
+  }
+
+  invoice.named.add_all(money)
   @spare.add_all(invoice.free_unneeded())
   rest
 }

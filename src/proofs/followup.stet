@@ -54,4 +54,10 @@ proof fn previous_was_sent(account: Account, entries: [Entry]) {
       has_waited_since(account.policy, entry, notice.stage - 1, account.today())
     }
   }
+
+  if account.next() is :send(notice) and notice.stage > 0 {
+    prove any rung in account.progress.rungs {
+      rung.sent.size == notice.stage and rung.days_left == 0
+    }
+  }
 }

@@ -1,4 +1,4 @@
-// Lemmas that tie the money from bounced payments to the money from each payment.
+// Lemmas that tie bounced, named and left-over money to the money from each payment.
 part of placement
 
 pub proof fn nothing_bounced(placement: Placement, payments: [Payment]) {
@@ -55,4 +55,36 @@ pub proof fn one_more_bounced(placement: Placement, before: [Payment], after: [P
     invoice.bounced(after)
       == invoice.bounced(before) + if has_bounced(before, at) { 0 } else { invoice.from(at) }
   }
+}
+
+pub proof fn left_over_is_here(placement: Placement, payment: Size) {
+  claim 0 <= placement.left_over.from(payment) <= placement.from(payment)
+
+  prove every invoice in placement.invoices { invoice.kept.from(payment) <= invoice.from(payment) }
+}
+
+pub proof fn named_money_is_in_place(placement: Placement, payments: [Payment]) {
+  require placement.tracks(payments)
+  require every invoice in placement.invoices { placement.needs_none(invoice, payments) }
+
+  claim every invoice in placement.invoices {
+    invoice.named.total >= min(facts.paid_on(payments, invoice.number), invoice.amount)
+  } by {
+    if invoice.short() > 0 { holds_all_that_names(invoice, payments) }
+  }
+}
+
+proof fn holds_all_that_names(invoice: Invoice, payments: [Payment]) {
+  require every at, payment in payments {
+    payment.invoice != invoice.number or invoice.named.from(at) >= payment.value()
+  }
+
+  claim facts.paid_on(payments, invoice.number)
+    <= invoice.named.shares.sum(share => if share.payment < payments.size {
+      share.amount
+    } else {
+      0
+    })
+
+  if payments.size > 0 { holds_all_that_names(invoice, payments[..payments.size - 1]) }
 }
