@@ -3,7 +3,7 @@
 ## Open questions
 Each has the answer that the program gives today.
 
-- **Should credit keep a bounce from counting stopped days?** It doesn't. Say a check pays the undisputed part of an invoice, which stops its wait, and a replacement that names nothing is kept as credit. When the check bounces, the days after the replacement count too, so the next notice comes sooner once the dispute is resolved, though never before the calendar's wait is over. They don't count if the replacement names the invoice.
+- **Should a letter's pay-by date stand if a row that's typed later, but dated before it, puts the letter out of turn?** It doesn't, since the list's rules are to stay as they are. Say a final notice lists an old invoice and a newly late one, and the old one's payment is then entered with an earlier date. The final notice no longer counts, the list points that out, and the new invoice is due its first reminder at once. Dating the row on the letter's day or later avoids it.
 
 ## Rules that must always hold
 1. No customer reaches a stage until the previous notice has been sent and its waiting period has passed.
@@ -17,6 +17,10 @@ Each has the answer that the program gives today.
 9. A notice never asks for the part of an invoice that good payments naming it have paid, whatever order the checks and bounces came in.
 10. Under any policy, if a customer's next row after a notice in turn is a payment of its total, naming nothing, then nothing that it listed is left to demand.
 11. A hold is never listed for lifting while an undisputed balance is past its grace.
+12. A letter is printed only when the list has it due, and has just that notice's balances and total.
+13. Recording adds just the notices printed or named, each counting as sent in turn, and changes nothing else. Running it again that day adds nothing.
+14. Under one policy, no invoice on a recorded letter is due another notice until after its pay-by date, unless a hold is lifted meanwhile. (See the open question.)
+15. Every byte of the history stays. A run adds all of its rows or none, even if it's killed, and none if its letters were lost. Runs at the same time never lose a row or record a notice twice. Only `--record` and `--done` change a file.
 
 ## Other rules
 - Each invoice keeps the last notice, sent in turn, that listed it, also while it's paid or disputed. The customer stands at the furthest such notice among the invoices that can be demanded today, and newly late invoices join the next one. If none has a notice, the first stage is next.
@@ -29,7 +33,7 @@ Each has the answer that the program gives today.
 - Money that names no invoice, or is left over, stays on an invoice once it has paid some of it and a notice in turn has listed that invoice, in either order. Its own check's bounce takes it back, and so can one that reopens the invoice that it names. A dispute of that invoice, or a payment or credit that names it, frees what the undisputed part no longer needs, the latest money first. Nothing else draws it away.
 - All other such money is placed afresh after each row: the oldest money to the undisputed parts of the earliest due invoices. The rest is kept as credit.
 - A bounce takes back the payments with that check's number from the latest day that has one. A notice's wait goes on running while its debt looks paid, so a bad check wins no time.
-- A notice's wait stops while disputes leave nothing that it listed to demand, or while they pause the whole customer. If something on it could have been demanded on such a day but for a check that later bounces, that day counts after all, from the bounce on. Left-over money counts for the invoice that the bounce would have sent it back to.
+- A notice's wait stops while disputes leave nothing that it listed to demand, or while they pause the whole customer. If something on it could have been demanded on such a day but for a check that later bounces, that day counts after all, from the bounce on. Left-over money counts for the invoice that the bounce would have sent it back to. Money that names nothing and was kept as credit doesn't, so the days after such a replacement count too, though no notice comes before the calendar's wait is over.
 - A credit note doesn't close a dispute. Only `resolved` does. But a dispute pauses nothing while payments or credit notes that name its invoice cover all of it.
 - A promise pauses the whole customer, from the day it's made through its date and days of grace, even if the money comes early. It's broken if the payments and credit notes recorded after it, up to the end of its grace, come to less. If it's made during a call, record the call first. A customer may promise again and again, and each promise replaces the last.
 - A hold, in turn or not, is for what could be demanded when it was placed, or when any notice was sent during it. Invoices with the same last notice count as one debt.
@@ -44,3 +48,10 @@ Each has the answer that the program gives today.
 - The list points out a customer with no invoices, rows dated after today (which are left out), and the latest notice sent out of turn, until a right one is sent or the debts due by then are paid.
 - A row that can't be read, has a cell that its event doesn't use, or contradicts earlier rows stops the run with its line number, since a list made without it could be wrong. Renaming a stage means renaming it in the history too.
 - A quoted cell may have several lines, but stops the run if it holds a row's worth of cells with an event among them, as it does when two rows have stray quotes.
+- `{last_date}` has no value in the first stage's letter, even if a paid or disputed invoice has had a notice. `{pay_by}` has none if it's after the year 9999.
+- Not even a space may share a line with `{invoices}`. The policy's own words are printed as they are, tabs included.
+- A customer whose rows are all dated after today is unknown. A stage that the ladder doesn't have "isn't due".
+- A new row spells the customer as their earliest row does and the stage as the policy does, and ends as the header does.
+- Runs that record take turns, so one waits while another's letters are still being read. If the history is read-only, they stop before printing, even with nothing due. If another program changes it meanwhile, nothing is recorded.
+- `--done` records first and then prints, so its row stays if its output is lost. Its "Left out" remark goes to standard error too.
+- If the disk fails after the rows are in the history, the run exits with 2, and says that they were recorded but may not survive a power cut.
