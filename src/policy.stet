@@ -1,6 +1,7 @@
 // The bookkeeper's ladder of reminders, and what pauses it.
 import json { Json }
 import unicode
+import ./wording { Wording }
 
 // No two dates are further apart than this.
 pub type Days = Int where 0 <= it <= 3_652_424
@@ -15,7 +16,23 @@ pub type Action = letter | call | hold
 pub data Stage {
   name: Name,
   action: Action,
-  wait_days: Wait,  // How long the customer has after this stage's notice is sent.
+  wait_days: Wait,           // How long the customer has after this stage's notice is sent.
+  text: List<Text>? = none,  // A letter's wording.
+}
+
+pub data BadText { stage: Text, reason: Text }
+
+pub BadText is Shown {
+  fn text(self) -> Text { "the text of {@stage} {@reason}" }
+}
+
+pub fn Stage.wording(self) -> Wording? {
+  lines = try @text
+  if @action is not :letter {
+    fail BadText { stage: @name, reason: "isn't allowed, since it's a {@action.name}" }
+  }
+
+  wording.parse(lines) catch e { fail BadText { stage: @name, reason: "{e}" } }
 }
 
 pub type Stages = List<Stage>
@@ -37,7 +54,13 @@ pub data Policy {
 pub Policy is Json
 
 // An unknown setting is refused, since a misspelled one would quietly take its default.
-pub fn parse(text: Str) -> Policy { json.decode_strict<Policy>(text) }
+pub fn parse(text: Str) -> Policy {
+  policy = json.decode_strict<Policy>(text)
+
+  // A mistake in a letter shouldn't wait to be found until the day that the letter is due.
+  for stage in policy.ladder { _ = stage.wording() }
+  policy
+}
 
 // Names are typed by hand, so case and the spaces around them don't count.
 pub fn Policy.find_stage(self, name: Str) -> Size? {

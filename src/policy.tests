@@ -24,3 +24,21 @@ test "a policy that can't be followed is refused" {
     == `"ladder[0].name": can't be blank`
   expect complaint(`{"grace": 3, "ladder": [` + reminder + "]}").contains("grace")
 }
+
+fn with_text(action: Str, text: Str) -> Text {
+  with_stages(reminder.replace(`"letter"`, "\"{action}\", \"text\": {text}"))
+}
+
+test "a mistake in a stage's text is refused, with the stage's name" {
+  expect complaint(with_text("letter", `["{invoices}"]`)) == "accepted"
+  for (action, text, reason) in [
+    ("letter", `["{invoices}", "{totl}"]`, `has an unknown field, {totl}`),
+    ("letter", `["{invoices}", ":-}"]`, "has a brace that isn't part of a field"),
+    ("letter", `["See {invoices}"]`, `must have {invoices} alone on its line`),
+    ("letter", "[]", `must have {invoices} exactly once`),
+    ("call", `["{invoices}"]`, "isn't allowed, since it's a call"),
+    ("hold", "[]", "isn't allowed, since it's a hold"),
+  ] {
+    expect complaint(with_text(action, text)) == "the text of Reminder {reason}"
+  }
+}
