@@ -46,6 +46,7 @@ data StoppedDay { bills: List<Bill>, cents: List<Cent> }
 
 data Sent {
   stage: Int,  // This is -1 if the first stage is a hold, and is due again.
+  day: Int,
   listed: List<Int>,
   days_waited: Int = 0,
   stopped_days: List<StoppedDay> = [],
@@ -215,7 +216,7 @@ fn Model.send(edit self, stage: Int) {
   chased = @chased()
   if @due_stage() == stage {
     for at in chased { @bills[at].notice = @notices.size }
-    @notices.push(Sent { stage, listed: chased })
+    @notices.push(Sent { stage, day: @today, listed: chased })
     @promise = none
     @out_of_turn = none
   } else {
@@ -415,6 +416,13 @@ fn Model.expect_standing(self, standing: Standing) {
       expect @due_stage() == notice.stage
       expect notice.demand.balances.map(each => each.invoice) == @chased().map(at => "{at}")
       expect notice.demand.total.units == @chased().sum(at => owed[at].payable)
+
+      // A letter can give the date of the notice before it.
+      previous = @notices_of(@chased()).filter(sent => sent.stage == notice.stage - 1)
+      if not @settings.is_hold[notice.stage]
+          and previous.map(sent => sent.day).max() is some(latest) {
+        expect standing.last_notice?.date == day(latest)
+      }
     }
     :ladder_finished(demand) => {
       expect @due_stage() == waits.size

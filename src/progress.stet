@@ -84,8 +84,8 @@ pub spec fn Progress.days_left(self, invoice: Text) -> Int {
   if @rung_of.get(invoice) is some(at) { @rungs[at].days_left } else { 0 }
 }
 
-// Where some invoices stand together: at the furthest of their notices, with the longest of their
-// waits. If none of them has had a notice, `sent` is empty.
+// Where some invoices stand together: at the furthest of their notices, the latest if there are
+// several, with the longest of their waits. If none of them has had a notice, `sent` is empty.
 pub data Position { sent: List<Date> = [], days_left: Days = 0 }
 
 spec fn is_position_of(progress: Progress, position: Position, balances: [Balance]) -> Bool {
@@ -103,15 +103,27 @@ spec fn is_position_of(progress: Progress, position: Position, balances: [Balanc
 pub fn Progress.position(self, balances: [Balance]) -> Position {
   claim is_position_of(self, result, balances)
 
+  // No other of their notices for that stage is later.
+  claim every balance in balances {
+    if @rung(balance.invoice) is some(rung) and 0 < rung.sent.size == result.sent.size {
+      rung.sent[rung.sent.size - 1].day_number() <= result.sent[rung.sent.size - 1].day_number()
+    }
+  }
+
   var position = Position {}
   for balance in balances {
     at = @rung_of.get(balance.invoice) else continue
     rung = @rungs[at]
-    if rung.sent.size > position.sent.size { position.sent = rung.sent }
+    if is_further(rung.sent, position.sent) { position.sent = rung.sent }
     position.days_left = max(position.days_left, rung.days_left)
   }
 
   position
+}
+
+fn is_further(sent: [Date], other: [Date]) -> Bool {
+  if sent.size != other.size or sent.is_empty() { return sent.size > other.size }
+  sent[sent.size - 1].day_number() > other[sent.size - 1].day_number()
 }
 
 // The last notices of these invoices.

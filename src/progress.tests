@@ -34,3 +34,11 @@ test "stopped days don't count, and a wait can be started again" {
   progress.restart_waits()
   expect progress.position(owing(["A"])) == Position { sent: [day(0)], days_left: 10 }
 }
+
+test "of two notices for one stage, the position has the later" {
+  var progress = reminded()
+  progress.advance(day(4), _ => false, _ => Paid {})
+  progress.climb(owing(["B"]))
+  expect progress.position(owing(["A", "B"])).sent == [day(4)]
+  expect progress.position(owing(["B", "A"])).sent == [day(4)]
+}
