@@ -65,13 +65,15 @@ fn demand_rows(demand: Demand, today: Date) -> List<List<Text>> {
   rows
 }
 
-fn notice_text(policy: Policy, standing: Standing, notice: Notice, today: Date) -> Text {
-  rows = demand_rows(notice.demand, today)
-  var block = line("{standing.customer}: {policy.ladder[notice.stage].name}")
-  for row in unicode.format_table(rows, [:left, :left, :right, :right]).lines() {
-    block += "  {row}\n"
-  }
+// A letter has the same table as the list.
+pub fn demand_table(demand: Demand, today: Date) -> Text {
+  rows = unicode.format_table(demand_rows(demand, today), [:left, :left, :right, :right])
+  rows.lines().map(row => "  {row}\n").join("")
+}
 
+fn notice_text(policy: Policy, standing: Standing, notice: Notice, today: Date) -> Text {
+  var block = line("{standing.customer}: {policy.ladder[notice.stage].name}")
+  block += demand_table(notice.demand, today)
   disputed = aging.total_disputed(standing.statement.balances)
   if disputed > 0 { block += "  Not included: {dollars(disputed)} in dispute.\n" }
   if standing.broken_promise is some(promise) {
