@@ -1,15 +1,19 @@
 // overdue POLICY HISTORY [--today DATE] [--aging]
+// overdue POLICY HISTORY [--today DATE] --letters [--customer NAME]
 //
 // Reads the two files, passes them to the library, and prints its answer. It changes no file.
 import cli
 import io
 import system
 import time { Date }
+import unicode
 import zone
-import ./followup
+import ./events { Entry }
+import ./followup { Standing }
 import ./history
+import ./letters { Letter }
 import ./overview
-import ./policy
+import ./policy { Policy }
 import ./worklist
 
 // Lists today's letters, calls and credit holds for overdue invoices.
@@ -18,10 +22,14 @@ data Options {
   history: cli.File,  // the invoices, payments and so on, as CSV
   today: Date?,       // work as of this day, in place of the local date
   aging: Bool,        // show every customer's stage and aged balances, in place of the list
+  letters: Bool,      // print today's letters, in place of the list
+  customer: Text?,    // with --letters, only this customer
 }
+  where not (aging and letters), "--aging and --letters exclude one another",
+    customer is none or letters, "--customer needs --letters"
 
 Options is cli.Cli {
-  policy as "POLICY", history as "HISTORY", today as "--today DATE"
+  policy as "POLICY", history as "HISTORY", today as "--today DATE", customer as "--customer NAME"
 }
 
 data Failure { exit_code: u8, message: Text }
@@ -39,32 +47,72 @@ fn local_date() -> Date {
   local.to_local(Clock.now()).date
 }
 
-fn run(options: Options) {
-  policy_text = read(options.policy)
-  history_text = read(options.history)
-  today = options.today else local_date()
+// What the two files say about today.
+data Day {
+  rules: Policy,
+  today: Date,
+  standings: List<Standing>,  // With --customer, there's just that one.
+  later: List<Entry>,         // The rows dated after today.
+}
 
+fn review(options: Options, policy_text: Str, history_text: Str) -> Day {
+  today = options.today else local_date()
   rules = policy.parse(policy_text) catch e { fail mistake_in(options.policy, "{e}") }
   entries = history.parse(history_text) catch e { fail mistake_in(options.history, e.message) }
-  standings = followup.review(rules, entries, today) catch e {
+  var standings = followup.review(rules, entries, today) catch e {
     fail mistake_in(options.history, "{e.reason}, on line {e.line}")
   }
 
-  var output = if options.aging {
-    overview.text(rules, standings, today)
-  } else {
-    worklist.text(rules, standings, today)
+  if options.customer is some(name) {
+    standings.retain(each => unicode.name_key(each.customer) == unicode.name_key(name))
+    if standings.is_empty() {
+      fail mistake_in(options.history, "there's no customer {name} as of {today}")
+    }
   }
 
-  // A payment with a mistyped year would otherwise go missing with no sign.
-  later = entries.filter(entry => entry.date > today)
-  if later.first() is some(first) {
-    output += "\nLeft out: {later.size.with_noun("row")} dated after {today}"
-    output += ", starting on line {first.line}.\n"
-  }
+  Day { rules, today, standings, later: entries.filter(entry => entry.date > today) }
+}
 
+// A payment with a mistyped year would otherwise go missing with no sign.
+fn Day.left_out(self) -> Text? {
+  first = try @later.first()
+  "Left out: {@later.size.with_noun("row")} dated after {@today}, starting on line {first.line}."
+}
+
+fn print(output: Str) {
   io.with_stdout(add => add(output)) catch e {
     fail Failure { exit_code: 3, message: "the output is incomplete: {e}" }
+  }
+}
+
+fn print_list(options: Options, day: Day) {
+  var output = if options.aging {
+    overview.text(day.rules, day.standings, day.today)
+  } else {
+    worklist.text(day.rules, day.standings, day.today)
+  }
+
+  if day.left_out() is some(remark) { output += "\n{remark}\n" }
+  print(output)
+}
+
+fn due_letters(options: Options, day: Day) -> List<Letter> {
+  letters.due(day.rules, day.standings, day.today) catch e {
+    fail mistake_in(options.policy, "{e}")
+  }
+}
+
+fn print_letters(day: Day, due: [Letter]) {
+  if day.left_out() is some(remark) { io.print_error(remark) }
+  print(letters.text(due))
+}
+
+fn run(options: Options) {
+  day = review(options, read(options.policy), read(options.history))
+  if options.letters {
+    print_letters(day, due_letters(options, day))
+  } else {
+    print_list(options, day)
   }
 }
 
