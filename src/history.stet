@@ -1,4 +1,4 @@
-// Reads a history from CSV, as a spreadsheet saves it.
+// Reads a history from CSV, as a spreadsheet saves it, and adds rows to one.
 import csv
 import time { Date }
 import ./events { Entry, Event }
@@ -48,7 +48,7 @@ pub fn parse(text: Str) -> List<Entry> {
   read_entries(text) catch e { fail Unreadable { message: "{e}" } }
 }
 
-fn read_entries(text: Str) -> List<Entry> {
+fn read_header(text: Str) -> csv.Reader {
   var reader = csv.named_reader(text, ',')
   reader.rename_columns(name => name.trim().lower_ascii())
   for column in ["date", "customer", "event"] + detail_columns {
@@ -57,7 +57,11 @@ fn read_entries(text: Str) -> List<Entry> {
     }
   }
 
-  var entries = List<Entry>()
+  reader
+}
+
+fn read_entries(text: Str) -> List<Entry> {
+  var reader = read_header(text), entries = List<Entry>()
   while reader.next() {
     if reader.row.all(cell => cell.is_blank()) { continue }
     if reader.row.any(cell => hides_a_row(cell, reader.names.size)) {
@@ -107,4 +111,42 @@ fn Row.to_event(self) -> Event {
     :sent => :sent(needed(@stage, "stage"))
     :released => :released
   }
+}
+
+pub data SentRow { date: Date, customer: Text, stage: Text }
+
+// Takes a history that `parse` accepts.
+pub fn with_rows(text: Str, rows: [SentRow]) -> Text {
+  // Every byte stays.
+  claim if succeeds { result.starts_with(text) }
+
+  if rows.is_empty() { return text }
+  columns = read_header(text).names
+  is_crlf = header_ends_in_crlf(text)
+  var writer = csv.Writer.for_programs(',', if is_crlf { :crlf } else { :lf })
+  for row in rows { writer.write_row(columns.map(column => row.cell(column))) }
+
+  missing_ending = if text.ends_with("\n") { "" } else if is_crlf { "\r\n" } else { "\n" }
+  text + missing_ending + writer.take_text()
+}
+
+fn SentRow.cell(self, column: Str) -> Text {
+  match column {
+    "date" => "{@date}"
+    "customer" => @customer
+    "event" => Kind.sent.name
+    "stage" => @stage
+    else => ""
+  }
+}
+
+// A line break in a quoted heading doesn't count, since a spreadsheet writes that as a bare LF.
+fn header_ends_in_crlf(text: Str) -> Bool {
+  var is_quoted = false
+  for at, byte in text.bytes {
+    if byte == '"' { is_quoted = not is_quoted }
+    if byte == '\n' and not is_quoted { return text.bytes[..at].ends_with("\r") }
+  }
+
+  false
 }

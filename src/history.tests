@@ -122,3 +122,53 @@ test "no row goes missing, whatever is typed in the notes" (
   expect entries.map(entry => (entry.date, entry.event))
     == List.filled_by(4, at => (day(at), Event.payment(Amount.units(100 * (at + 1)), none, none)))
 }
+
+test "a new row has the file's own columns and line ending" {
+  ending = each("\n", "\r\n")
+  text = "\u{feff}Stage,\"Our\nnote\", Customer ,Date,Event,Invoice,Amount,Due,Check,,{ending}"
+    + ",\"a\r\nb\",Acme,2027-01-01,payment,,5,,,x,y"
+  rows = [SentRow { date: day(1), customer: `Oak, "Ash"`, stage: "=Final" }]
+  added = `=Final,,"Oak, ""Ash""",2027-01-02,sent,,,,,,` + ending
+  expect with_rows(text, rows) == text + ending + added
+  expect with_rows(text + ending, rows) == text + ending + added
+  expect with_rows(text + ending + ending, rows) == text + ending + ending + added
+  expect with_rows(text, []) == text
+}
+
+table Mark        | text: Str {
+  letter          | "é"
+  comma           | ","
+  quote           | "\""
+  space           | " "
+  line_feed       | "\n"
+  carriage_return | "\r"
+  form_feed       | "\u{c}"
+}
+
+fn name_with(marks: [Mark]) -> Text { "A{marks.map(mark => mark.text).join("")}Z" }
+
+test "new rows read back after the old ones, whatever is in their names" (
+  order: [u8; 9],
+  names: [([Mark; 3], [Mark; 3]); 2],
+  is_crlf: Bool,
+  has_last_ending: Bool,
+) {
+  columns = List.filled_by(9, at => at).sorted_by(at => order[at])
+  ending = if is_crlf { "\r\n" } else { "\n" }
+  lines = [header_with_note.trim(), "2027-01-01,Acme,payment,,5,,,,late"].map(line => {
+    cells = line.split(',').list()
+    columns.map(at => "{cells[at]}").join(",")
+  })
+
+  text = lines.join(ending) + if has_last_ending { ending } else { "" }
+  rows = names.map(each => SentRow {
+    date: day(1),
+    customer: name_with(each.0),
+    stage: name_with(each.1),
+  })
+
+  entries = parse(with_rows(text, rows))
+  expect entries[..1] == parse(text)
+  expect entries[1..].map(entry => Entry { ..entry, line: 0 })
+    == rows.map(row => Entry { date: row.date, customer: row.customer, event: :sent(row.stage) })
+}
