@@ -1,7 +1,8 @@
 // overdue POLICY HISTORY [--today DATE] [--aging]
-// overdue POLICY HISTORY [--today DATE] --letters [--customer NAME]
+// overdue POLICY HISTORY [--today DATE] --letters [--customer NAME] [--record]
 //
-// Reads the two files, passes them to the library, and prints its answer. It changes no file.
+// Reads the two files, passes them to the library, and prints its answer. When it's asked to
+// record, it also adds `sent` rows to the history.
 import cli
 import io
 import system
@@ -10,10 +11,12 @@ import unicode
 import zone
 import ./events { Entry }
 import ./followup { Standing }
-import ./history
+import ./history { SentRow }
+import ./history_file { Turn }
 import ./letters { Letter }
 import ./overview
 import ./policy { Policy }
+import ./recording
 import ./worklist
 
 // Lists today's letters, calls and credit holds for overdue invoices.
@@ -23,9 +26,11 @@ data Options {
   today: Date?,       // work as of this day, in place of the local date
   aging: Bool,        // show every customer's stage and aged balances, in place of the list
   letters: Bool,      // print today's letters, in place of the list
+  record: Bool,       // with --letters, add a sent row to the history for each
   customer: Text?,    // with --letters, only this customer
 }
   where not (aging and letters), "--aging and --letters exclude one another",
+    letters or not record, "--record needs --letters",
     customer is none or letters, "--customer needs --letters"
 
 Options is cli.Cli {
@@ -107,7 +112,32 @@ fn print_letters(day: Day, due: [Letter]) {
   print(letters.text(due))
 }
 
+fn take_turn(options: Options) -> Turn {
+  history_file.take_turn(options.history.path()) catch e {
+    fail Failure { exit_code: 2, message: "nothing was recorded: {e}" }
+  }
+}
+
+fn save(options: Options, turn: Turn, rows: [SentRow]) {
+  text = history.with_rows(turn.text, rows) catch e { fail mistake_in(options.history, "{e}") }
+  turn.save(options.history.path(), text) catch e { fail Failure { exit_code: 2, message: "{e}" } }
+}
+
+fn record_letters(options: Options) {
+  policy_text = read(options.policy)
+  turn = take_turn(options)
+  day = review(options, policy_text, turn.text)
+  due = due_letters(options, day)
+  rows = recording.of_letters(day.rules, due, day.later, day.today) catch e {
+    fail mistake_in(options.history, "{e}")
+  }
+
+  print_letters(day, due)
+  save(options, turn, rows)
+}
+
 fn run(options: Options) {
+  if options.record { return record_letters(options) }
   day = review(options, read(options.policy), read(options.history))
   if options.letters {
     print_letters(day, due_letters(options, day))

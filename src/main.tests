@@ -549,11 +549,109 @@ test "options that don't go together exit with 2" with scenarios {
   with_example(() => {
     for (options, message) in [
       ("--aging --letters", "exclude one another"),
+      ("--record", "--record needs --letters"),
+      ("--aging --record", "--record needs --letters"),
       ("--customer 'Elm Grocer'", "--customer needs"),
       ("--aging --customer 'Elm Grocer'", "--customer needs"),
     ] {
       answer = run_today(options)
       expect answer.exit_code == 2 and answer.stdout == "" and answer.stderr.contains(message)
     }
+  })
+}
+
+const record_all = "policy history --today 2027-03-01 --letters --record"
+const alder_row = "2027-03-01,Alder Cafe,sent,,,,,Final notice,\n"
+const elm_row = "2027-03-01,Elm Grocer,sent,,,,,Friendly reminder,\n"
+
+fn expect_added(rows: Str) {
+  expect read_file("history") == example_history.utf8_lossy() + rows
+}
+
+test "--record adds a row for each letter printed, and only once" with scenarios {
+  with_example(() => {
+    expect run_command(record_all) == CommandResult { stdout: example_letters.utf8_lossy() }
+    expect_added(alder_row + elm_row)
+    expect run_command(record_all) == CommandResult {}
+    expect_added(alder_row + elm_row)
+  })
+}
+
+test "a later sent or released row stops the recording of its customer" with scenarios {
+  with_example(() => {
+    for later in ["Fir Bakery,sent,,,,,Friendly reminder", "FIR BAKERY,released,,,,,"] {
+      rows = """
+        2027-01-20,Elm Grocer,invoice,31,99.99,2027-02-19,,
+        2027-01-25,Fir Bakery,invoice,32,75.00,2027-02-24,,
+        2027-03-02,{later}
+        2027-03-02,Elm Grocer,payment,,1,,,
+        """
+      expect run_on(rows, "--today 2027-03-01 --letters --record") == refusal(
+        "history: {later.cut(',').0} has a sent or released row dated after today, on line 4"
+      )
+      expect read_file("history") == header + rows
+      expect run_today("--letters").stdout.contains("Fir Bakery")
+      expect run_command("{record_all} --customer 'Elm Grocer'").exit_code == 0
+      expect read_file("history")
+        == "{header}{rows}\n2027-03-01,Elm Grocer,sent,,,,,Friendly reminder\n"
+    }
+  })
+}
+
+test "a missing text or an unknown customer records nothing" with scenarios {
+  with_example(() => {
+    write_file("policy", only_reminder_worded)
+    for command in ["{record_all}", "{record_all} --customer Elm"] {
+      expect run_command(command) is CommandResult { exit_code: 1, stdout: "", .. }
+      expect_added("")
+    }
+  })
+}
+
+test "letters that were lost aren't recorded" with scenarios {
+  with_example(() => {
+    process = start_command(record_all)
+    process.close_output()
+    expect process.wait_for_exit(1m) == 141
+    expect_added("")
+  })
+}
+
+test "a history that can't be written exits with 2" with scenarios {
+  with_example(() => {
+    expect run_command("policy x --letters --record") == CommandResult {
+      exit_code: 2,
+      stderr: "overdue: nothing was recorded: \"x\": no such file or folder\n",
+    }
+
+    expect read_file("x") is none
+
+    scenarios.main_host().edit_disk(disk => disk.free_bytes = 0)
+    answer = run_command(record_all)
+    expect answer.exit_code == 2 and answer.stderr.contains("nothing was recorded")
+    expect_added("")
+  })
+}
+
+test "a run adds all of its rows or none" with scenarios {
+  with_example(() => scenarios.check_all_or_nothing(record_all))
+}
+
+test "two runs at once print and record each letter once" with scenarios {
+  with_example(() => {
+    scenarios.check_concurrent("{record_all} {each("", "--customer 'Elm Grocer'")}", record_all)
+  })
+}
+
+test "whichever write fails, the run says truly whether it recorded" with scenarios {
+  with_example(() => {
+    passing = each(0..12)
+    scenarios.main_host().edit_disk(disk => disk.failing_changes = [passing])
+    answer = run_command(record_all)
+    if passing == 11 { expect answer.exit_code == 0 }  // So no write was left out.
+    expect answer.exit_code == if answer.stderr.is_empty() { 0 } else { 2 }
+    expect_added(
+      if answer.stderr.contains("nothing was recorded") { "" } else { alder_row + elm_row }
+    )
   })
 }

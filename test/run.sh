@@ -18,7 +18,9 @@ expect_text() {
   grep -qF -- "$2" "$1" || { echo "expected '$2' in $1, but got: $(cat "$1")"; exit 1; }
 }
 
-echo '{"ladder": [{"name": "Reminder", "action": "letter", "wait_days": 10}]}' > policy.json
+cat > policy.json <<'END'
+{"ladder": [{"name": "Reminder", "action": "letter", "wait_days": 10, "text": ["{invoices}"]}]}
+END
 cat > history.csv <<'END'
 date,customer,event,invoice,amount,due,check,stage
 2020-01-01,Acme,invoice,1,1250.00,2020-01-31,,
@@ -40,3 +42,22 @@ done
 
 expect_exit 2 "$PROGRAM" policy.json missing
 expect_text err 'no such file or folder'
+
+record() { "$PROGRAM" policy.json history.csv --today 2020-02-02 --letters --record "$@"; }
+record_unseen() { record >&-; }
+
+# Letters that were lost aren't recorded.
+cp history.csv expected
+expect_exit 3 record_unseen
+cmp history.csv expected
+
+# A history that's a link stays one, and a run that adds nothing doesn't replace the file.
+mkdir books
+mv history.csv books
+ln -s books/history.csv history.csv
+expect_exit 0 record
+echo '2020-02-02,Acme,sent,,,,,Reminder' >> expected
+cmp books/history.csv expected
+inode=$(ls -i books/history.csv)
+expect_exit 0 record
+test "$(ls -i books/history.csv)" = "$inode"
