@@ -1,10 +1,12 @@
 // overdue POLICY HISTORY [--today DATE] [--aging]
 // overdue POLICY HISTORY [--today DATE] --letters [--customer NAME] [--record]
+// overdue POLICY HISTORY [--today DATE] --done STAGE --customer NAME
 //
 // Reads the two files, passes them to the library, and prints its answer. When it's asked to
 // record, it also adds `sent` rows to the history.
 import cli
 import io
+import printf
 import system
 import time { Date }
 import unicode
@@ -27,14 +29,21 @@ data Options {
   aging: Bool,        // show every customer's stage and aged balances, in place of the list
   letters: Bool,      // print today's letters, in place of the list
   record: Bool,       // with --letters, add a sent row to the history for each
-  customer: Text?,    // with --letters, only this customer
+  done: Text?,        // record this stage's call, hold or hand-written letter for --customer
+  customer: Text?,    // with --letters or --done, only this customer
 }
-  where not (aging and letters), "--aging and --letters exclude one another",
+  where [aging, letters, done is not none].count(is_given => is_given) <= 1,
+    "--aging, --letters and --done exclude one another",
     letters or not record, "--record needs --letters",
-    customer is none or letters, "--customer needs --letters"
+    done is none or customer is not none, "--done needs --customer",
+    customer is none or letters or done is not none, "--customer needs --letters or --done"
 
 Options is cli.Cli {
-  policy as "POLICY", history as "HISTORY", today as "--today DATE", customer as "--customer NAME"
+  policy as "POLICY",
+  history as "HISTORY",
+  today as "--today DATE",
+  done as "--done STAGE",
+  customer as "--customer NAME"
 }
 
 data Failure { exit_code: u8, message: Text }
@@ -136,7 +145,24 @@ fn record_letters(options: Options) {
   save(options, turn, rows)
 }
 
+fn record_stage(options: Options, stage: Str) {
+  policy_text = read(options.policy)
+  turn = take_turn(options)
+  day = review(options, policy_text, turn.text)
+  row = recording.of_stage(day.rules, day.standings[0], stage, day.later, day.today) catch e {
+    fail mistake_in(options.history, "{e}")
+  }
+
+  save(options, turn, [row])
+  if day.left_out() is some(remark) { io.print_error(remark) }
+  done = printf.replace_control_chars("Recorded: {row.customer}: {row.stage} on {row.date}")
+  print("{done}\n") catch e {
+    fail Failure { ..e, message: "it was recorded, but {e.message}" }
+  }
+}
+
 fn run(options: Options) {
+  if options.done is some(stage) { return record_stage(options, stage) }
   if options.record { return record_letters(options) }
   day = review(options, read(options.policy), read(options.history))
   if options.letters {

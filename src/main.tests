@@ -523,7 +523,8 @@ const only_reminder_worded = """
   \{"ladder": [
     \{"name": "Friendly reminder", "action": "letter", "wait_days": 10, "text": ["\{invoices}"]},
     \{"name": "Phone call", "action": "call", "wait_days": 7},
-    \{"name": "Final notice", "action": "letter", "wait_days": 7}]}
+    \{"name": "Final notice", "action": "letter", "wait_days": 7},
+    \{"name": "Credit hold", "action": "hold", "wait_days": 30}]}
   """
 
 test "no letter is printed if one of them has no text" with scenarios {
@@ -549,6 +550,10 @@ test "options that don't go together exit with 2" with scenarios {
   with_example(() => {
     for (options, message) in [
       ("--aging --letters", "exclude one another"),
+      ("--aging --done Call --customer Elm", "exclude one another"),
+      ("--letters --done Call --customer Elm", "exclude one another"),
+      ("--done Call", "--done needs --customer"),
+      ("--record --done Call --customer Elm", "--record needs --letters"),
       ("--record", "--record needs --letters"),
       ("--aging --record", "--record needs --letters"),
       ("--customer 'Elm Grocer'", "--customer needs"),
@@ -653,5 +658,132 @@ test "whichever write fails, the run says truly whether it recorded" with scenar
     expect_added(
       if answer.stderr.contains("nothing was recorded") { "" } else { alder_row + elm_row }
     )
+  })
+}
+
+fn done(stage: Str, customer: Str) -> Text {
+  "policy history --today 2027-03-01 --done '{stage}' --customer '{customer}'"
+}
+
+test "a day's letters and call move everyone along, in a spreadsheet's own layout" with scenarios {
+  with_example(() => {
+    before = """
+      Customer,Note,Date,Stage,Event,Invoice,Amount,Due,Check
+      "Oak, ""Ash"" & Co","net 30, by mail",2027-01-20,,invoice,21,500.00,2027-02-19,
+      "Oak, ""Ash"" & Co",,2027-02-20,,dispute,21,80.00,,
+      Birch Market,,2026-12-20,,invoice,22,845.25,2027-01-19,
+      Birch Market,,2027-02-10,Reminder,sent,,,,
+      Fir Bakery,,2027-01-25,,invoice,23,75.00,2027-02-24,
+      """
+    write_file("policy", short_letters)
+    write_file("history", before.replace("\n", "\r\n"))
+    fir_letter = """
+      2027-03-01
+
+      Dear Fir Bakery,
+      These invoices are overdue:
+        Invoice  Due         Days late  Balance
+        23       2027-02-24          5    75.00
+        Total                             75.00
+      Please pay $75.00 by 2027-03-10.
+
+      """
+    expect run_command("{record_all} --customer 'fir bakery'")
+      == CommandResult { stdout: fir_letter }
+
+    oak_letter = """
+      2027-03-01
+
+      Dear Oak, "Ash" & Co,
+      These invoices are overdue:
+        Invoice  Due         Days late  Balance
+        21       2027-02-19         10   420.00
+        Total                            420.00
+      We aren't asking for the 80.00 in dispute.
+      Please pay $420.00 by 2027-03-10.
+
+      """
+    expect run_command(record_all) == CommandResult { stdout: oak_letter }
+    expect run_command(done("phone call", "BIRCH MARKET"))
+      == CommandResult { stdout: "Recorded: Birch Market: Phone call on 2027-03-01\n" }
+    expect run_command(done("Final notice", "Birch Market"))
+      == refusal("history: Final notice isn't due for Birch Market on 2027-03-01")
+
+    after = """
+      {before}
+      Fir Bakery,,2027-03-01,Reminder,sent,,,,
+      "Oak, ""Ash"" & Co",,2027-03-01,Reminder,sent,,,,
+      Birch Market,,2027-03-01,Phone call,sent,,,,
+
+      """
+    expect read_file("history") == after.replace("\n", "\r\n")
+    expect run_command("policy history --today 2027-03-11").stdout == """
+      Follow-up for 2027-03-11
+
+      LETTERS
+      Birch Market: Final notice
+        Invoice  Due         Days late  Balance
+        22       2027-01-19         51   845.25
+        Total                            845.25
+
+      CALLS
+      Fir Bakery: Phone call
+        Invoice  Due         Days late  Balance
+        23       2027-02-24         15    75.00
+        Total                             75.00
+
+      Oak, "Ash" & Co: Phone call
+        Invoice  Due         Days late  Balance
+        21       2027-02-19         20   420.00
+        Total                            420.00
+        Not included: 80.00 in dispute.
+
+      """
+  })
+}
+
+test "--done records a hold, or a letter with no text, and only once" with scenarios {
+  with_example(() => {
+    write_file("policy", only_reminder_worded)
+    for command in [done("Final notice", "Alder Cafe"), done(" credit HOLD", "cedar deli ")] {
+      expect run_command(command).exit_code == 0
+      expect run_command(command).stderr.contains("isn't due")
+    }
+
+    expect_added(alder_row + "2027-03-01,Cedar Deli,sent,,,,,Credit hold,\n")
+    expect run_today("--aging").stdout.contains("Credit hold (on hold)")
+  })
+}
+
+test "--done records nothing when it refuses" with scenarios {
+  with_example(() => {
+    later = "2027-03-02,Cedar Deli,released,,,,,,\n"
+    write_file("history", example_history.utf8_lossy() + later)
+    for (stage, customer, message) in [
+      ("Final notice", "Birch Market", "Final notice isn't due for Birch Market on 2027-03-01"),
+      ("Lawyer", "Birch Market", "Lawyer isn't due for Birch Market on 2027-03-01"),
+      ("Phone call", "Dogwood Inn", "Phone call isn't due for Dogwood Inn on 2027-03-01"),
+      ("Phone call", "Birch", "there's no customer Birch as of 2027-03-01"),
+      (
+        "Credit hold",
+        "Cedar Deli",
+        "Cedar Deli has a sent or released row dated after today, on line 23",
+      ),
+    ] {
+      expect run_command(done(stage, customer)) == refusal("history: {message}")
+    }
+
+    expect_added(later)
+  })
+}
+
+test "--done adds its row or none" with scenarios {
+  with_example(() => scenarios.check_all_or_nothing(done("Phone call", "Birch Market")))
+}
+
+test "--done beside another run loses no row, and records no call twice" with scenarios {
+  with_example(() => {
+    call = done("Phone call", "Birch Market")
+    scenarios.check_concurrent(call, each(call, "{record_all}"))
   })
 }

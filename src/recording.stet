@@ -2,6 +2,7 @@
 import time { Date }
 import unicode
 import ./events { Entry }
+import ./followup { Standing }
 import ./history { SentRow }
 import ./letters { Letter }
 import ./policy { Policy }
@@ -45,4 +46,38 @@ fn refuse_later_rows(customers: [Text], later: [Entry]) {
       fail LaterRow { customer: entry.customer, line: entry.line }
     }
   }
+}
+
+pub data NotDue { customer: Text, stage: Text, date: Date }
+
+pub NotDue is Shown {
+  fn text(self) -> Text { "{@stage} isn't due for {@customer} on {@date}" }
+}
+
+// The row for a call, a hold or a hand-written letter, whose stage the bookkeeper has named.
+pub fn of_stage(
+  policy: Policy,
+  standing: Standing,
+  name: Str,
+  later: [Entry],
+  today: Date,
+) -> SentRow {
+  claim if succeeds {
+    standing.next is :send(notice)
+      and policy.find_stage(name) == notice.stage
+      and result.date == today
+      and result.customer == standing.customer
+      and result.stage == policy.ladder[notice.stage].name
+  }
+
+  if standing.next is :send(notice) and policy.find_stage(name) == notice.stage {
+    refuse_later_rows([standing.customer], later)
+    return SentRow {
+      date: today,
+      customer: standing.customer,
+      stage: policy.ladder[notice.stage].name,
+    }
+  }
+
+  fail NotDue { customer: standing.customer, stage: name, date: today }
 }

@@ -61,3 +61,15 @@ cmp books/history.csv expected
 inode=$(ls -i books/history.csv)
 expect_exit 0 record
 test "$(ls -i books/history.csv)" = "$inode"
+
+# Forty runs at once, two for each customer, report and record each notice just once.
+for n in $(seq 20); do echo "2020-01-01,C$n,invoice,1,5,2020-01-31,,"; done >> history.csv
+for n in $(seq 20); do
+  record --customer "C$n" > "report-letter-$n" &
+  "$PROGRAM" --done Reminder --customer "C$n" --today 2020-02-02 policy.json books/history.csv \
+    > "report-done-$n" 2>> refusals &
+done
+wait
+for n in $(seq 20); do test "$(grep -c ",C$n,sent," history.csv)" = 1; done
+test "$(cat report-* | grep -c -e Total -e Recorded)" = 20
+test -z "$(grep -v "isn't due" refusals)"
