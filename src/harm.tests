@@ -4,8 +4,11 @@ import ./demand { Demand }
 import ./events { Entry, Event }
 import ./followup { Standing }
 import ./helpers { day, four_stages }
+import ./letters
 import ./money { Amount, Total }
 import ./policy { DisputeScope, Policy }
+import ./recording
+import ./worklist
 
 type Few = Int where 0 <= it <= 2
 type Term = Int where -4 <= it <= 2  // An invoice can be billed after it was due.
@@ -331,4 +334,54 @@ test "nobody has longer to pay than if they had never written their bad checks" 
 
   for check in bad { books.write(:bounce(check)) }
   expect books.wait_after_pauses() <= honest.wait_after_pauses()
+}
+
+// Prints and records any letter that's due, and notes the pay-by date that it gave each invoice.
+fn Books.record_letter(edit self, edit pay_by: Map<Text, Text>) {
+  today = day(@today)
+  before = @standing()
+  list = worklist.text(@policy, [before], today)
+  due = letters.due(@policy, [before], today)
+  expect due.size == list.count("\nLETTERS\n")
+  :send(notice) = before.next else return
+  for balance in notice.demand.balances {
+    if pay_by.get(balance.invoice) is some(last_day) { expect "{today}" > last_day }
+  }
+
+  [letter] = due else return
+  [row] = recording.of_letters(@policy, due, [], today) else panic("a letter has one row")
+  (last_day, some(invoices)) = letter.text.cut('\n') else panic("a letter has its invoices")
+  expect list.contains("Acme: {row.stage}\n{invoices}") and invoices.contains("  Total ")
+  for balance in notice.demand.balances { pay_by[balance.invoice] = last_day }
+
+  expect row.date == today and row.customer == "Acme"
+  @send(@policy.find_stage(row.stage) else panic("a row names a stage of the ladder"))
+  after = @standing()
+  expect after.last_notice?.stage == notice.stage and after.out_of_turn is none
+  expect after.statement == before.statement and after.is_on_hold == before.is_on_hold
+  expect after.next is :wait(_)
+}
+
+test "a recorded letter is the list's, counts in turn, and is left alone through its pay-by date" (
+  scope: DisputeScope,
+  is_hold: [Bool; 4],
+  steps: [Step; 20],
+) {
+  var books = Books.new(scope, is_hold), pay_by = Map<Text, Text>()
+  for at in 0..is_hold.size {
+    if not is_hold[at] { books.policy.ladder[at].text = [`{pay_by}`, `{invoices}`] }
+  }
+
+  for step in steps {
+    if step is :release and books.standing().is_on_hold { pay_by.clear() }
+    if step is :follow_the_list(days) {
+      for _ in 0..days {
+        books.take_step(:follow_the_list(1))
+        books.record_letter(edit pay_by)
+      }
+    } else {
+      books.take_step(step)
+      books.record_letter(edit pay_by)
+    }
+  }
 }
