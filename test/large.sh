@@ -37,6 +37,13 @@ test "$(grep -c 'Total  *400\.04$' out)" = 500
 "$PROGRAM" policy.json history.csv --today 2026-12-31 --aging > out
 test "$(grep -c ' 400\.04 .* Call today$' out)" = 500
 
+# If the second stage is a letter, all 500 are printed and recorded, and only once.
+sed 's/"action": "call"/"action": "letter", "text": ["{invoices}"]/' policy.json > worded.json
+"$PROGRAM" worded.json history.csv --today 2026-12-31 --letters --record > out
+"$PROGRAM" worded.json history.csv --today 2026-12-31 --letters --record >> out
+test "$(grep -c 'Total  *400\.04$' out)" = 500
+test "$(grep -c '^2026-12-31,C[0-9]*,sent,,,,,Call$' history.csv)" = 500
+
 for unnamed in 0 1 2; do
   history 1 1000 "$unnamed"
   "$PROGRAM" policy.json history.csv --today 2026-12-31 > out
