@@ -777,6 +777,15 @@ test "--done records nothing when it refuses" with scenarios {
   })
 }
 
+test "a call that was made stays recorded if the output is lost" with scenarios {
+  with_example(() => {
+    process = start_command(done("Phone call", "Birch Market"))
+    process.close_output()
+    expect process.wait_for_exit(1m) == 141
+    expect_added("2027-03-01,Birch Market,sent,,,,,Phone call,\n")
+  })
+}
+
 test "--done adds its row or none" with scenarios {
   with_example(() => scenarios.check_all_or_nothing(done("Phone call", "Birch Market")))
 }
