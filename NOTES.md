@@ -51,7 +51,7 @@ Each has the answer that the program gives today.
 - `{last_date}` has no value in the first stage's letter, even if a paid or disputed invoice has had a notice. `{pay_by}` has none if it's after the year 9999.
 - Not even a space may share a line with `{invoices}`. The policy's own words are printed as they are, tabs included.
 - A customer whose rows are all dated after today is unknown. A stage that the ladder doesn't have "isn't due".
-- A new row spells the customer as their earliest row does and the stage as the policy does, and ends as the header does.
+- A new row spells the customer as their earliest row does and the stage as the policy does, and ends as the file's first row does.
 - Runs that record take turns, so one waits while another's letters are still being read. If the history is read-only, they stop before printing, even with nothing due. If another program changes it meanwhile, nothing is recorded.
 - `--done` records first and then prints, so its row stays if its output is lost. Its "Left out" remark goes to standard error too.
 - If the disk fails after the rows are in the history, the run exits with 2, and says that they were recorded but may not survive a power cut.
