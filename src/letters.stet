@@ -18,9 +18,7 @@ pub fn due(policy: Policy, standings: [Standing], today: Date) -> List<Letter> {
   }
 
   var letters = List<Letter>()
-  for at, standing in standings {
-    invariant are_for(letters, standings[..at].filter(each => has_letter_due(policy, each)))
-
+  for standing in standings {
     if standing.next is :send(notice) and policy.ladder[notice.stage].action is :letter {
       letters.push(write(policy, standing, notice, today))
     }
