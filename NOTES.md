@@ -3,7 +3,8 @@
 ## Open questions
 Each has the answer that the program gives today.
 
-- **Should a letter's pay-by date stand if a row that's typed later, but dated before it, puts the letter out of turn?** It doesn't, since the list's rules are to stay as they are. Say a final notice lists an old invoice and a newly late one, and the old one's payment is then entered with an earlier date. The final notice no longer counts, the list points that out, and the new invoice is due its first reminder at once. Dating the row on the letter's day or later avoids it.
+- **Should the next notice wait for a pay-by date that `closed_days` has moved?** It does. The ticket only moves the date in the letter, but rule 14 says that nothing is due until after that date. So a letter of Thursday 2027-03-04 with a wait of 10 says Monday the 15th, and the call is due on the 16th, and not the 14th.
+- **Should a `sent` row count if it's dated after the wait, but on or before such a pay-by date?** It does, though the list didn't have it due and `--done` refuses it. Otherwise adding the setting would void the calls that were made on Mondays in the past, and send those customers back down the ladder.
 
 ## Rules that must always hold
 1. No customer reaches a stage until the previous notice has been sent and its waiting period has passed.
@@ -11,7 +12,7 @@ Each has the answer that the program gives today.
 3. Nothing goes out while a promise pauses the ladder, and a broken promise resumes it at the same stage, with the same days left to wait.
 4. A notice's total equals its listed balances to the cent.
 5. Nobody is asked for money that they have paid, and a check that bounced pays for nothing.
-6. A late payer isn't forgotten: when their wait is over and nothing pauses them, they get one notice, with all their overdue debts on it, or are listed as at the end of the ladder.
+6. A late payer isn't forgotten: when their wait is over, their pay-by dates have passed and nothing pauses them, they get one notice, with all their overdue debts on it, or are listed as at the end of the ladder.
 7. A debt that comes back, by a bounce or a resolved dispute, never sends the customer back to a stage before the one that was next for it. The one exception is a lifted hold, which is due again, and the stages after it, which are then repeated.
 8. Resolving a dispute never raises what we ask for on another invoice that a notice has listed.
 9. A notice never asks for the part of an invoice that good payments naming it have paid, whatever order the checks and bounces came in.
@@ -19,12 +20,15 @@ Each has the answer that the program gives today.
 11. A hold is never listed for lifting while an undisputed balance is past its grace.
 12. A letter is printed only when the list has it due, and has just that notice's balances and total.
 13. Recording adds just the notices printed or named, each counting as sent in turn, and changes nothing else. Running it again that day adds nothing.
-14. Under one policy, no invoice on a recorded letter is due another notice until after its pay-by date, unless a hold is lifted meanwhile. (See the open question.)
+14. Under one policy, no invoice on a recorded letter is due another notice until after its pay-by date, unless a hold is lifted meanwhile, or a row that's typed late puts the letter out of turn (see README.md's limits).
 15. Every byte of the history stays. A run adds all of its rows or none, even if it's killed, and none if its letters were lost. Runs at the same time never lose a row or record a notice twice. Only `--record` and `--done` change a file.
+16. No letter asks for payment by a closed day.
+17. A pay-by date is never earlier than it would be without `closed_days`, and moves no further than the first open day.
 
 ## Other rules
 - Each invoice keeps the last notice, sent in turn, that listed it, also while it's paid or disputed. The customer stands at the furthest such notice among the invoices that can be demanded today, and newly late invoices join the next one. If none has a notice, the first stage is next.
-- The next notice is due once the waits of all those invoices' notices are over. The aging table shows the longest wait left. Its Stage is where the customer stands, or else the furthest notice among their open invoices, or else "-".
+- The next notice is due once the waits of all those invoices' notices are over, and the pay-by dates of their letters have passed. The aging table shows the most days left of any of them. Its Stage is where the customer stands, or else the furthest notice among their open invoices, or else "-".
+- Closed days lengthen no wait. They only put off what's next after a letter whose `text` has `{pay_by}`, even if that line was left out, and not after a call, a hold or any other letter. A promise or a dispute doesn't move that date.
 - A notice that's sent out of turn is accepted, but moves nobody along, and restarts the wait of every notice. The right one still has to be sent, even if it's the same one.
 - Days are calendar days. A notice sent on the 1st with a wait of 10 days allows the next on the 11th.
 - A payment that names an invoice pays its undisputed part first. If several name it, it's the latest money that's left over.
@@ -40,7 +44,7 @@ Each has the answer that the program gives today.
 - A hold is listed for lifting just when no undisputed balance is past its grace, whether a dispute pauses it or not. Where there are such balances, and disputes pause them all, the aging table's Next says "paused by a dispute", on hold or not.
 - If a hold was lifted after its debt went away or had its invoices paused by their disputes, and that debt comes back, the hold is due again, whatever was sent in between, once the other invoices' waits are over. Until it's placed, those invoices count as at the stage before it. If the debt had had several holds, it's the last of them. If it was lifted while the debt could be demanded, it isn't due again. A `released` row changes nothing if the customer isn't on hold.
 - A lifted hold isn't due again while another debt that has since had its own hold can be demanded. The customer goes on from that debt's notice.
-- After the last stage's wait, the customer is listed every day for a person to decide on.
+- After the last stage's wait and any pay-by date, the customer is listed every day for a person to decide on.
 - Rows with one check number and different dates are different checks.
 - A changed policy applies to the past.
 - The library is for this project's modules, and needn't become a package.
@@ -49,6 +53,7 @@ Each has the answer that the program gives today.
 - A row that can't be read, has a cell that its event doesn't use, or contradicts earlier rows stops the run with its line number, since a list made without it could be wrong. Renaming a stage means renaming it in the history too.
 - A quoted cell may have several lines, but stops the run if it holds a row's worth of cells with an event among them, as it does when two rows have stray quotes.
 - `{last_date}` has no value in the first stage's letter, even if a paid or disputed invoice has had a notice. `{pay_by}` has none if it's after the year 9999.
+- An entry of `closed_days` can't have spaces around it.
 - Not even a space may share a line with `{invoices}`. The policy's own words are printed as they are, tabs included.
 - A customer whose rows are all dated after today is unknown. A stage that the ladder doesn't have "isn't due".
 - A new row spells the customer as their earliest row does and the stage as the policy does, and ends as the file's first row does.
