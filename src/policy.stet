@@ -1,6 +1,7 @@
 // The bookkeeper's ladder of reminders, and what pauses it.
 import json { Json }
 import unicode
+import ./closed_days { ClosedDays }
 import ./wording { Wording }
 
 // No two dates are further apart than this.
@@ -49,13 +50,26 @@ pub data Policy {
   dispute_pauses: DisputeScope = :amount,
   promise_grace_days: Days = 0,    // How long a promised payment may take to arrive after its date.
   max_promise_days: Days? = none,  // The longest that one promise may pause the ladder.
+  closed_days: ClosedDays = ClosedDays {},
 }
 
 pub Policy is Json
 
+pub data BadClosedDay { entry: Text }  // As it's written in JSON.
+
+pub BadClosedDay is Shown {
+  fn text(self) -> Text {
+    "\"closed_days\": {@entry} is neither a weekday nor a real date"
+  }
+}
+
 // An unknown setting is refused, since a misspelled one would quietly take its default.
 pub fn parse(text: Str) -> Policy {
-  policy = json.decode_strict<Policy>(text)
+  policy = json.decode_strict<Policy>(text) catch e {
+    // The reader only gives an entry's position.
+    at = e.path.strip_prefix("closed_days[")?.strip_suffix("]")?.to_int() else fail e
+    fail BadClosedDay { entry: json.parse(text).at("closed_days").item(at).json() }
+  }
 
   // A mistake in a letter shouldn't wait to be found until the day that the letter is due.
   for stage in policy.ladder { _ = stage.wording() }

@@ -1,3 +1,5 @@
+import ./helpers { day }
+
 const reminder = `{"name": "Reminder", "action": "letter", "wait_days": 10}`
 
 fn complaint(text: Str) -> Text {
@@ -41,4 +43,29 @@ test "a mistake in a stage's text is refused, with the stage's name" {
   ] {
     expect complaint(with_text(action, text)) == "the text of Reminder {reason}"
   }
+}
+
+fn with_closed_days(entries: Str) -> Text {
+  `{"closed_days": [` + entries + `], "ladder": [` + reminder + "]}"
+}
+
+test "closed days are weekdays in any case and dates, in any order and with repeats" {
+  entries = `"2027-01-04", "SUNDAY", "saturday", "Sunday", "2027-01-04"`
+  expect parse(with_closed_days(entries)).closed_days
+    == ClosedDays { days: Set.of([:weekly(:saturday), :weekly(:sunday), :once(day(3))]) }
+  expect parse(with_closed_days("")) == parse(with_stages(reminder))
+}
+
+test "a closed day that's neither a weekday nor a real date is quoted" {
+  for entry in [`"2027-02-30"`, `"2027-7-5"`, `"Sat"`, `" Sunday"`, `""`, `"a\nb"`, "6", "null"] {
+    expect complaint(with_closed_days(`"Monday", ` + entry + `, "Friday"`))
+      == `"closed_days": ` + entry + " is neither a weekday nor a real date"
+  }
+}
+
+test "six weekdays may be closed, but not seven" {
+  six = `"Monday", "Tuesday", "Wednesday", "Friday", "saturday", "Sunday"`
+  expect complaint(with_closed_days(six + `, "MONDAY", "2027-03-04"`)) == "accepted"
+  expect complaint(with_closed_days(six + `, "Thursday"`))
+    == `"closed_days": can't close all seven weekdays`
 }
