@@ -208,7 +208,9 @@ pub fn Account.record(edit self, event: Event) {
   }
 
   // A notice that's sent in turn moves every invoice on it past that stage.
-  claim if succeeds and (old self).next() is :send(notice) and sends(@policy, event, notice.stage) {
+  claim if succeeds
+      and (old self).next_by_waits() is :send(notice)
+      and sends(@policy, event, notice.stage) {
     every balance in notice.demand.balances {
       @progress.next_stage(balance.invoice) == notice.stage + 1
         and @progress.days_left(balance.invoice) == @policy.ladder[notice.stage].wait_days
@@ -219,7 +221,7 @@ pub fn Account.record(edit self, event: Event) {
   claim if succeeds
       and event is :sent(name)
       and @policy.find_stage(name) is some(stage)
-      and facts.due_notice(old self)?.stage != stage {
+      and facts.notice_in_turn(old self)?.stage != stage {
     @out_of_turn == SentNotice { stage, date: @today() }
       and @progress.rung_of == old @progress.rung_of
       and every rung in @progress.rungs {
@@ -342,8 +344,8 @@ pub fn Account.broken_promise(self) -> BrokenPromise? {
   BrokenPromise { amount: promise.amount, by: promise.by, received }
 }
 
-// Only the notice that was due moves the customer along. Any other may have reached them too, so
-// they get a full waiting period before the next one.
+// Only the notice that's next by the waits moves the customer along. Any other may have reached
+// them too, so they get a full waiting period before the next one.
 fn Account.record_notice(edit self, stage: Size) {
   claim every rung in @progress.rungs {
     every each, date in rung.sent {
@@ -352,7 +354,7 @@ fn Account.record_notice(edit self, stage: Size) {
   }
 
   if @policy.ladder[stage].action is :hold { @is_on_hold = true }
-  if @next() is :send(notice) and notice.stage == stage {
+  if @next_by_waits() is :send(notice) and notice.stage == stage {
     @progress.climb(notice.demand.balances)
     @ledger.mark_listed(notice.demand.balances)
     @promise = none
@@ -419,8 +421,34 @@ fn Account.furthest_notice(self, balances: [Balance]) -> SentNotice? {
   sent.last().map(date => SentNotice { stage: sent.size - 1, date })
 }
 
-// What should happen today.
+// What should happen today. Closed days can put a pay-by date past the end of its letter's wait,
+// and the customer is left alone until then.
 pub fn Account.next(self) -> Next {
+  by_waits = @next_by_waits()
+  days = @days_to_pay(Demand.new(@policy, @ledger.statement().balances, @today()).balances)
+  match by_waits {
+    :send(_) | :ladder_finished(_) if days > 0 => :wait(days)
+    :wait(days_left) => :wait(max(days_left, days))
+    else => by_waits
+  }
+}
+
+// How many days, including today, any letter that listed one of these still gives for paying. It
+// needn't be their last notice, since the one after it may have been sent before its pay-by date.
+fn Account.days_to_pay(self, balances: [Balance]) -> Days {
+  var days: Days = 0
+  for rung in @progress.rungs {
+    if rung.is_hold_due_again() or not rung.lists_any(balances) { continue }
+    pay_by = @policy.pay_by(rung.stage, rung.sent[rung.stage]) else continue
+    days = max(days, pay_by.day_number() + 1 - @today().day_number())
+  }
+
+  days
+}
+
+// What's next if pay-by dates are left aside. This decides whether a notice was sent in turn, so
+// closing a day never voids one that has gone out.
+pub fn Account.next_by_waits(self) -> Next {
   spec open = @ledger.statement().balances
   spec chased = open.filter(balance => rules.is_late(@policy, balance, @today()))
 

@@ -1,4 +1,4 @@
-import ./helpers { day, four_stages }
+import ./helpers { closed_on, day, four_stages }
 
 // Invoice A, for 100, was due on day 0. The waits are 10, 7, 5 and 30 days.
 fn late(policy: Policy = four_stages()) -> Account {
@@ -344,4 +344,58 @@ test "the stage is that of what can be demanded, or else that of what's open" {
   expect account.last_notice() == SentNotice { stage: 0, date: day(13) }
   account.record(:payment(50, "B", none))
   expect account.last_notice() == SentNotice { stage: 1, date: day(11) }
+}
+
+// The reminder of day 1 would be paid by day 10, but we're closed from then until day `reopens`.
+fn closed_until(reopens: Int) -> Policy {
+  var policy = four_stages()
+  policy.closed_days = closed_on(List.filled_by(reopens - 10, at => :once(day(10 + at))))
+  for at in [0, 2] {
+    policy.ladder[at].text = [`{invoices}`, `Please pay by {pay_by}.`]
+  }
+
+  policy
+}
+
+test "nothing is due until a pay-by date that was moved has passed" {
+  var account = reminded(closed_until(12))
+  for today in 1..=12 { expect account.next_on(today) == "wait {13 - today}" }
+  expect account.next_on(13) == "Call 100.00"
+}
+
+test "the ladder doesn't end before its last letter's pay-by date" {
+  var policy = closed_until(12)
+  policy.ladder = [policy.ladder[0]]
+  var account = reminded(policy)
+  expect account.next_on(12) == "wait 1"
+  expect account.next_on(13) == "finished"
+}
+
+test "closed days put off nothing after a notice that gives no pay-by date" {
+  var policy = closed_until(12)
+  policy.ladder[0].text = if each(true, false) { [`{invoices}`] } else { none }
+  var account = reminded(policy)
+  expect account.next_on(11) == "Call 100.00"
+}
+
+test "a promise doesn't move a pay-by date" {
+  var account = reminded(closed_until(12))
+  account.on(2, :promise(100, day(4)))
+  expect account.next_on(13) == "wait 1"
+  expect account.next_on(14) == "Call 100.00"
+}
+
+test "a paid letter's pay-by date doesn't put off another invoice's" {
+  var account = reminded(closed_until(30))
+  account.on(2, :invoice("B", 50, day(11)))
+  account.on(3, :payment(100, "A", none))
+  expect account.next_on(12) == "Reminder 50.00"
+}
+
+test "a call between the wait's end and the pay-by date counts, and the date still stands" {
+  var account = reminded(closed_until(30))
+  account.on(11, :sent("Call"))
+  expect account.out_of_turn is none
+  expect account.next_on(30) == "wait 1"
+  expect account.next_on(31) == "Final 100.00"
 }

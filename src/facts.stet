@@ -104,7 +104,7 @@ pub spec fn is_on_hold_after(policy: Policy, before: Bool, event: Event) -> Bool
 pub data Listing { stage: Size, date: Date, was_lifted: Bool = false }
 
 // The last notice that listed this invoice. A `sent` entry only counts if its notice was the one
-// that was due, by the entries before it.
+// that was next by the waits, going by the entries before it.
 pub spec fn listing(policy: Policy, entries: [Entry], invoice: Text) -> Listing? {
   last = try entries.last()
   earlier = entries[..entries.size - 1]
@@ -118,7 +118,7 @@ pub spec fn listing_after(
   event: Event,
   invoice: Text,
 ) -> Listing? {
-  if due_notice(account) is some(notice)
+  if notice_in_turn(account) is some(notice)
       and sends(account.policy, event, notice.stage)
       and any balance in notice.demand.balances { balance.invoice == invoice } {
     return Listing { stage: notice.stage, date: account.today() }
@@ -164,8 +164,8 @@ fn recorded(take account: Account, event: Event) -> Account? {
   account
 }
 
-pub fn due_notice(account: Account) -> Notice? {
-  if account.next() is :send(notice) { notice } else { none }
+pub fn notice_in_turn(account: Account) -> Notice? {
+  if account.next_by_waits() is :send(notice) { notice } else { none }
 }
 
 pub fn statement_and_next(account: Account) -> (Statement, Next)? {

@@ -191,7 +191,7 @@ fn replay(policy: Policy, entries: [Entry], today: Date) -> Account {
     prove at == 0 or identical(facts.account_on(policy, entries[..at], entry.date), account)
     prove has_listings(account, entries[..at])
     spec before = account
-    prove at > 0 or facts.due_notice(account) is none
+    prove at > 0 or facts.notice_in_turn(account) is none
     prove every invoice: Text {
       facts.listing(policy, entries[..at + 1], invoice) == facts.listing_after(
         facts.listing(policy, entries[..at], invoice),

@@ -1,7 +1,8 @@
 import time { Date }
+import ./closed_days { ClosedDay, ClosedDays }
 import ./policy { Policy, Stage }
 
-// Day 0 is 2027-01-01.
+// Day 0 is Friday 2027-01-01.
 pub fn day(number: Int) -> Date {
   Date { year: 2027, month: 1, day: 1 }.plus_days(number) else panic("a test's day is in range")
 }
@@ -16,3 +17,5 @@ pub fn four_stages() -> Policy {
     ],
   }
 }
+
+pub fn closed_on(days: [ClosedDay]) -> ClosedDays { ClosedDays { days: Set.of(days) } }

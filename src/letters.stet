@@ -4,7 +4,7 @@ import time { Date }
 import ./account { Notice }
 import ./aging
 import ./followup { Standing }
-import ./policy { BadText, Policy, Wait }
+import ./policy { BadText, Policy }
 import ./wording { Field }
 import ./worklist { demand_table, dollars }
 
@@ -49,17 +49,17 @@ fn write(policy: Policy, standing: Standing, notice: Notice, today: Date) -> Let
 
   filled = words.fill(
     demand_table(notice.demand, today),
-    field => value(field, standing, notice, stage.wait_days, today),
+    field => value(field, policy, standing, notice, today),
   )
   Letter { customer: standing.customer, stage: notice.stage, text: filled }
 }
 
-fn value(field: Field, standing: Standing, notice: Notice, wait: Wait, today: Date) -> Text? {
+fn value(field: Field, policy: Policy, standing: Standing, notice: Notice, today: Date) -> Text? {
   match field {
     :customer => printf.replace_control_chars(standing.customer)
     :date => "{today}"
     :total => dollars(notice.demand.total)
-    :pay_by => "{try pay_by(today, wait)}"
+    :pay_by => "{try policy.pay_by(notice.stage, today)}"
     // Before the first stage, `last_notice` can only be that of an invoice that isn't demanded.
     :last_date => if notice.stage > 0 { "{try standing.last_notice?.date}" } else { none }
     :disputed => {
@@ -69,11 +69,4 @@ fn value(field: Field, standing: Standing, notice: Notice, wait: Wait, today: Da
     :promised => dollars(try standing.broken_promise?.amount)
     :promised_by => "{try standing.broken_promise?.by}"
   }
-}
-
-// The last day of a letter's wait. It's none if that's after the year 9999.
-fn pay_by(sent: Date, wait: Wait) -> Date? {
-  claim if result is some(last) { last.day_number() + 1 == sent.day_number() + wait }
-
-  sent.plus_days(wait - 1)
 }

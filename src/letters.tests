@@ -1,6 +1,6 @@
 import ./events { Entry, Event }
 import ./followup
-import ./helpers { day, four_stages }
+import ./helpers { closed_on, day, four_stages }
 
 fn worded(line: Str) -> Policy {
   var policy = four_stages()
@@ -73,6 +73,32 @@ test "a name can't start a line or a page" {
 test "a wait that outlasts the calendar has no pay-by date" {
   var policy = worded(`{pay_by}`)
   policy.ladder[0].wait_days = 3_652_424
+  expect text(letters_on(1, policy, [])).starts_with("  Invoice")
+}
+
+test "a pay-by date that's closed moves to the first open day, and no other date moves" {
+  var policy = worded(`{date} {pay_by}`)
+  policy.closed_days = closed_on([:weekly(:saturday), :weekly(:sunday), :once(day(73))])
+  for (today, dates) in [
+    (61, "2027-03-03 2027-03-12"),
+    (62, "2027-03-04 2027-03-16"),
+    (63, "2027-03-05 2027-03-16"),
+    (64, "2027-03-06 2027-03-16"),
+    (65, "2027-03-07 2027-03-16"),
+    (66, "2027-03-08 2027-03-17"),
+    (69, "2027-03-11 2027-03-22"),
+  ] {
+    expect text(letters_on(today, policy, [])).lines()[0] == dates
+  }
+}
+
+test "there's no pay-by date if the first open day is after the year 9999" {
+  last = Date { year: 9999, month: 12, day: 31 }
+  var policy = worded(`{pay_by}`)
+  policy.ladder[0].wait_days = last.day_number() - day(1).day_number()
+  policy.closed_days = closed_on([:weekly(:thursday)])
+  expect text(letters_on(1, policy, [])).starts_with("9999-12-31\n")
+  policy.closed_days.days.add(:once(last))
   expect text(letters_on(1, policy, [])).starts_with("  Invoice")
 }
 

@@ -1,5 +1,6 @@
 // The bookkeeper's ladder of reminders, and what pauses it.
 import json { Json }
+import time { Date }
 import unicode
 import ./closed_days { ClosedDays }
 import ./wording { Wording }
@@ -34,6 +35,11 @@ pub fn Stage.wording(self) -> Wording? {
   }
 
   wording.parse(lines) catch e { fail BadText { stage: @name, reason: "{e}" } }
+}
+
+// In wording that's been accepted, a brace is always part of a field.
+pub fn Stage.gives_pay_by(self) -> Bool {
+  @text is some(lines) and lines.any(line => line.contains(`{pay_by}`))
 }
 
 pub type Stages = List<Stage>
@@ -88,6 +94,26 @@ pub fn Policy.find_stage(self, name: Str) -> Size? {
 
   key = unicode.name_key(name)
   @ladder.find_where(stage => unicode.name_key(stage.name) == key)
+}
+
+// The last day of a letter's wait, or the first open day after it if we're closed then. It's none
+// if the stage's wording gives no such date, or if it's after the year 9999.
+pub fn Policy.pay_by(self, stage: Size, sent: Date) -> Date? {
+  spec last_day = sent.day_number() + @ladder[stage].wait_days - 1
+
+  // It's never a closed day or one within the wait, and only closed days are passed over.
+  claim if result is some(date) {
+    @ladder[stage].gives_pay_by() and @closed_days.is_first_open(last_day, date)
+  }
+
+  claim if result is none and @ladder[stage].gives_pay_by() {
+    every date: Date { date.day_number() < last_day or @closed_days.is_closed(date) }
+  }
+
+  claim if @closed_days.days.is_empty() and result is some(date) { date.day_number() == last_day }
+
+  if not @ladder[stage].gives_pay_by() { return none }
+  @closed_days.first_open(try sent.plus_days(@ladder[stage].wait_days - 1))
 }
 
 fn has_distinct_names(stages: [Stage]) -> Bool {

@@ -103,7 +103,7 @@ pub spec fn is_late(policy: Policy, balance: Balance, today: Date) -> Bool {
 }
 
 // The standing is that of the account which has recorded the entries. So the claims on an account
-// carry over, and the notice that `facts.listing` takes to be due is the one that was reported.
+// carry over, and a notice that's reported is one that `facts.listing` takes to be in turn.
 pub spec fn reports_the_account(
   policy: Policy,
   each: Standing,
@@ -112,7 +112,7 @@ pub spec fn reports_the_account(
 ) -> Bool {
   account = facts.account_on(policy, entries, today) else return false
   facts.statement_and_next(account) == (each.statement, each.next)
-    and facts.due_notice(account) == if each.next is :send(notice) { notice } else { none }
+    and if each.next is :send(notice) { facts.notice_in_turn(account) == notice }
 }
 
 // A later notice is only for a debt whose last notice was the one before it, and has had its wait,
