@@ -1,9 +1,11 @@
 // Draws histories, and looks in what `review` says for harm that must never happen. Unlike the
 // model, this doesn't work out the right answer, so it can't share a mistake in the rules.
+import time { Date }
+import ./closed_days { ClosedDay, Weekday }
 import ./demand { Demand }
 import ./events { Entry, Event }
 import ./followup { Standing }
-import ./helpers { day, four_stages }
+import ./helpers { closed_on, day, four_stages }
 import ./letters
 import ./money { Amount, Total }
 import ./policy { DisputeScope, Policy }
@@ -362,16 +364,30 @@ fn Books.record_letter(edit self, edit pay_by: Map<Text, Text>) {
   expect after.next is :wait(_)
 }
 
+type Holiday = Int where 0 <= it <= 40
+
+data Closings { weekdays: [Weekday?; 6], holidays: List<Holiday> }
+
+const always_open = Closings { weekdays: [none; 6], holidays: [] }
+
+fn Books.ask_to_pay_by(edit self, closings: Closings) {
+  @policy.closed_days = closed_on(
+    closings.weekdays.filter_map(each => each.map(weekday => ClosedDay.weekly(weekday)))
+      + closings.holidays.map(number => ClosedDay.once(day(number)))
+  )
+  for edit stage in @policy.ladder {
+    if stage.action is :letter { stage.text = [`{pay_by}`, `{invoices}`] }
+  }
+}
+
 test "a recorded letter is the list's, counts in turn, and is left alone through its pay-by date" (
   scope: DisputeScope,
   is_hold: [Bool; 4],
+  closings: Closings?,
   steps: [Step; 20],
 ) {
   var books = Books.new(scope, is_hold), pay_by = Map<Text, Text>()
-  for at in 0..is_hold.size {
-    if not is_hold[at] { books.policy.ladder[at].text = [`{pay_by}`, `{invoices}`] }
-  }
-
+  books.ask_to_pay_by(closings else always_open)
   for step in steps {
     if step is :release and books.standing().is_on_hold { pay_by.clear() }
     if step is :follow_the_list(days) {
@@ -383,5 +399,53 @@ test "a recorded letter is the list's, counts in turn, and is left alone through
       books.take_step(step)
       books.record_letter(edit pay_by)
     }
+  }
+}
+
+// The number of the day that today's first letter asks to be paid by.
+fn printed_pay_by(closings: Closings, today: Int) -> Int {
+  var books = Books.new(:amount, [false; 4])
+  books.ask_to_pay_by(closings)
+  books.today = today
+  first_line = letters.due(books.policy, [books.standing()], day(today))[0].text.lines()[0]
+  date = Date.parse(first_line) else panic("a letter begins with its pay-by date")
+  date.day_number() - day(0).day_number()
+}
+
+test "a letter asks for an open day, no sooner than before, and passes over no open one" (
+  closings: Closings,
+  days_late: Holiday,
+) {
+  before = printed_pay_by(always_open, days_late + 1)
+  after = printed_pay_by(closings, days_late + 1)
+  expect before <= after
+  for number in before..=after {
+    weekday =
+      [Weekday.friday, :saturday, :sunday, :monday, :tuesday, :wednesday, :thursday][number % 7]
+    is_closed = closings.holidays.any(each => each == number) or closings.weekdays.has(weekday)
+    expect is_closed == (number < after)
+  }
+}
+
+test "closing days afterward sends nobody back, and at most has them wait longer" (
+  scope: DisputeScope,
+  is_hold: [Bool; 4],
+  closings: Closings,
+  steps: [Step; 20],
+) {
+  var books = Books.new(scope, is_hold)
+  for step in steps {
+    books.take_step(step)
+    before = books.standing()
+    var open = copy books, closed = copy books
+    open.ask_to_pay_by(always_open)
+    expect open.standing() == before
+    closed.ask_to_pay_by(closings)
+    after = closed.standing()
+    expect Standing { ..after, next: before.next } == before
+    if after.next == before.next { continue }
+    :wait(days) = after.next else panic("closed days can only add a wait")
+    expect before.next is :send(_) | :ladder_finished(_)
+      or (before.next is :wait(fewer) and fewer < days)
   }
 }

@@ -1,9 +1,10 @@
 // Compares `review` with a slow model of README.md and NOTES.md. The model lives through each day,
 // hands out money a cent at a time, and calls none of the library's code.
 import ./account { BrokenPromise, SentNotice }
+import ./closed_days { ClosedDay, Weekday }
 import ./events { Entry, Event }
 import ./followup { Standing }
-import ./helpers { day }
+import ./helpers { closed_on, day }
 import ./money { Amount, Total }
 import ./policy { DisputeScope, Policy, Stage }
 
@@ -33,6 +34,9 @@ data Settings {
   promise_limit: Few?,
   scope: DisputeScope,
   is_hold: [Bool; 4],  // For each stage.
+  omits_pay_by: [Bool; 4] = [false; 4],
+  closed_weekdays: [Weekday?; 4] = [none; 4],
+  closed_dates: [Pick?; 4] = [none; 4],
 }
 
 const waits = [2, 1, 3, 2]
@@ -48,6 +52,7 @@ data Sent {
   stage: Int,  // This is -1 if the first stage is a hold, and is due again.
   day: Int,
   listed: List<Int>,
+  pay_by: Int?,
   days_waited: Int = 0,
   stopped_days: List<StoppedDay> = [],
   is_held: Bool = false,
@@ -157,8 +162,31 @@ fn Model.is_all_paused(self) -> Bool {
   @settings.scope is :customer and @owed().any(owed => owed.disputed > 0)
 }
 
+// Day 0 is a Friday.
+fn Settings.is_closed(self, number: Int) -> Bool {
+  @closed_dates.any(date => date == number)
+    or @closed_weekdays.any(weekday => weekday == Weekday.all[(number + 4) % 7])
+}
+
+fn Settings.pay_by(self, stage: Int, sent: Int) -> Int? {
+  if @is_hold[stage] or @omits_pay_by[stage] { return none }
+  var number = sent + waits[stage] - 1
+  while @is_closed(number) { number += 1 }
+  number
+}
+
+fn Model.days_to_pay(self) -> Int {
+  chased = @chased()
+  dates = @notices.filter(sent => sent.has_any(chased)).filter_map(sent => sent.pay_by)
+  dates.map(number => number + 1 - @today).max() else 0
+}
+
 // The stage whose notice is due today, or 4 when the ladder has run out.
 fn Model.due_stage(self) -> Int? {
+  if @days_to_pay() > 0 { none } else { @stage_in_turn() }
+}
+
+fn Model.stage_in_turn(self) -> Int? {
   if @chased().is_empty() or @is_all_paused() or @today <= @paused_through { return none }
   if @days_left() > 0 { return none }
   @furthest(@chased()).map(stage => stage + 1) else 0
@@ -214,9 +242,15 @@ fn Model.write(edit self, take event: Event) {
 
 fn Model.send(edit self, stage: Int) {
   chased = @chased()
-  if @due_stage() == stage {
+  if @stage_in_turn() == stage {
     for at in chased { @bills[at].notice = @notices.size }
-    @notices.push(Sent { stage, day: @today, listed: chased })
+    @notices.push(Sent {
+      stage,
+      day: @today,
+      listed: chased,
+      pay_by: @settings.pay_by(stage, @today),
+    })
+
     @promise = none
     @out_of_turn = none
   } else {
@@ -369,6 +403,7 @@ fn Model.release(edit self) {
     sent.stage = hold - 1
     sent.days_waited = waits.max() else 0
     sent.is_hold_due_again = true
+    sent.pay_by = none
   }
 
   @is_on_hold = false
@@ -385,11 +420,20 @@ fn Settings.policy(self) -> Policy {
       name: "stage {at}",
       action: if @is_hold[at] { :hold } else { :letter },
       wait_days: waits[at],
+      text: if @is_hold[at] {
+        none
+      } else {
+        [`{invoices}`, if @omits_pay_by[at] { "Please pay." } else { `Pay by {pay_by}.` }]
+      },
     }),
     grace_days: @grace,
     dispute_pauses: @scope,
     promise_grace_days: @promise_grace,
     max_promise_days: @promise_limit,
+    closed_days: closed_on(
+      @closed_weekdays.filter_map(each => each.map(weekday => ClosedDay.weekly(weekday)))
+        + @closed_dates.filter_map(each => each.map(number => ClosedDay.once(day(number))))
+    ),
   }
 }
 
@@ -429,7 +473,7 @@ fn Model.expect_standing(self, standing: Standing) {
       expect demand.total.units == @chased().sum(at => owed[at].payable)
     }
     :wait(days) => {
-      expect @due_stage() is none and days == @days_left() and days > 0
+      expect @due_stage() is none and days == max(@days_left(), @days_to_pay()) and days > 0
       expect not @is_all_paused() and @today > @paused_through
     }
     :paused_by_promise(days) => {
