@@ -14,7 +14,7 @@ These invoices are overdue:
   Total                            960.40
 
 We aren't asking for the $150.00 in dispute.
-Unless we have $960.40 by 2027-03-07, we will hold your orders.
+Unless we have $960.40 by 2027-03-08, we will hold your orders.
 
 Accounts Receivable
 

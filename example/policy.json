@@ -3,6 +3,7 @@
   "promise_grace_days": 2,
   "max_promise_days": 45,
   "dispute_pauses": "amount",
+  "closed_days": ["Saturday", "Sunday"],
   "ladder": [
     {"name": "Friendly reminder", "action": "letter", "wait_days": 10, "text": [
       "{date}",
