@@ -68,7 +68,7 @@ pub fn Account.advance(edit self, to: Date) {
   // Time alone moves nobody to another stage, and paused days don't count toward the wait.
   spec days = to.day_number() - (old self).today().day_number()
 
-  claim @today() == to and @policy == old @policy and identical(@ledger, old @ledger)
+  claim @today() == to and identical(@policy, old @policy) and identical(@ledger, old @ledger)
   claim @is_on_hold == old @is_on_hold
   claim @progress.paused_days == max(old @progress.paused_days - days, 0)
   claim @progress.rung_of == old @progress.rung_of
@@ -181,7 +181,7 @@ spec fn Account.returns_to_hold(self, after: [Rung]) -> Bool {
 
 // Records something that happened today.
 pub fn Account.record(edit self, event: Event) {
-  claim @today() == (old self).today() and @policy == old @policy
+  claim @today() == (old self).today() and identical(@policy, old @policy)
 
   // Each entry reaches the ledger, and no other changes what it has recorded.
   claim if succeeds {
@@ -424,6 +424,23 @@ fn Account.furthest_notice(self, balances: [Balance]) -> SentNotice? {
 // What should happen today. Closed days can put a pay-by date past the end of its letter's wait,
 // and the customer is left alone until then.
 pub fn Account.next(self) -> Next {
+  spec chased = @ledger.statement().balances.filter(each => rules.is_late(@policy, each, @today()))
+
+  // Nothing more is done about an invoice until each of its letters' pay-by dates has passed.
+  claim if result is :send(_) | :ladder_finished(_) { @is_past_pay_by(chased, 0) }
+
+  // That's the only thing that changes what's next, and it only makes a wait, or a longer one.
+  claim if @is_past_pay_by(chased, 0) { result == @next_by_waits() }
+  claim result == @next_by_waits()
+    or (result is :wait(days)
+      and @is_past_pay_by(chased, days)
+      and not @is_past_pay_by(chased, days - 1)
+      and match @next_by_waits() {
+        :send(_) | :ladder_finished(_) => days > 0
+        :wait(days_left) => days > days_left
+        else => false
+      })
+
   by_waits = @next_by_waits()
   days = @days_to_pay(Demand.new(@policy, @ledger.statement().balances, @today()).balances)
   match by_waits {
@@ -433,9 +450,23 @@ pub fn Account.next(self) -> Next {
   }
 }
 
+// Whether, that many days from now, the pay-by date of each letter that listed one of these is
+// past.
+spec fn Account.is_past_pay_by(self, balances: [Balance], days: Int) -> Bool {
+  every rung in @progress.rungs {
+    if rung.sent.get(rung.stage) is some(sent)
+        and any balance in balances { rung.invoices.has(balance.invoice) } {
+      rules.is_past_pay_by(@policy, rung.stage, sent, @today().day_number() + days)
+    }
+  }
+}
+
 // How many days, including today, any letter that listed one of these still gives for paying. It
 // needn't be their last notice, since the one after it may have been sent before its pay-by date.
 fn Account.days_to_pay(self, balances: [Balance]) -> Days {
+  claim @is_past_pay_by(balances, result)
+  claim result == 0 or not @is_past_pay_by(balances, result - 1)
+
   var days: Days = 0
   for rung in @progress.rungs {
     if rung.is_hold_due_again() or not rung.lists_any(balances) { continue }

@@ -155,6 +155,7 @@ fn standing(policy: Policy, entries: [Entry], today: Date) -> Standing {
   prove rules.reports_the_account(policy, found, entries, today)
   prove rules.shows_the_hold(policy, found, entries, today)
   proof stage_is_right(account, found, entries)
+  proof pay_by_dates_are_past(account, found, entries)
   proof previous_was_sent(account, entries)
   found
 }
@@ -166,7 +167,7 @@ fn has_debt_from(statement: Statement, date: Date) -> Bool {
 
 fn replay(policy: Policy, entries: [Entry], today: Date) -> Account {
   claim if succeeds {
-    result.policy == policy
+    identical(result.policy, policy)
       and result.today() == today
       and has_recorded(result, entries)
       and has_listings(result, entries)
@@ -185,7 +186,8 @@ fn replay(policy: Policy, entries: [Entry], today: Date) -> Account {
     }
 
     // An account only reaches a stage by recording an entry that sends that stage's notice.
-    invariant account.policy == policy and is_on_record(policy, account.progress.rungs, entries)
+    invariant identical(account.policy, policy)
+      and is_on_record(policy, account.progress.rungs, entries)
 
     account.advance(entry.date)
     prove at == 0 or identical(facts.account_on(policy, entries[..at], entry.date), account)

@@ -19,6 +19,7 @@ pub spec fn are_kept(policy: Policy, each: Standing, entries: [Entry], today: Da
     and skips_no_stage(policy, each, entries, today)
     and ends_no_sooner(policy, each, entries, today)
     and repeats_no_stage(policy, each, entries, today)
+    and heeds_pay_by_dates(policy, each, entries, today)
     and shows_the_hold(policy, each, entries, today)
 }
 
@@ -154,9 +155,40 @@ pub spec fn repeats_no_stage(
   }
 }
 
-spec fn has_waited(policy: Policy, last: Listing, today: Date) -> Bool {
+pub spec fn has_waited(policy: Policy, last: Listing, today: Date) -> Bool {
   policy.ladder.get(last.stage) is some(stage)
     and last.date.day_number() + stage.wait_days <= today.day_number()
+}
+
+// No debt gets another notice, or ends the ladder, until after its last letter's pay-by date,
+// unless a hold has been lifted since.
+pub spec fn heeds_pay_by_dates(
+  policy: Policy,
+  each: Standing,
+  entries: [Entry],
+  today: Date,
+) -> Bool {
+  balances = match each.next {
+    :send(notice) => notice.demand.balances
+    :ladder_finished(demand) => demand.balances
+    else => return true
+  }
+
+  every balance in balances {
+    if facts.listing(policy, entries, balance.invoice) is some(last) and not last.was_lifted {
+      is_past_pay_by(policy, last.stage, last.date, today.day_number())
+    }
+  }
+}
+
+// Whether the day with this number is after any pay-by date that such a letter gave.
+pub spec fn is_past_pay_by(policy: Policy, stage: Int, sent: Date, day: Int) -> Bool {
+  letter = policy.ladder.get(stage) else return true
+  not letter.gives_pay_by() or every date: Date {
+    if policy.closed_days.is_first_open(sent.day_number() + letter.wait_days - 1, date) {
+      date.day_number() < day
+    }
+  }
 }
 
 // A hold lasts from its `sent` entry to a release, and is to be lifted just when no undisputed

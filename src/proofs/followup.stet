@@ -44,6 +44,25 @@ proof fn stage_is_right(account: Account, each: Standing, entries: [Entry]) {
   claim rules.skips_no_stage(account.policy, each, entries, account.today())
   claim rules.ends_no_sooner(account.policy, each, entries, account.today())
   claim rules.repeats_no_stage(account.policy, each, entries, account.today())
+
+  if each.next is :send(notice) {
+    // The last hold that a lifted debt had is the stage that's next for it.
+    prove every balance in notice.demand.balances {
+      if facts.listing(account.policy, entries, balance.invoice) is some(last) {
+        next_stage = account.progress.next_stage(balance.invoice)
+        0 <= next_stage <= notice.stage
+          and ((last.stage < next_stage and rules.has_waited(account.policy, last, account.today()))
+            or (last.was_lifted
+              and progress.is_last_hold(account.policy.ladder, next_stage, last.stage)))
+      }
+    }
+  }
+}
+
+proof fn pay_by_dates_are_past(account: Account, each: Standing, entries: [Entry]) {
+  require has_listings(account, entries), each.next == account.next()
+
+  claim rules.heeds_pay_by_dates(account.policy, each, entries, account.today())
 }
 
 proof fn previous_was_sent(account: Account, entries: [Entry]) {
