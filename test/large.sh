@@ -44,6 +44,24 @@ sed 's/"action": "call"/"action": "letter", "text": ["{invoices}"]/' policy.json
 test "$(grep -c 'Total  *400\.04$' out)" = 500
 test "$(grep -c '^2026-12-31,C[0-9]*,sent,,,,,Call$' history.csv)" = 500
 
+# If we're closed on weekends and for all of 2027 to 2036, each letter gives the next open day, and
+# the ladder doesn't end until that has passed.
+history 500 4
+dates=$(awk 'BEGIN {
+  split("31 28 31 30 31 30 31 31 30 31 30 31", days)
+  for (y = 2027; y <= 2036; y++) for (m = 1; m <= 12; m++) {
+    for (d = 1; d <= days[m] + (m == 2 && y % 4 == 0); d++) printf "\"%d-%02d-%02d\", ", y, m, d
+  }
+}')
+{
+  echo "{\"closed_days\": [$dates \"Saturday\", \"Sunday\"],"
+  sed -e '1s/^{//' -e 's/"{invoices}"/&, "Pay by {pay_by}."/' worded.json
+} > closed.json
+"$PROGRAM" closed.json history.csv --today 2026-12-31 --letters --record > out
+test "$(grep -c '^Pay by 2037-01-01\.$' out)" = 500
+"$PROGRAM" closed.json history.csv --today 2037-01-01 --aging > out
+test "$(grep -c ' wait 1 more day$' out)" = 500
+
 for unnamed in 0 1 2; do
   history 1 1000 "$unnamed"
   "$PROGRAM" policy.json history.csv --today 2026-12-31 > out
