@@ -72,8 +72,11 @@ fn Books.write(edit self, take event: Event) {
   }
 }
 
+// A notice is in turn if it would be due with no closed days.
 fn Books.send(edit self, stage: Int) {
-  if @standing().next is :send(notice) and notice.stage == stage {
+  open_policy = Policy { ..@policy, closed_days: closed_on([]) }
+  if followup.review(open_policy, @history, day(@today))[0].next is :send(notice)
+      and notice.stage == stage {
     for balance in notice.demand.balances {
       @listings[balance.invoice] = Listing { stage, day: @today, entry: @history.size }
     }
