@@ -963,3 +963,25 @@ test "a customer who was given until Monday isn't called before Tuesday" with sc
       == CommandResult { stdout: "Recorded: Fir Bakery: Phone call on 2027-03-16\n" }
   })
 }
+
+fn lime_with_note(heading: Str, note: Str) -> CommandResult {
+  write_file(
+    "history",
+    """
+      {header.trim()},{heading}
+      2027-02-01,Lime,payment,,100.00,,,,{note}
+      2027-01-01,Lime,invoice,A,100.00,2027-01-31,,,
+
+      """,
+  )
+  run_command("policy history --today 2027-03-01")
+}
+
+test "a stray quote in the header stops the run, but a heading may have two lines" with scenarios {
+  with_example(() => {
+    expect lime_with_note("\"note,\nif any\"", "pipe")
+      == CommandResult { stdout: "Follow-up for 2027-03-01\n\nNothing to do.\n" }
+    expect lime_with_note(`"note`, `pipe 12"`)
+      == refusal("history: a quote runs on into a later row, on line 1")
+  })
+}
