@@ -123,6 +123,67 @@ test "no row goes missing, whatever is typed in the notes" (
     == List.filled_by(4, at => (day(at), Event.payment(Amount.units(100 * (at + 1)), none, none)))
 }
 
+type Line = Int where 0 <= it <= 3  // The header is 0.
+
+// A header and some payments, with two columns of notes. `note` gives each line's two cells.
+fn with_two_notes(payments: Line, columns: [Column; 2], note: fn(Int, Int) -> Text) -> Text {
+  var text = ""
+  for at in 0..=payments {
+    row: Text = if at == 0 { header.trim() } else { "2027-01-0{at},Acme,payment,,{at},,," }
+    var cells: List<Text> = row.split(',').map(cell => "{cell}")
+    for which, column in columns { cells.insert(column, note(at, which)) }
+    text += cells.join(",") + "\n"
+  }
+
+  text
+}
+
+test "two stray quotes stop the run at the first one's line, wherever they are" (
+  columns: [Column; 2],
+  are_dittos: Bool,
+) {
+  for last in 1..=3 {
+    for (first, opens_in, closes_in) in [(0, 0, 0), (0, 0, 1), (0, 1, 0), (1, 0, 0), (1, 1, 0)] {
+      for second in first + 1..=last {
+        text = with_two_notes(last, columns, (line, note) => {
+          if (line, note) == (first, opens_in) {
+            return if are_dittos { `"` } else { `"rush` }
+          }
+
+          if (line, note) == (second, closes_in) {
+            return if are_dittos { `"` } else { `12"` }
+          }
+
+          "note {line}.{note}"
+        })
+
+        expect complaint(text).ends_with(", on line {first + 1}")
+      }
+    }
+  }
+}
+
+table Heading | cell: Str {
+  plain       | "note"
+  two_lines   | "\"note,\nif any\""
+  dated       | "\"balance at\n2026-12-31\""
+  event       | "credit"
+  example     | "\"such as\n2027-01-01, payment\""
+}
+
+test "a heading of several lines is accepted in any column" (
+  columns: [Column; 2],
+  headings: [Heading; 2],
+  payments: Line,
+) {
+  text = with_two_notes(payments, columns, (line, note) => {
+    if line > 0 or (note == 1 and headings[0] == headings[1]) { return "" }
+    headings[note].cell
+  })
+
+  expect parse(text).size == payments
+}
+
 test "a new row has the file's own columns and line ending" {
   ending = each("\n", "\r\n")
   text = "\u{feff}Stage,\"Our\nnote\", Customer ,Date,Event,Invoice,Amount,Due,Check,,{ending}"
