@@ -985,3 +985,60 @@ test "a stray quote in the header stops the run, but a heading may have two line
       == refusal("history: a quote runs on into a later row, on line 1")
   })
 }
+
+test "a forgotten dispute that pauses the customer is pointed out" with scenarios {
+  with_example(() => {
+    let_disputes_pause("customer")
+    rows = """
+      2026-12-01,Acme,invoice,A,100.00,2027-01-01,,
+      2027-01-02,Acme,dispute,A,5.00,,,
+      2027-01-03,Acme,payment,,100.00,,,
+      2027-04-01,Acme,invoice,B,5000.00,2027-05-01,,
+      """
+    expect run_on(rows, "--today 2028-05-05").stdout == """
+      Follow-up for 2028-05-05
+
+      TO CHECK
+      Acme: invoice A has been in dispute since 2027-01-02.
+
+      """
+  })
+}
+
+test "disputes over 30 days old follow the other remarks, unless resolved or paid" with scenarios {
+  with_example(() => {
+    rows = """
+      2026-12-01,Bay,invoice,1,100.00,2026-12-31,,
+      2026-12-01,Bay,invoice,2,200.00,2027-03-01,,
+      2026-12-01,Bay,invoice,3,300.00,2026-12-31,,
+      2026-12-20,Bay,dispute,2,20.00,,,
+      2027-01-02,Bay,dispute,1,10.00,,,
+      2027-01-03,Bay,dispute,3,,,,
+      2027-01-20,Bay,dispute,1,15.00,,,
+      2027-01-21,Bay,sent,,,,,Phone call
+      2026-12-01,Cob,invoice,1,100.00,2026-12-31,,
+      2026-12-05,Cob,dispute,1,,,,
+      2026-12-20,Cob,resolved,1,,,,
+      2027-01-10,Cob,dispute,1,,,,
+      2026-12-01,Dill,invoice,1,100.00,2026-12-31,,
+      2026-12-05,Dill,dispute,1,40.00,,,
+      2026-12-20,Dill,payment,1,100.00,,,
+      """
+    expect run_on(rows, "--today 2027-02-02").stdout == """
+      Follow-up for 2027-02-02
+
+      LETTERS
+      Bay: Friendly reminder
+        Invoice  Due         Days late  Balance
+        1        2026-12-31         33    75.00
+        Total                             75.00
+        Not included: 345.00 in dispute.
+
+      TO CHECK
+      Bay: Phone call wasn't due on 2027-01-21, and didn't count.
+      Bay: invoice 2 has been in dispute since 2026-12-20.
+      Bay: invoice 1 has been in dispute since 2027-01-02.
+
+      """
+  })
+}
