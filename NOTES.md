@@ -25,6 +25,7 @@ Each has the answer that the program gives today.
 16. No letter asks for payment by a closed day.
 17. A pay-by date is never earlier than it would be without `closed_days`, and moves no further than the first open day.
 18. Stray quotes are refused in the header just as in any other row.
+19. A dispute that's over 30 days old never pauses anything without being on the list.
 
 ## Other rules
 - Each invoice keeps the last notice, sent in turn, that listed it, also while it's paid or disputed. The customer stands at the furthest such notice among the invoices that can be demanded today, and newly late invoices join the next one. If none has a notice, the first stage is next.
@@ -51,6 +52,7 @@ Each has the answer that the program gives today.
 - The library is for this project's modules, and needn't become a package.
 - Customers' and stages' names ignore case and the spaces around them. Invoice and check numbers have to match exactly, and belong to one customer.
 - The list points out a customer with no invoices, rows dated after today (which are left out), and the latest notice sent out of turn, until a right one is sent or the debts due by then are paid.
+- Under any policy, the list points out each invoice that has been in dispute for more than 30 days, while the aging table counts any of it as Disputed. It gives the date of its first `dispute` row since it was last resolved. These lines follow that customer's other remarks, the earliest dispute first, and one day's in row order. They change no notice, letter or pause.
 - A row that can't be read, has a cell that its event doesn't use, or contradicts earlier rows stops the run with its line number, since a list made without it could be wrong. Renaming a stage means renaming it in the history too.
 - A quoted cell may have several lines, in the header too, but stops the run if it holds a row's worth of cells with an event among them, as it does when two rows have stray quotes. So do the headings after the last of ours, if one has several lines and together they hold a row's worth with an event and a date.
 - `{last_date}` has no value in the first stage's letter, even if a paid or disputed invoice has had a notice. `{pay_by}` has none if it's after the year 9999.

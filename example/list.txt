@@ -27,4 +27,5 @@ Cedar Deli: Credit hold
   Total                           2,300.00
 
 TO CHECK
+Alder Cafe: invoice 1001 has been in dispute since 2027-01-15.
 Elm Grocer: Final notice wasn't due on 2027-02-26, and didn't count.

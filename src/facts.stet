@@ -27,6 +27,23 @@ pub spec fn terms_after(before: Terms?, event: Event, invoice: Text) -> Terms? {
   }
 }
 
+// Which entry is the invoice's first dispute since it was last resolved.
+pub spec fn first_dispute(entries: [Entry], invoice: Text) -> Int? {
+  claim if result is some(at) {
+    0 <= at < entries.size and entries[at].event is :dispute(number, _) and number == invoice
+  }
+
+  claim if terms(entries, invoice) is some(known) and known.disputed > 0 { result is not none }
+
+  last = try entries.last()
+  earlier = first_dispute(entries[..entries.size - 1], invoice)
+  match last.event {
+    :dispute(number, _) if number == invoice => earlier else (entries.size - 1)
+    :resolved(number) if number == invoice => none
+    else => earlier
+  }
+}
+
 pub spec fn billed(entries: [Entry]) -> Money { entries.sum(entry => billed_by(entry.event)) }
 
 pub spec fn billed_by(event: Event) -> Money {

@@ -6,6 +6,7 @@ import time { Date }
 import unicode
 import ./account { Account, BrokenPromise, Next, SentNotice, is_at, sends }
 import ./demand { Demand }
+import ./disputes { OldDispute }
 import ./events { Entry }
 import ./facts
 import ./ledger { Statement }
@@ -22,6 +23,7 @@ pub data Standing {
   should_lift_hold: Bool,
   broken_promise: BrokenPromise?,
   out_of_turn: SentNotice?,  // A notice that was sent when it wasn't due, and so didn't count.
+  old_disputes: List<OldDispute>,  // The earliest is first.
   was_billed: Bool,  // If not, the name may be a slip, and another customer be missing a payment.
 }
 
@@ -138,6 +140,7 @@ fn standing(policy: Policy, entries: [Entry], today: Date) -> Standing {
     } else {
       none
     },
+    old_disputes: disputes.find_old(entries, statement.balances, today),
     was_billed: not account.ledger.placement.invoices.is_empty(),
     statement,
   }
@@ -149,6 +152,7 @@ fn standing(policy: Policy, entries: [Entry], today: Date) -> Standing {
   }
 
   prove rules.spares_disputes(policy, found, entries)
+  prove rules.points_out_old_disputes(found, entries, today)
   prove rules.spares_what_was_paid(found, entries)
   prove rules.heeds_promises(policy, found, entries, today)
   prove rules.forgets_no_debt(policy, found, today)

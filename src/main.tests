@@ -310,8 +310,13 @@ test "paying a notice's total pays what it listed, and not a paused invoice" wit
   with_example(() => {
     let_disputes_pause("invoice")
     rows = fir_reminded_of_one_invoice + "2027-01-08,Fir,payment,,400.00,,55,\n"
-    expect run_on(rows, "--today 2027-01-14").stdout
-      == "Follow-up for 2027-01-14\n\nNothing to do.\n"
+    expect run_on(rows, "--today 2027-01-14").stdout == """
+      Follow-up for 2027-01-14
+
+      TO CHECK
+      Fir: invoice 1 has been in dispute since 2026-12-10.
+
+      """
     expect run_on(rows + "2027-01-15,Fir,resolved,1,,,,", "--today 2027-01-15").stdout == """
       Follow-up for 2027-01-15
 
@@ -338,6 +343,9 @@ test "money that came before the notice stays with the paused invoice" with scen
         2        2026-12-31         14   400.00
         Total                            400.00
         Not included: 100.00 in dispute.
+
+      TO CHECK
+      Fir: invoice 1 has been in dispute since 2026-12-10.
 
       """
   })

@@ -1,6 +1,7 @@
 // The rules that `review` is proved to keep. Each sets a customer's standing beside their entries,
 // which are in order of date. Nothing here is run.
 import time { Date }
+import ./disputes { OldDispute }
 import ./events { Entry }
 import ./facts { Listing }
 import ./followup { Standing }
@@ -12,6 +13,7 @@ pub spec fn are_kept(policy: Policy, each: Standing, entries: [Entry], today: Da
   shows_the_books(each.statement, entries)
     and adds_up(each, entries)
     and spares_disputes(policy, each, entries)
+    and points_out_old_disputes(each, entries, today)
     and spares_what_was_paid(each, entries)
     and heeds_promises(policy, each, entries, today)
     and forgets_no_debt(policy, each, today)
@@ -54,6 +56,30 @@ pub spec fn spares_disputes(policy: Policy, each: Standing, entries: [Entry]) ->
     and (policy.dispute_pauses is not :customer or every balance in each.statement.balances {
       facts.terms(entries, balance.invoice) is some(terms) and terms.disputed == 0
     })
+}
+
+// Only a balance with something in dispute pauses anything. Each has a dispute behind it, which is
+// pointed out once it's over 30 days old. No other is.
+pub spec fn points_out_old_disputes(each: Standing, entries: [Entry], today: Date) -> Bool {
+  every balance in each.statement.balances {
+    balance.disputed == 0 or facts.first_dispute(entries, balance.invoice) is not none
+  }
+    and every dispute: OldDispute {
+      each.old_disputes.has(dispute)
+        == is_old_dispute(dispute, each.statement.balances, entries, today)
+    }
+}
+
+pub spec fn is_old_dispute(
+  dispute: OldDispute,
+  balances: [Balance],
+  entries: [Entry],
+  today: Date,
+) -> Bool {
+  facts.first_dispute(entries, dispute.invoice) is some(at)
+    and entries[at].date == dispute.since
+    and dispute.since.day_number() + 30 < today.day_number()
+    and any balance in balances { balance.invoice == dispute.invoice and balance.disputed > 0 }
 }
 
 // No notice asks for the part of an invoice that good payments naming it have paid. That's counted

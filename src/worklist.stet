@@ -104,5 +104,10 @@ fn doubts(policy: Policy, standing: Standing) -> List<Text> {
     found.push(line("{standing.customer}: {name} wasn't due on {notice.date}, and didn't count."))
   }
 
+  for dispute in standing.old_disputes {
+    remark = "invoice {dispute.invoice} has been in dispute since {dispute.since}."
+    found.push(line("{standing.customer}: {remark}"))
+  }
+
   found
 }

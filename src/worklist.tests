@@ -55,9 +55,15 @@ fn last_amount(row: Str) -> Int { cents_in(row.words().last() else "") }
 
 test "a printed total is the sum of the printed lines, which are the debts" (debts: [Debt; 5]) {
   late = debts.filter(debt => debt.days_late > 0 and debt.payable_cents() > 0)
-  rows = text(four_stages(), standings_for(debts), day(0)).lines()
+  list = text(four_stages(), standings_for(debts), day(0))
+
+  // The disputes are all old, and each takes one line, whatever its invoice's number.
+  (notices, remarks) = list.cut_text("\nTO CHECK\n")
+  expect (remarks else "").lines().size == debts.count(debt => debt.disputed_cents() > 0)
+
+  rows = notices.lines()
   if late.is_empty() {
-    expect rows[2..] == ["Nothing to do."]
+    expect rows[1..] == if remarks is none { ["", "Nothing to do."] } else { List<Str>() }
     return
   }
 
