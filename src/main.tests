@@ -1050,3 +1050,52 @@ test "disputes over 30 days old follow the other remarks, unless resolved or pai
       """
   })
 }
+
+fn add_lawyers_letter() {
+  write_file(
+    "policy",
+    """
+      \{"grace_days": 3, "ladder": [
+        \{"name": "Friendly reminder", "action": "letter", "wait_days": 10},
+        \{"name": "Phone call", "action": "call", "wait_days": 7},
+        \{"name": "Final notice", "action": "letter", "wait_days": 7},
+        \{"name": "Credit hold", "action": "hold", "wait_days": 30},
+        \{"name": "Lawyer's letter", "action": "letter", "wait_days": 14}
+      ]}
+      """,
+  )
+}
+
+// Each of these invoices was due on 2027-01-01, and the hold was placed on the 29th.
+fn held_for(name: Str, invoices: [Str]) -> Text {
+  invoices.map(invoice => "2026-12-01,{name},invoice,{invoice},2027-01-01,,\n").join("") + """
+    2027-01-05,{name},sent,,,,,Friendly reminder
+    2027-01-15,{name},sent,,,,,Phone call
+    2027-01-22,{name},sent,,,,,Final notice
+    2027-01-29,{name},sent,,,,,Credit hold
+
+    """
+}
+
+test "a bad check's hold is due again, after a later letter for another invoice" with scenarios {
+  with_example(() => {
+    add_lawyers_letter()
+    rows = held_for("Fir", ["A,100.00", "B,5000.00"]) + """
+      2027-02-26,Fir,payment,B,5000.00,,77,
+      2027-03-01,Fir,sent,,,,,Lawyer's letter
+      2027-03-02,Fir,released,,,,,
+      2027-03-03,Fir,payment,A,100.00,,,
+      2027-03-05,Fir,bounce,,,,77,
+      """
+    expect run_on(rows, "--today 2027-03-05").stdout == """
+      Follow-up for 2027-03-05
+
+      CREDIT HOLDS
+      Fir: Credit hold
+        Invoice  Due         Days late   Balance
+        B        2027-01-01         63  5,000.00
+        Total                           5,000.00
+
+      """
+  })
+}
