@@ -35,8 +35,8 @@ data Listing {
   stage: Int,
   day: Int,
   entry: Int,                // Where it is in the history.
-  is_held: Bool = false,     // Whether its debt has been chased during the hold that's in force.
-  was_lifted: Bool = false,  // Whether such a hold was lifted after that debt went away.
+  is_held: Bool = false,     // Whether the invoice was chased during the hold that's in force.
+  was_lifted: Bool = false,  // Whether such a hold was lifted after the invoice went away.
 }
 
 data Books {
@@ -84,16 +84,20 @@ fn Books.send(edit self, stage: Int) {
 
   @write(:sent(@policy.ladder[stage].name))
   if not @standing().is_on_hold { return }
-  unpaid = @unpaid_listings()
-  for _, edit listing in @listings {
-    if unpaid.has(listing) { listing.is_held = true }
+  unpaid = @unpaid()
+  for invoice, edit listing in @listings {
+    if unpaid.has(invoice) { listing.is_held = true }
   }
 }
 
-// The last notices of the invoices that can be demanded.
-fn Books.unpaid_listings(self) -> List<Listing> {
+// The invoices that can be demanded.
+fn Books.unpaid(self) -> List<Text> {
   Demand.new(@policy, @standing().statement.balances, day(@today)).balances
-    .filter_map(balance => @listings.get(balance.invoice))
+    .map(balance => balance.invoice)
+}
+
+fn Books.unpaid_listings(self) -> List<Listing> {
+  @unpaid().filter_map(invoice => @listings.get(invoice))
 }
 
 fn Books.invoice(self, back: Few) -> Text { "{@invoices - back % @invoices}" }
@@ -132,9 +136,9 @@ fn Books.take_step(edit self, step: Step) {
     :promise(days_ahead) => @write(:promise(1, day(@today + days_ahead)))
     :send(stage) => @send(stage)
     :release => {
-      unpaid = @unpaid_listings()
-      for _, edit listing in @listings {
-        if listing.is_held and not unpaid.has(listing) { listing.was_lifted = true }
+      unpaid = @unpaid()
+      for invoice, edit listing in @listings {
+        if listing.is_held and not unpaid.has(invoice) { listing.was_lifted = true }
         listing.is_held = false
       }
 

@@ -41,7 +41,7 @@ data Settings {
 
 const waits = [2, 1, 3, 2]
 
-data Bill { cents: Int, due: Int, disputed: Int = 0, notice: Int? = none }
+data Bill { cents: Int, due: Int, disputed: Int = 0, notice: Int? = none, is_held: Bool = false }
 data Paid { day: Int, invoice: Int?, check: Int?, has_bounced: Bool = false }
 data Cent { payment: Int, stays_on: Int? = none }
 data Promised { cents: Int, by: Int, payments: List<Int> = [] }  // Those that came in time.
@@ -55,7 +55,7 @@ data Sent {
   pay_by: Int?,
   days_waited: Int = 0,
   stopped_days: List<StoppedDay> = [],
-  is_held: Bool = false,
+  excused: List<Int> = [],  // The bills that a release has freed from its pay-by date.
   is_hold_due_again: Bool = false,
 }
 
@@ -177,7 +177,9 @@ fn Settings.pay_by(self, stage: Int, sent: Int) -> Int? {
 
 fn Model.days_to_pay(self) -> Int {
   chased = @chased()
-  dates = @notices.filter(sent => sent.has_any(chased)).filter_map(sent => sent.pay_by)
+  dates = @notices
+    .filter(sent => sent.has_any(chased.filter(at => not sent.excused.has(at))))
+    .filter_map(sent => sent.pay_by)
   dates.map(number => number + 1 - @today).max() else 0
 }
 
@@ -263,7 +265,7 @@ fn Model.send(edit self, stage: Int) {
 
   if @settings.is_hold[stage] { @is_on_hold = true }
   for at in chased {
-    if @is_on_hold and @bills[at].notice is some(notice) { @notices[notice].is_held = true }
+    if @is_on_hold { @bills[at].is_held = true }
   }
 
   @write(:sent("stage {stage}"))
@@ -394,16 +396,33 @@ fn Model.take_step(edit self, step: Step) {
   }
 }
 
+fn Settings.last_hold(self, stage: Int) -> Int? {
+  @is_hold[..stage + 1].find_last_where(is_hold => is_hold)
+}
+
+// The bill gets a notice of its own, for the stage before its last hold.
+fn Model.return_to_hold(edit self, at: Int) {
+  last = @notices[@bills[at].notice else return]
+  if last.is_hold_due_again { return }
+  hold = @settings.last_hold(last.stage) else return
+  @bills[at].notice = @notices.size
+  @notices.push(Sent {
+    ..last,
+    stage: hold - 1,
+    days_waited: waits.max() else 0,
+    pay_by: none,
+    is_hold_due_again: true,
+  })
+
+  for edit sent in @notices {
+    if @settings.last_hold(sent.stage) is not none { sent.excused.push(at) }
+  }
+}
+
 fn Model.release(edit self) {
   chased = @chased()
-  for edit sent in @notices {
-    if not replace(edit sent.is_held, false) or sent.is_hold_due_again { continue }
-    hold = @settings.is_hold[..sent.stage + 1].find_last_where(is_hold => is_hold) else continue
-    if sent.has_any(chased) { continue }
-    sent.stage = hold - 1
-    sent.days_waited = waits.max() else 0
-    sent.is_hold_due_again = true
-    sent.pay_by = none
+  for at in 0..@bills.size {
+    if replace(edit @bills[at].is_held, false) and not chased.has(at) { @return_to_hold(at) }
   }
 
   @is_on_hold = false
@@ -630,6 +649,47 @@ test "review agrees with the model about holds" (is_hold: [Bool; 4], steps: [Hol
       :release => :release
     })
 
+    model.expect_agreement()
+  }
+}
+
+type LiftStep =
+  | follow_the_list(Cents)
+  | bill
+  | pay(Few)
+  | pay_and_release(Few)
+  | bounce(Pick)
+  | dispute_and_release(Few)
+  | resolve(Few)
+  | send(Few)
+  | release
+
+// Invoices that share a hold come and go one at a time, so a release often lets off just some.
+test "review agrees with the model about holds for several invoices" (
+  settings: Settings,
+  hold: Few,
+  head_start: Cents,
+  steps: [LiftStep; 16],
+) {
+  var model = Model { settings: Settings { ..settings, grace: 0 } }
+  model.settings.is_hold[hold] = true
+  for step in [Step.bill(1, 0), :bill(1, 0), :bill(1, 0), :follow_the_list(head_start)] {
+    model.take_step(step)
+  }
+
+  for step in steps {
+    model.take_step(match step {
+      :follow_the_list(days) => :follow_the_list(days)
+      :bill => :bill(1, 0)
+      :pay(invoice) | :pay_and_release(invoice) => :pay(1, invoice, :new_check)
+      :bounce(choice) => :bounce(choice)
+      :dispute_and_release(invoice) => :dispute(invoice, none)
+      :resolve(invoice) => :resolve(invoice)
+      :send(stage) => :send(stage)
+      :release => :release
+    })
+
+    if step is :pay_and_release(_) | :dispute_and_release(_) { model.release() }
     model.expect_agreement()
   }
 }
