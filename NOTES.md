@@ -42,9 +42,9 @@ Each has the answer that the program gives today.
 - A notice's wait stops while disputes leave nothing that it listed to demand, or while they pause the whole customer. If something on it could have been demanded on such a day but for a check that later bounces, that day counts after all, from the bounce on. Left-over money counts for the invoice that the bounce would have sent it back to. Money that names nothing and was kept as credit doesn't, so the days after such a replacement count too, though no notice comes before the calendar's wait is over.
 - A credit note doesn't close a dispute. Only `resolved` does. But a dispute pauses nothing while payments or credit notes that name its invoice cover all of it.
 - A promise pauses the whole customer, from the day it's made through its date and days of grace, even if the money comes early. It's broken if the payments and credit notes recorded after it, up to the end of its grace, come to less. If it's made during a call, record the call first. A customer may promise again and again, and each promise replaces the last.
-- A hold, in turn or not, is for what could be demanded when it was placed, or when any notice was sent during it. Invoices with the same last notice count as one debt.
+- A hold, in turn or not, is for the invoices that could be demanded when it was placed, or when any notice was sent during it.
 - A hold is listed for lifting just when no undisputed balance is past its grace, whether a dispute pauses it or not. Where there are such balances, and disputes pause them all, the aging table's Next says "paused by a dispute", on hold or not.
-- If a hold was lifted after its debt went away or had its invoices paused by their disputes, and that debt comes back, the hold is due again, whatever was sent in between, once the other invoices' waits are over. Until it's placed, those invoices count as at the stage before it. If the debt had had several holds, it's the last of them. If it was lifted while the debt could be demanded, it isn't due again. A `released` row changes nothing if the customer isn't on hold.
+- A release is judged invoice by invoice. Of the invoices that the hold was for and that had reached a hold in turn, each that couldn't be demanded at the release, being paid or paused by its own dispute, has its hold due again when it comes back, whatever was sent in between. If it had had several holds, it's the last of them. Until that's placed, the invoice counts as at the stage before it, and the waits and pay-by dates of its letters after the hold are dropped. An invoice that could be demanded was let off. A `released` row changes nothing if the customer isn't on hold.
 - A lifted hold isn't due again while another debt that has since had its own hold can be demanded. The customer goes on from that debt's notice.
 - After the last stage's wait and any pay-by date, the customer is listed every day for a person to decide on.
 - Rows with one check number and different dates are different checks.

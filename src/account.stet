@@ -6,7 +6,7 @@ import ./facts { Listing }
 import ./ledger { Balance, Ledger, Payment, asks_no_more, is_fair }
 import ./money { Amount, Total }
 import ./policy { Days, Policy }
-import ./progress { Progress, Rung, only_counts_stops }
+import ./progress { Progress, Rung, is_after_release, only_counts_stops }
 import ./rules
 import ./stops { Paid }
 
@@ -47,7 +47,7 @@ pub type Account {
   pub readonly ledger: Ledger = Ledger.new(),
   pub readonly progress: Progress,
   pub readonly is_on_hold: Bool = false,
-  pub readonly held_rungs: Set<Size> = Set(),  // The notices whose debts that hold is for.
+  pub readonly held: Set<Text> = Set(),  // The invoices that the hold is for.
   // The latest wrong notice since the last right one.
   pub readonly out_of_turn: SentNotice? = none,
   promise: Promise? = none,  // The latest promise since that notice.
@@ -138,16 +138,6 @@ pub spec fn was_sent(rungs: [Rung], stage: Int, date: Date) -> Bool {
   any rung in rungs { rung.sent.get(stage) == date }
 }
 
-// Whether each notice is where it was, or has gone back to just before a hold.
-spec fn only_goes_back(policy: Policy, before: [Rung], after: [Rung]) -> Bool {
-  after.size == before.size and every at, rung in after {
-    rung.stage == before[at].stage
-      and every stage, date in rung.sent { before[at].sent.get(stage) == date }
-      and (rung.sent.size == before[at].sent.size
-        or policy.ladder.get(rung.sent.size)?.action is some(:hold))
-  }
-}
-
 // Whether this is the invoice's last notice, as the progress has it.
 pub spec fn is_at(progress: Progress, invoice: Text, listing: Listing?) -> Bool {
   rung = progress.rung(invoice) else return listing is none
@@ -160,22 +150,18 @@ pub spec fn is_at(progress: Progress, invoice: Text, listing: Listing?) -> Bool 
     }
 }
 
-// Whether this is the last notice of an invoice that can be demanded.
-spec fn Account.is_unpaid(self, at: Size) -> Bool {
+spec fn Account.can_demand(self, invoice: Text) -> Bool {
   any balance in @ledger.statement().balances {
-    rules.is_late(@policy, balance, @today()) and @progress.rung_of.get(balance.invoice) == at
+    balance.invoice == invoice and rules.is_late(@policy, balance, @today())
   }
 }
 
-// Whether each held notice that had reached a hold, and has nothing to demand, has it due again.
-spec fn Account.returns_to_hold(self, after: [Rung]) -> Bool {
-  after.size == @progress.rungs.size and every at, rung in @progress.rungs {
-    after[at].is_hold_due_again()
-      or not @held_rungs.has(at)
-      or every stage in @policy.ladder[..rung.stage + 1] { stage.action is not :hold }
-      or any balance in @ledger.statement().balances {
-        rules.is_late(@policy, balance, @today()) and rung.invoices.has(balance.invoice)
-      }
+// Whether a release has sent back just the invoices that the hold was for and that can't be
+// demanded.
+spec fn Account.is_released_to(self, after: Progress) -> Bool {
+  every invoice: Text {
+    is_lifted = @is_on_hold and @held.has(invoice) and not @can_demand(invoice)
+    is_after_release(@progress, after, invoice, is_lifted)
   }
 }
 
@@ -229,34 +215,19 @@ pub fn Account.record(edit self, event: Event) {
       }
   }
 
-  // A hold that's lifted while its debt stands isn't due again.
-  claim if event is :released {
-    every balance in @ledger.statement().balances {
-      not rules.is_late(@policy, balance, @today())
-        or @progress.next_stage(balance.invoice) == (old @progress).next_stage(balance.invoice)
-    }
-  }
-
-  // A hold is for the debts that could be demanded when it, or a notice during it, was sent.
+  // A hold is for the invoices that could be demanded when it, or a notice during it, was sent.
   claim if succeeds and event is :sent(_) and @is_on_hold {
-    every at: Size {
-      @held_rungs.has(at) == ((old @held_rungs).has(at) or @is_unpaid(at))
+    every invoice: Text {
+      @held.has(invoice) == ((old @held).has(invoice) or @can_demand(invoice))
     }
   } else if event is :released and old @is_on_hold {
-    @held_rungs.is_empty()
+    @held.is_empty()
   } else {
-    @held_rungs == old @held_rungs
+    @held == old @held
   }
 
-  // If it's lifted after such a debt went away, it's due again for that debt.
-  claim if event is :released and old @is_on_hold { (old self).returns_to_hold(@progress.rungs) }
-
-  // A release leaves alone the debts that its hold wasn't for.
-  claim if event is :released {
-    every at, before in old @progress.rungs {
-      (old @held_rungs).has(at) or identical(@progress.rungs[at], before)
-    }
-  }
+  // If it's lifted, it's due again for each of those that has gone away. No other invoice moves.
+  claim if event is :released { (old self).is_released_to(@progress) }
 
   // A bounce changes no stage, and can only take off a wait the days that disputes stopped it for.
   claim if event is :bounce(_) {
@@ -364,47 +335,25 @@ fn Account.record_notice(edit self, stage: Size) {
     @progress.restart_waits()
   }
 
-  if @is_on_hold { @held_rungs.add_all(@unpaid_rungs()) }
+  if @is_on_hold { @held.add_all(@demandable()) }
 }
 
-// The last notices of the invoices that can be demanded.
-fn Account.unpaid_rungs(self) -> Set<Size> {
-  claim every at: Size { result.has(at) == @is_unpaid(at) }
+fn Account.demandable(self) -> Set<Text> {
+  claim every invoice: Text { result.has(invoice) == @can_demand(invoice) }
 
   demand = Demand.new(@policy, @ledger.statement().balances, @today())
-  @progress.rungs_of(demand.balances)
+  Set.of(demand.balances.map(balance => balance.invoice))
 }
 
-// If the hold was lifted because its debt went away, it's due again should that debt come back, as
-// it does when a check bounces. One that was lifted as a favor stays lifted, so the debts that
-// this hold wasn't for are left alone.
+// The hold is due again for each of its invoices that has gone away, should that come back, as it
+// does when a check bounces. One that can still be demanded is being let off.
 fn Account.record_release(edit self) {
-  claim only_goes_back(@policy, old @progress.rungs, @progress.rungs)
-  claim if old @is_on_hold { (old self).returns_to_hold(@progress.rungs) }
-  claim every balance in @ledger.statement().balances {
-    not rules.is_late(@policy, balance, @today())
-      or @progress.next_stage(balance.invoice) == (old @progress).next_stage(balance.invoice)
-  }
-
-  claim every at, before in old @progress.rungs {
-    (old @held_rungs).has(at) or identical(@progress.rungs[at], before)
-  }
+  claim (old self).is_released_to(@progress)
 
   if not @is_on_hold { return }
   @is_on_hold = false
-  demand = Demand.new(@policy, @ledger.statement().balances, @today())
-  for at in 0..@progress.rungs.size {
-    invariant every each, before in old @progress.rungs {
-      @progress.rungs[each].invoices == before.invoices
-        and (not before.lists_any(demand.balances) or @progress.rungs[each].sent == before.sent)
-    }
-
-    if @held_rungs.has(at) and not @progress.rungs[at].lists_any(demand.balances) {
-      @progress.return_to_hold(at)
-    }
-  }
-
-  @held_rungs = Set()
+  @progress.return_to_hold(@held.difference(@demandable()))
+  @held = Set()
 }
 
 pub fn Account.should_lift_hold(self) -> Bool { @is_on_hold and @next() is :nothing_to_demand }
@@ -453,9 +402,9 @@ pub fn Account.next(self) -> Next {
 // Whether, that many days from now, the pay-by date of each letter that listed one of these is
 // past.
 spec fn Account.is_past_pay_by(self, balances: [Balance], days: Int) -> Bool {
-  every rung in @progress.rungs {
+  every at, rung in @progress.rungs {
     if rung.sent.get(rung.stage) is some(sent)
-        and any balance in balances { rung.invoices.has(balance.invoice) } {
+        and any balance in balances { @progress.binds(at, balance.invoice) } {
       rules.is_past_pay_by(@policy, rung.stage, sent, @today().day_number() + days)
     }
   }
@@ -468,8 +417,9 @@ fn Account.days_to_pay(self, balances: [Balance]) -> Days {
   claim result == 0 or not @is_past_pay_by(balances, result - 1)
 
   var days: Days = 0
-  for rung in @progress.rungs {
-    if rung.is_hold_due_again() or not rung.lists_any(balances) { continue }
+  for at, rung in @progress.rungs {
+    if rung.is_hold_due_again() { continue }
+    if not balances.any(balance => @progress.binds(at, balance.invoice)) { continue }
     pay_by = @policy.pay_by(rung.stage, rung.sent[rung.stage]) else continue
     days = max(days, pay_by.day_number() + 1 - @today().day_number())
   }

@@ -399,3 +399,26 @@ test "a call between the wait's end and the pay-by date counts, and the date sti
   expect account.next_on(30) == "wait 1"
   expect account.next_on(31) == "Final 100.00"
 }
+
+test "a letter's pay-by date puts off a lifted hold only for an invoice that was let off" {
+  var with_lawyer = four_stages()
+  with_lawyer.ladder.push(policy.Stage {
+    name: "Lawyer",
+    action: :letter,
+    wait_days: 14,
+    text: [`{pay_by}`, `{invoices}`],
+  })
+
+  var account = reminded(with_lawyer)
+  account.record(:invoice("B", 50, day(0)))
+  for (due, name) in [(11, "Call"), (18, "Final"), (23, "Hold"), (53, "Lawyer")] {
+    account.on(due, :sent(name))
+  }
+
+  account.on(54, :payment(100, "A", "7"))
+  account.on(54, :released)
+  account.on(55, :bounce("7"))
+  expect account.next_on(55) == "wait 12"
+  account.record(:payment(50, "B", none))
+  expect account.next_on(55) == "Hold 100.00"
+}

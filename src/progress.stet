@@ -5,7 +5,8 @@ import ./policy { Days, Stages }
 import ./purse { Purse }
 import ./stops { Paid, Stop, Stops }
 
-// Where a notice that was sent in turn left the invoices that it listed.
+// Where a notice that was sent in turn left the invoices that it listed. If a release sends just
+// some of them back to a hold, those stand at a copy.
 pub data Rung {
   stage: Size,
   date: Date,
@@ -32,9 +33,15 @@ pub type Progress {
   pub readonly rungs: List<Rung> = [],  // The oldest is first.
   // Each invoice's last notice, even once it's paid.
   pub readonly rung_of: Map<Text, Size> = Map(),
+  // How many rungs there were when a release last sent each invoice back to a hold.
+  pub readonly lifts: Map<Text, Size> = Map(),
   pub readonly paused_days: Size = 0,  // How many days a promise still pauses, including today.
 }
   claim every invoice, at in @rung_of { at < @rungs.size and @rungs[at].invoices.has(invoice) }
+  claim every _, count in @lifts { count <= @rungs.size }
+  claim every invoice, at in @rung_of {
+    @rungs[at].is_hold_due_again() == (at < (@lifts.get(invoice) else 0))
+  }
   claim every rung in @rungs { is_in_order(@ladder, rung, @today) }
   claim every rung in @rungs {
     rung.stage < @ladder.size
@@ -126,13 +133,18 @@ fn is_further(sent: [Date], other: [Date]) -> Bool {
   sent[sent.size - 1].day_number() > other[sent.size - 1].day_number()
 }
 
-// The last notices of these invoices.
-pub fn Progress.rungs_of(self, balances: [Balance]) -> Set<Size> {
-  claim every at: Size {
-    result.has(at) == any balance in balances { @rung_of.get(balance.invoice) == at }
-  }
+// Whether this notice listed the invoice, and its pay-by date still holds for it. Lifting a hold
+// drops those of the letters after it, which are to be repeated.
+pub fn Progress.binds(self, at: Size, invoice: Text) -> Bool {
+  rung = @rungs[at]
+  rung.invoices.has(invoice)
+    and (at >= @lifted_at(invoice) or last_hold(@ladder, rung.stage) is none)
+}
 
-  Set.of(balances.filter_map(balance => @rung_of.get(balance.invoice)))
+fn Progress.lifted_at(self, invoice: Text) -> Size { @lifts.get(invoice) else 0 }
+
+fn last_hold(ladder: Stages, stage: Size) -> Size? {
+  ladder[..stage + 1].find_last_where(each => each.action is :hold)
 }
 
 pub fn Progress.is_waiting(self) -> Bool { @rungs.any(rung => rung.days_left > 0) }
@@ -263,12 +275,54 @@ pub fn Progress.restart_waits(edit self) {
   }
 }
 
-// If this notice had reached a hold, makes that the next stage again, with nothing to wait for. It
-// only goes back once, or a ladder with two holds would lose a stage at each release.
-pub fn Progress.return_to_hold(edit self, at: Size) {
-  edit rung = @rungs[at]
-  if rung.is_hold_due_again() { return }
-  hold = @ladder[..rung.sent.size].find_last_where(stage => stage.action is :hold) else return
-  rung.sent.truncate(hold)
-  rung.days_left = 0
+// Whether the invoice is where it was, or else has gone back to just before its last hold, as it
+// has to if it `is_lifted` and had reached one.
+pub spec fn is_after_release(
+  before: Progress,
+  after: Progress,
+  invoice: Text,
+  is_lifted: Bool,
+) -> Bool {
+  was = before.rung(invoice) else return after.rung(invoice) is none
+  now = after.rung(invoice) else return false
+  if is_lifted and any stage in before.ladder[..was.stage + 1] { stage.action is :hold } {
+    now.stage == was.stage
+      and now.is_hold_due_again()
+      and now.days_left == (if was.is_hold_due_again() { was.days_left } else { 0 })
+      and after.lifts.get(invoice) is some(count)
+      and count >= before.rungs.size
+  } else {
+    identical(now, was) and after.lifts.get(invoice) == before.lifts.get(invoice)
+  }
+}
+
+// For each of these invoices that had reached a hold, makes that the next stage again.
+pub fn Progress.return_to_hold(edit self, invoices: Set<Text>) {
+  claim every invoice: Text {
+    is_after_release(old self, self, invoice, invoices.has(invoice))
+  }
+
+  last_notices = Set.of(invoices.filter_map(invoice => @rung_of.get(invoice)))
+  for at in 0..@rungs.size {
+    if last_notices.has(at) { @return_notice_to_hold(at, invoices) }
+  }
+}
+
+// Does that for those whose last notice is this one, with nothing to wait for. They only go back
+// once, or a ladder with two holds would lose a stage at each release.
+fn Progress.return_notice_to_hold(edit self, at: Size, invoices: Set<Text>) {
+  hold = last_hold(@ladder, @rungs[at].stage) else return
+  var rung = copy @rungs[at]
+  if not rung.is_hold_due_again() {
+    rung.sent.truncate(hold)
+    rung.days_left = 0
+  }
+
+  lifted = rung.invoices.filter(invoice => invoices.has(invoice) and @rung_of.get(invoice) == at)
+  to = if lifted.has_all(rung.invoices) { at } else { @rungs.size }
+  if to == at { @rungs[at] = rung } else { @rungs.push(rung) }
+  for invoice in lifted {
+    @rung_of[invoice] = to
+    @lifts[invoice] = @rungs.size
+  }
 }
