@@ -1099,3 +1099,99 @@ test "a bad check's hold is due again, after a later letter for another invoice"
       """
   })
 }
+
+test "a bad check's hold is due again, though another invoice on it was let off" with scenarios {
+  with_example(() => {
+    rows = held_for("Ash", ["A,100.00", "B,5000.00"]) + """
+      2027-01-30,Ash,payment,B,5000.00,,77,
+      2027-01-30,Ash,released,,,,,
+      2027-02-03,Ash,bounce,,,,77,
+      """
+    expect run_on(rows, "--today 2027-02-03").stdout == """
+      Follow-up for 2027-02-03
+
+      CREDIT HOLDS
+      Ash: Credit hold
+        Invoice  Due         Days late   Balance
+        A        2027-01-01         33    100.00
+        B        2027-01-01         33  5,000.00
+        Total                           5,100.00
+
+      """
+    expect run_on(rows, "--today 2027-02-03 --done 'Credit hold' --customer Ash")
+      == CommandResult { stdout: "Recorded: Ash: Credit hold on 2027-02-03\n" }
+  })
+}
+
+test "a bad check's hold is due again, though a resolved debt had an earlier one" with scenarios {
+  with_example(() => {
+    rows = held_for("Elm", ["A,100.00"]) + """
+      2027-02-01,Elm,released,,,,,
+      2027-02-02,Elm,dispute,A,,,,
+      2027-03-01,Elm,invoice,B,5000.00,2027-03-01,,
+      2027-03-09,Elm,sent,,,,,Friendly reminder
+      2027-03-19,Elm,sent,,,,,Phone call
+      2027-03-26,Elm,sent,,,,,Final notice
+      2027-04-02,Elm,sent,,,,,Credit hold
+      2027-04-05,Elm,payment,B,5000.00,,77,
+      2027-04-05,Elm,released,,,,,
+      2027-04-08,Elm,resolved,A,,,,
+      2027-04-09,Elm,bounce,,,,77,
+      """
+    expect run_on(rows, "--today 2027-04-09").stdout == """
+      Follow-up for 2027-04-09
+
+      CREDIT HOLDS
+      Elm: Credit hold
+        Invoice  Due         Days late   Balance
+        A        2027-01-01         98    100.00
+        B        2027-03-01         39  5,000.00
+        Total                           5,100.00
+
+      """
+  })
+}
+
+test "the aging table shows which lifted holds are due again, and when" with scenarios {
+  with_example(() => {
+    add_lawyers_letter()
+    rows = held_for("Gum", ["A,100.00", "B,5000.00"])
+      + held_for("Hop", ["B,5000.00"])
+      + held_for("Ivy", ["B,5000.00"])
+      + held_for("Jay", ["A,100.00", "B,5000.00"])
+      + held_for("Kale", ["A,100.00", "B,5000.00"])
+      + """
+        2027-02-26,Gum,payment,B,5000.00,,77,
+        2027-02-26,Gum,released,,,,,
+        2027-03-01,Gum,sent,,,,,Lawyer's letter
+        2027-03-05,Gum,bounce,,,,77,
+        2027-02-26,Hop,payment,B,4900.00,,77,
+        2027-02-26,Hop,released,,,,,
+        2027-03-05,Hop,bounce,,,,77,
+        2027-01-05,Ivy,invoice,C,70.00,2027-02-01,,
+        2027-01-30,Ivy,payment,B,5000.00,,77,
+        2027-01-30,Ivy,released,,,,,
+        2027-02-05,Ivy,sent,,,,,Friendly reminder
+        2027-02-15,Ivy,sent,,,,,Phone call
+        2027-02-22,Ivy,sent,,,,,Final notice
+        2027-03-03,Ivy,sent,,,,,Credit hold
+        2027-03-04,Ivy,released,,,,,
+        2027-03-05,Ivy,bounce,,,,77,
+        2027-02-26,Jay,payment,B,5000.00,,77,
+        2027-02-26,Jay,released,,,,,
+        2027-03-05,Jay,bounce,,,,77,
+        2027-03-05,Jay,sent,,,,,Credit hold
+        2027-02-26,Kale,dispute,B,,,,
+        2027-02-26,Kale,released,,,,,
+        2027-03-05,Kale,resolved,B,,,,
+        """
+    printed = run_on(rows, "--today 2027-03-08 --aging").stdout.lines()
+    expect printed[3..].map(line => line.words().list().join(" ")) == [
+      "Gum 0.00 0.00 0.00 5,100.00 0.00 0.00 0.00 Final notice wait 7 more days",
+      "Hop 0.00 0.00 0.00 5,000.00 0.00 0.00 0.00 Credit hold Lawyer's letter today",
+      "Ivy 0.00 0.00 70.00 5,000.00 0.00 0.00 0.00 Credit hold wait 25 more days",
+      "Jay 0.00 0.00 0.00 5,100.00 0.00 0.00 0.00 Credit hold (on hold) wait 27 more days",
+      "Kale 0.00 0.00 0.00 5,100.00 0.00 0.00 0.00 Final notice Credit hold today",
+    ]
+  })
+}
