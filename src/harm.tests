@@ -34,9 +34,9 @@ type Step =
 data Listing {
   stage: Int,
   day: Int,
-  entry: Int,                // Where it is in the history.
-  is_held: Bool = false,     // Whether the invoice was chased during the hold that's in force.
-  was_lifted: Bool = false,  // Whether such a hold was lifted after the invoice went away.
+  entry: Int,              // Where it is in the history.
+  is_held: Bool = false,   // Whether the invoice was chased during the hold that's in force.
+  lifted_by: Int? = none,  // The entry that lifted such a hold after the invoice went away.
 }
 
 data Books {
@@ -138,7 +138,7 @@ fn Books.take_step(edit self, step: Step) {
     :release => {
       unpaid = @unpaid()
       for invoice, edit listing in @listings {
-        if listing.is_held and not unpaid.has(invoice) { listing.was_lifted = true }
+        if listing.is_held and not unpaid.has(invoice) { listing.lifted_by = @history.size }
         listing.is_held = false
       }
 
@@ -149,18 +149,23 @@ fn Books.take_step(edit self, step: Step) {
 
 // Only a hold that was lifted can be due a second time, and only the last one that the debt had.
 fn Books.hold_to_repeat(self, listing: Listing) -> Int? {
-  if not listing.was_lifted { return none }
+  if listing.lifted_by is none { return none }
   @policy.ladder[..listing.stage + 1].find_last_where(stage => stage.action is :hold)
 }
+
+fn Books.is_hold(self, stage: Int) -> Bool { @policy.ladder[stage].action is :hold }
 
 fn Books.expect_right_turn(self) {
   :send(notice) = @standing().next else return
   listings = notice.demand.balances.filter_map(balance => @listings.get(balance.invoice))
 
-  // No debt goes back down the ladder, and none is chased before its notice's wait is over.
+  // No debt goes back down the ladder, and none is chased before its notice's wait is over. A hold
+  // that's repeated takes the other debts with it, and only waits for their letters.
+  is_repeat = listings.any(listing => @hold_to_repeat(listing) == notice.stage)
   for listing in listings {
     if @hold_to_repeat(listing) is some(hold) and notice.stage >= hold { continue }
-    expect notice.stage > listing.stage
+    expect notice.stage > listing.stage or is_repeat
+    if is_repeat and (@is_hold(listing.stage) or @hold_to_repeat(listing) is not none) { continue }
     expect @today >= listing.day + @policy.ladder[listing.stage].wait_days
   }
 
@@ -199,7 +204,70 @@ test "a lifted hold comes back with its own debt, and with no other" (steps: [Ho
     unpaid = books.unpaid_listings()
     if unpaid.is_empty() { continue }
     is_past_the_hold = books.standing().last_notice?.stage == 3
-    expect is_past_the_hold == unpaid.any(listing => listing.stage == 3 and not listing.was_lifted)
+
+    // A hold stands unless one that was lifted after it has come back.
+    held = unpaid.filter(listing => listing.stage == 3)
+    expect is_past_the_hold == held.any(listing => {
+      listing.lifted_by is none and held.all(other => (other.lifted_by else -1) < listing.entry)
+    })
+  }
+}
+
+// Whether a debt is back whose hold was lifted, with no hold of any kind since.
+fn Books.has_escaped_a_hold(self) -> Bool {
+  @unpaid_listings().any(listing => {
+    release = listing.lifted_by else return false
+    @hold_to_repeat(listing) is not none and not @history[release..].any(entry => {
+      entry.event is :sent(name) and @policy.find_stage(name) is some(stage) and @is_hold(stage)
+    })
+  })
+}
+
+type LiftStep =
+  | follow_the_list(Cents)
+  | bill
+  | pay_and_release(Few)
+  | dispute_and_release(Few)
+  | bounce(Few)
+  | resolve(Few)
+  | promise(Few)
+  | send(Stage)
+
+test "once a lifted hold's debt is back, nothing but a hold is due, and soon" (
+  scope: DisputeScope,
+  is_hold: [Bool; 4],
+  head_start: Cents,
+  steps: [LiftStep; 16],
+) {
+  var books = Books.new(scope, is_hold)
+  for step in [Step.bill(5, 0), :bill(5, 0), :follow_the_list(head_start)] { books.take_step(step) }
+  for step in steps {
+    books.take_step(match step {
+      :follow_the_list(days) => :follow_the_list(days)
+      :bill => :bill(5, 0)
+      :pay_and_release(invoice) => :pay(5, invoice)
+      :dispute_and_release(invoice) => :dispute(invoice, none)
+      :bounce(back) => :bounce(back)
+      :resolve(invoice) => :resolve(invoice)
+      :promise(days_ahead) => :promise(days_ahead)
+      :send(stage) => :send(stage)
+    })
+
+    if step is :pay_and_release(_) | :dispute_and_release(_) { books.take_step(:release) }
+    books.expect_right_turn()
+    if not books.has_escaped_a_hold() { continue }
+
+    // A promise and a wait take three days each, at most.
+    var later = copy books
+    for days in 0..=6 {
+      later.today = books.today + days
+      match later.standing().next {
+        :send(notice) => expect books.is_hold(notice.stage)
+        :wait(_) | :paused_by_promise(_) => expect days < 6
+        :paused_by_dispute => expect scope is :customer
+        :ladder_finished(_) | :nothing_to_demand => panic("the hold was lost")
+      }
+    }
   }
 }
 

@@ -41,7 +41,15 @@ data Settings {
 
 const waits = [2, 1, 3, 2]
 
-data Bill { cents: Int, due: Int, disputed: Int = 0, notice: Int? = none, is_held: Bool = false }
+data Bill {
+  cents: Int,
+  due: Int,
+  disputed: Int = 0,
+  notice: Int? = none,
+  is_held: Bool = false,
+  release: Int? = none,  // The entry that has made its hold due again, until its next notice.
+}
+
 data Paid { day: Int, invoice: Int?, check: Int?, has_bounced: Bool = false }
 data Cent { payment: Int, stays_on: Int? = none }
 data Promised { cents: Int, by: Int, payments: List<Int> = [] }  // Those that came in time.
@@ -53,10 +61,10 @@ data Sent {
   day: Int,
   listed: List<Int>,
   pay_by: Int?,
+  hold: Int?,  // The entry that placed the latest hold that it is or follows.
   days_waited: Int = 0,
   stopped_days: List<StoppedDay> = [],
   excused: List<Int> = [],  // The bills that a release has freed from its pay-by date.
-  is_hold_due_again: Bool = false,
 }
 
 data Model {
@@ -154,8 +162,36 @@ fn Model.notices_of(self, bills: [Int]) -> List<Sent> {
 
 fn Model.furthest(self, bills: [Int]) -> Int? { @notices_of(bills).map(sent => sent.stage).max() }
 
+// The entry that placed the latest hold that an invoice that can be demanded stands at or past.
+fn Model.latest_hold(self) -> Int? {
+  @notices_of(@chased().filter(at => @bills[at].release is none))
+    .filter_map(sent => sent.hold)
+    .max()
+}
+
+fn Model.due_again(self) -> List<Int> {
+  latest = @latest_hold() else -1
+  @chased().filter(at => @bills[at].release is some(release) and release > latest)
+}
+
+// Whether a hold that's due again comes before what would be next otherwise.
+fn Model.goes_back(self) -> Bool {
+  next = (@furthest(@chased()) else -1) + 1
+  not @due_again().is_empty() and not (next < waits.size and @settings.is_hold[next])
+}
+
+fn Model.stands_at(self) -> Int? {
+  @furthest(if @goes_back() { @due_again() } else { @chased() })
+}
+
 fn Model.days_left(self) -> Int {
-  @notices_of(@chased()).map(sent => waits[sent.stage] - sent.days_waited).max() else 0
+  goes_back = @goes_back()
+  waiting = @notices_of(@chased()).filter(sent => not (goes_back and @settings.is_hold[sent.stage]))
+  waiting.map(sent => waits[sent.stage] - sent.days_waited).max() else 0
+}
+
+fn Model.shown_stage(self) -> Int? {
+  if @due_again().is_empty() { @stands_at() else @furthest(@open()) } else { @stands_at() }
 }
 
 fn Model.is_all_paused(self) -> Bool {
@@ -191,7 +227,7 @@ fn Model.due_stage(self) -> Int? {
 fn Model.stage_in_turn(self) -> Int? {
   if @chased().is_empty() or @is_all_paused() or @today <= @paused_through { return none }
   if @days_left() > 0 { return none }
-  @furthest(@chased()).map(stage => stage + 1) else 0
+  @stands_at().map(stage => stage + 1) else 0
 }
 
 fn Model.open(self) -> List<Int> {
@@ -245,12 +281,18 @@ fn Model.write(edit self, take event: Event) {
 fn Model.send(edit self, stage: Int) {
   chased = @chased()
   if @stage_in_turn() == stage {
-    for at in chased { @bills[at].notice = @notices.size }
+    hold: Int? = if @settings.is_hold[stage] { @history.size } else { @latest_hold() }
+    for at in chased {
+      @bills[at].notice = @notices.size
+      @bills[at].release = none
+    }
+
     @notices.push(Sent {
       stage,
       day: @today,
       listed: chased,
       pay_by: @settings.pay_by(stage, @today),
+      hold,
     })
 
     @promise = none
@@ -403,17 +445,15 @@ fn Settings.last_hold(self, stage: Int) -> Int? {
 // The bill gets a notice of its own, for the stage before its last hold.
 fn Model.return_to_hold(edit self, at: Int) {
   last = @notices[@bills[at].notice else return]
-  if last.is_hold_due_again { return }
-  hold = @settings.last_hold(last.stage) else return
-  @bills[at].notice = @notices.size
-  @notices.push(Sent {
-    ..last,
-    stage: hold - 1,
-    days_waited: waits.max() else 0,
-    pay_by: none,
-    is_hold_due_again: true,
-  })
+  if @bills[at].release is not none {
+    @bills[at].release = @history.size
+    return
+  }
 
+  hold = @settings.last_hold(last.stage) else return
+  @bills[at].release = @history.size
+  @bills[at].notice = @notices.size
+  @notices.push(Sent { ..last, stage: hold - 1, days_waited: waits.max() else 0, pay_by: none })
   for edit sent in @notices {
     if @settings.last_hold(sent.stage) is not none { sent.excused.push(at) }
   }
@@ -468,7 +508,7 @@ fn Model.expect_standing(self, standing: Standing) {
     each => (each.invoice, each.payable.units, each.disputed.units)
   ) == @open().map(at => ("{at}", owed[at].payable, owed[at].disputed))
   expect standing.statement.credit.units == @after_named().1.size - @placed().1.size
-  expect standing.last_notice?.stage == (@furthest(@chased()) else @furthest(@open()))
+  expect standing.last_notice?.stage == @shown_stage()
   expect standing.is_on_hold == @is_on_hold
   expect standing.should_lift_hold == (@is_on_hold and @overdue().is_empty())
   expect standing.broken_promise == @broken_promise()
