@@ -26,9 +26,10 @@ Each has the answer that the program gives today.
 17. A pay-by date is never earlier than it would be without `closed_days`, and moves no further than the first open day.
 18. Stray quotes are refused in the header just as in any other row.
 19. A dispute that's over 30 days old never pauses anything without being on the list.
+20. While a lifted hold is due again, that customer is due no letter or call.
 
 ## Other rules
-- Each invoice keeps the last notice, sent in turn, that listed it, also while it's paid or disputed. The customer stands at the furthest such notice among the invoices that can be demanded today, and newly late invoices join the next one. If none has a notice, the first stage is next.
+- Each invoice keeps the last notice, sent in turn, that listed it, also while it's paid or disputed. Unless a lifted hold is due again, the customer stands at the furthest such notice among the invoices that can be demanded today, and newly late invoices join the next one. If none has a notice, the first stage is next.
 - The next notice is due once the waits of all those invoices' notices are over, and the pay-by dates of their letters have passed. The aging table shows the most days left of any of them. Its Stage is where the customer stands, or else the furthest notice among their open invoices, or else "-".
 - Closed days lengthen no wait. They only put off what's next after a letter whose `text` has `{pay_by}`, even if that line was left out, and not after a call, a hold or any other letter. A promise or a dispute doesn't move that date.
 - A notice that's sent out of turn is accepted, but moves nobody along, and restarts the wait of every notice. The right one still has to be sent, even if it's the same one.
@@ -45,7 +46,8 @@ Each has the answer that the program gives today.
 - A hold, in turn or not, is for the invoices that could be demanded when it was placed, or when any notice was sent during it.
 - A hold is listed for lifting just when no undisputed balance is past its grace, whether a dispute pauses it or not. Where there are such balances, and disputes pause them all, the aging table's Next says "paused by a dispute", on hold or not.
 - A release is judged invoice by invoice. Of the invoices that the hold was for and that had reached a hold in turn, each that couldn't be demanded at the release, being paid or paused by its own dispute, has its hold due again when it comes back, whatever was sent in between. If it had had several holds, it's the last of them. Until that's placed, the invoice counts as at the stage before it, and the waits and pay-by dates of its letters after the hold are dropped. An invoice that could be demanded was let off. A `released` row changes nothing if the customer isn't on hold.
-- A lifted hold isn't due again while another debt that has since had its own hold can be demanded. The customer goes on from that debt's notice.
+- A lifted hold is due again even where other invoices stand at or past a hold, unless one that can be demanded stands at or past a hold placed in turn since that release. Then the customer goes on from the furthest notice. If several holds are due again, it's the furthest. It lists all that can be demanded, and the stages after it are repeated for them all.
+- An earlier hold's wait doesn't put off a hold that's due again. The other invoices' letters and calls do, by their waits and pay-by dates, and so do pauses and a notice sent out of turn. Meanwhile the aging table's Stage is the one before the hold, or "-" if there's none. But where the stage after the furthest notice is a hold anyway, it's that hold, after all the usual waits.
 - After the last stage's wait and any pay-by date, the customer is listed every day for a person to decide on.
 - Rows with one check number and different dates are different checks.
 - A changed policy applies to the past.

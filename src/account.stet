@@ -150,6 +150,14 @@ pub spec fn is_at(progress: Progress, invoice: Text, listing: Listing?) -> Bool 
     }
 }
 
+pub spec fn Account.chased(self) -> [Balance] {
+  @ledger.statement().balances.filter(balance => rules.is_late(@policy, balance, @today()))
+}
+
+spec fn Account.is_hold_due_again(self) -> Bool {
+  any balance in @chased() { @progress.is_due_again(balance.invoice, @chased()) }
+}
+
 spec fn Account.can_demand(self, invoice: Text) -> Bool {
   any balance in @ledger.statement().balances {
     balance.invoice == invoice and rules.is_late(@policy, balance, @today())
@@ -187,10 +195,11 @@ pub fn Account.record(edit self, event: Event) {
   }
 
   // No invoice loses a stage, whether it's paid, disputed or left off a notice. Only a release
-  // takes one back, and then to a hold.
+  // takes one back, and then to a hold, or else that hold when it's placed again.
   claim every invoice: Text {
     @progress.next_stage(invoice) >= (old self).progress.next_stage(invoice)
       or (event is :released and @policy.ladder[@progress.next_stage(invoice)].action is :hold)
+      or (event is :sent(_) and (old self).is_hold_due_again() and @progress.follows_hold(invoice))
   }
 
   // A notice that's sent in turn moves every invoice on it past that stage.
@@ -358,22 +367,29 @@ fn Account.record_release(edit self) {
 
 pub fn Account.should_lift_hold(self) -> Bool { @is_on_hold and @next() is :nothing_to_demand }
 
-// The customer's stage: the furthest notice among the invoices that can be demanded, or failing
-// that, among those that are open.
+// The customer's stage: where they stand by the invoices that can be demanded, or failing that, the
+// furthest notice among those that are open. A first stage that's due again has none before it.
 pub fn Account.last_notice(self) -> SentNotice? {
   balances = @ledger.statement().balances
-  @furthest_notice(Demand.new(@policy, balances, @today()).balances) else @furthest_notice(balances)
-}
+  chased = Demand.new(@policy, balances, @today()).balances
+  var sent = @progress.position(chased).sent
+  if sent.is_empty() and @progress.due_again(chased).is_empty() {
+    sent = @progress.furthest(balances).sent
+  }
 
-fn Account.furthest_notice(self, balances: [Balance]) -> SentNotice? {
-  sent = @progress.position(balances).sent
   sent.last().map(date => SentNotice { stage: sent.size - 1, date })
 }
 
 // What should happen today. Closed days can put a pay-by date past the end of its letter's wait,
 // and the customer is left alone until then.
 pub fn Account.next(self) -> Next {
-  spec chased = @ledger.statement().balances.filter(each => rules.is_late(@policy, each, @today()))
+  spec chased = @chased()
+
+  // While a lifted hold is due again, no letter or call is due, and the ladder doesn't end.
+  claim if @is_hold_due_again() {
+    result is not :ladder_finished(_)
+      and if result is :send(notice) { @policy.ladder[notice.stage].action is :hold }
+  }
 
   // Nothing more is done about an invoice until each of its letters' pay-by dates has passed.
   claim if result is :send(_) | :ladder_finished(_) { @is_past_pay_by(chased, 0) }
@@ -431,17 +447,22 @@ fn Account.days_to_pay(self, balances: [Balance]) -> Days {
 // closing a day never voids one that has gone out.
 pub fn Account.next_by_waits(self) -> Next {
   spec open = @ledger.statement().balances
-  spec chased = open.filter(balance => rules.is_late(@policy, balance, @today()))
+  spec chased = @chased()
 
-  // No invoice on a notice goes back to a stage that it has had, or has its wait cut short.
+  // No invoice on a notice goes back to a stage that it has had, or has its wait cut short, unless
+  // a lifted hold is due again. That only cuts short the wait of another hold.
   claim if result is :send(notice) {
     every balance in notice.demand.balances {
-      @progress.next_stage(balance.invoice) <= notice.stage
-        and @progress.days_left(balance.invoice) == 0
+      if @progress.goes_back(chased) {
+        @progress.days_left(balance.invoice) == 0 or @progress.follows_hold(balance.invoice)
+      } else {
+        @progress.next_stage(balance.invoice) <= notice.stage
+          and @progress.days_left(balance.invoice) == 0
+      }
     }
   }
 
-  // A stage comes straight after the furthest notice, once the waits are over.
+  // A stage comes straight after the notice that the customer stands at, once the waits are over.
   claim if result is :send(notice) {
     notice.stage == @progress.position(chased).sent.size < @policy.ladder.size
       and @progress.position(chased).days_left == 0

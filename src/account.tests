@@ -1,4 +1,5 @@
 import ./helpers { closed_on, day, four_stages }
+import ./policy { Stage }
 
 // Invoice A, for 100, was due on day 0. The waits are 10, 7, 5 and 30 days.
 fn late(policy: Policy = four_stages()) -> Account {
@@ -401,15 +402,15 @@ test "a call between the wait's end and the pay-by date counts, and the date sti
 }
 
 test "a letter's pay-by date puts off a lifted hold only for an invoice that was let off" {
-  var with_lawyer = four_stages()
-  with_lawyer.ladder.push(policy.Stage {
+  var policy = four_stages()
+  policy.ladder.push(Stage {
     name: "Lawyer",
     action: :letter,
     wait_days: 14,
     text: [`{pay_by}`, `{invoices}`],
   })
 
-  var account = reminded(with_lawyer)
+  var account = reminded(policy)
   account.record(:invoice("B", 50, day(0)))
   for (due, name) in [(11, "Call"), (18, "Final"), (23, "Hold"), (53, "Lawyer")] {
     account.on(due, :sent(name))
@@ -421,4 +422,52 @@ test "a letter's pay-by date puts off a lifted hold only for an invoice that was
   expect account.next_on(55) == "wait 12"
   account.record(:payment(50, "B", none))
   expect account.next_on(55) == "Hold 100.00"
+}
+
+// B has joined A on the ladder, up to the hold of day 23. A's check 7 then got it lifted.
+fn released_with_b_let_off(policy: Policy = four_stages()) -> Account {
+  var account = reminded(policy)
+  account.record(:invoice("B", 50, day(0)))
+  for (due, name) in [(11, "Call"), (18, "Final"), (23, "Hold")] { account.on(due, :sent(name)) }
+  account.on(24, :payment(100, "A", "7"))
+  account.on(24, :released)
+  account
+}
+
+test "a promise or a wrong notice puts off a hold that's due again" {
+  var account = released_with_b_let_off()
+  (event, last_day) = each((Event.promise(50, day(29)), "promised 1"), (:sent("Call"), "wait 1"))
+  account.on(25, event)
+  account.on(26, :bounce("7"))
+  expect account.next_on(29) == last_day
+  expect account.next_on(30) == "Hold 150.00"
+}
+
+test "a second hold that's next anyway keeps the wait of the first" {
+  var policy = four_stages()
+  policy.ladder.push(Stage { name: "Stop", action: :hold, wait_days: 1 })
+  var account = released_with_b_let_off(policy)
+  account.on(26, :bounce("7"))
+  expect account.next_on(26) == "wait 27"
+  expect account.next_on(53) == "Stop 150.00"
+}
+
+test "a hold that's placed again is followed by the later stages, for every invoice" {
+  var policy = four_stages()
+  policy.ladder.push(Stage { name: "Lawyer", action: :letter, wait_days: 14 })
+  var account = released_with_b_let_off(policy)
+  account.on(53, :sent("Lawyer"))
+  account.on(70, :bounce("7"))
+  expect account.next_on(70) == "Hold 150.00"
+  account.record(:sent("Hold"))
+  account.on(71, :payment(100, "A", none))
+  expect account.next_on(100) == "Lawyer 50.00"
+}
+
+test "a bounce that's dated before the release leaves its invoice let off" {
+  var account = on_hold()
+  account.on(24, :payment(100, "A", "7"))
+  account.on(25, :bounce("7"))
+  account.on(26, :released)
+  expect account.next_on(26) == "wait 27"
 }

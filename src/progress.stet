@@ -14,6 +14,8 @@ pub data Rung {
   // When each stage's notice was sent, up to and including this one, or up to a hold that's due
   // again.
   sent: List<Date>,
+  // How many rungs there were once the latest hold that it is or follows was placed, or else 0.
+  held_at: Size,
   days_left: Days,             // What remains of its waiting period.
   stops: Stops = Stops.new(),  // The days that disputes have kept from counting toward it.
 }
@@ -42,6 +44,7 @@ pub type Progress {
   claim every invoice, at in @rung_of {
     @rungs[at].is_hold_due_again() == (at < (@lifts.get(invoice) else 0))
   }
+  claim every rung in @rungs { rung.held_at <= @rungs.size }
   claim every rung in @rungs { is_in_order(@ladder, rung, @today) }
   claim every rung in @rungs {
     rung.stage < @ladder.size
@@ -65,7 +68,7 @@ pub spec fn is_in_order(ladder: Stages, rung: Rung, today: Date) -> Bool {
     // The countdown never ends before the calendar does.
     and (rung.sent.is_empty()
       or wait_ends(ladder, rung.sent, rung.sent.size - 1)
-        <= today.day_number() + rung.fewest_days_left())
+        <= today.day_number() + if rung.is_hold_due_again() { 0 } else { rung.fewest_days_left() })
 }
 
 // The day on which a stage's waiting period is over, if nothing pauses it.
@@ -91,9 +94,97 @@ pub spec fn Progress.days_left(self, invoice: Text) -> Int {
   if @rung_of.get(invoice) is some(at) { @rungs[at].days_left } else { 0 }
 }
 
-// Where some invoices stand together: at the furthest of their notices, the latest if there are
-// several, with the longest of their waits. If none of them has had a notice, `sent` is empty.
+// Where some invoices stand together. If none of them has had a notice, `sent` is empty.
 pub data Position { sent: List<Date> = [], days_left: Days = 0 }
+
+// Whether a release sent this invoice back to a hold, and none of these stands at or past a hold
+// that was placed since.
+pub spec fn Progress.is_due_again(self, invoice: Text, balances: [Balance]) -> Bool {
+  @rung(invoice) is some(rung) and rung.is_hold_due_again() and every balance in balances {
+    if @rung(balance.invoice) is some(other) and not other.is_hold_due_again() {
+      other.held_at <= (@lifts.get(invoice) else 0)
+    }
+  }
+}
+
+// Whether the invoice's wait is that of a hold.
+pub spec fn Progress.follows_hold(self, invoice: Text) -> Bool {
+  @ladder.get(@next_stage(invoice) - 1)?.action is some(:hold)
+}
+
+// Whether a hold that's due again comes before the stage that would be next otherwise.
+pub spec fn Progress.goes_back(self, balances: [Balance]) -> Bool {
+  any balance in balances { @is_due_again(balance.invoice, balances) }
+    and @ladder.get(@furthest(balances).sent.size)?.action is not some(:hold)
+}
+
+// Where a customer stands who is chased for these balances.
+pub fn Progress.position(self, balances: [Balance]) -> Position {
+  // While a lifted hold is due again, the next stage is a hold, and no earlier one.
+  claim every balance in balances {
+    if @is_due_again(balance.invoice, balances) {
+      @ladder.get(result.sent.size)?.action is some(:hold)
+        and @next_stage(balance.invoice) <= result.sent.size
+    }
+  }
+
+  claim if @goes_back(balances) {
+    is_position_back(self, result, balances)
+  } else {
+    result == @furthest(balances)
+  }
+
+  furthest = @furthest(balances)
+  due_again = @due_again(balances)
+  is_hold_next = @ladder.get(furthest.sent.size)?.action is some(:hold)
+  if due_again.is_empty() or is_hold_next { return furthest }
+
+  waiting = balances.filter(balance => not @is_waiting_on_hold(balance.invoice))
+  Position { sent: @furthest(due_again).sent, days_left: @furthest(waiting).days_left }
+}
+
+// Whether it's just before a hold that's due again, with the longest wait of a letter or a call.
+spec fn is_position_back(progress: Progress, position: Position, balances: [Balance]) -> Bool {
+  any balance in balances {
+    progress.is_due_again(balance.invoice, balances)
+      and progress.rung(balance.invoice)?.sent == position.sent
+  }
+    and every balance in balances {
+      progress.follows_hold(balance.invoice)
+        or progress.days_left(balance.invoice) <= position.days_left
+    }
+    and (position.days_left == 0 or any balance in balances {
+      not progress.follows_hold(balance.invoice)
+        and progress.days_left(balance.invoice) == position.days_left
+    })
+}
+
+fn Progress.is_waiting_on_hold(self, invoice: Text) -> Bool {
+  at = @rung_of.get(invoice) else return false
+  @ladder.get(@rungs[at].sent.size - 1)?.action is some(:hold)
+}
+
+// Those of these balances whose lifted hold is due again.
+pub fn Progress.due_again(self, balances: [Balance]) -> List<Balance> {
+  claim result == balances.filter(balance => @is_due_again(balance.invoice, balances))
+
+  latest = @latest_hold(balances)
+  balances.filter(balance => {
+    at = @rung_of.get(balance.invoice) else return false
+    @rungs[at].is_hold_due_again() and latest <= @lifted_at(balance.invoice)
+  })
+}
+
+// The `held_at` of the latest hold that one of these stands at or past.
+fn Progress.latest_hold(self, balances: [Balance]) -> Size {
+  var latest: Size = 0
+  for balance in balances {
+    at = @rung_of.get(balance.invoice) else continue
+    if not @rungs[at].is_hold_due_again() { latest = max(latest, @rungs[at].held_at) }
+  }
+
+  latest
+}
 
 spec fn is_position_of(progress: Progress, position: Position, balances: [Balance]) -> Bool {
   every balance in balances {
@@ -107,7 +198,9 @@ spec fn is_position_of(progress: Progress, position: Position, balances: [Balanc
       or any balance in balances { progress.days_left(balance.invoice) == position.days_left })
 }
 
-pub fn Progress.position(self, balances: [Balance]) -> Position {
+// The furthest of these invoices' notices, the latest if there are several, with the longest of
+// their waits.
+pub fn Progress.furthest(self, balances: [Balance]) -> Position {
   claim is_position_of(self, result, balances)
 
   // No other of their notices for that stage is later.
@@ -244,7 +337,9 @@ pub fn Progress.climb(edit self, balances: [Balance]) {
   stage = sent.size
   sent.push(@today)
   invoices = Set.of(balances.map(balance => balance.invoice))
-  @rungs.push(Rung { stage, date: @today, invoices, sent, days_left: @ladder[stage].wait_days })
+  held_at = if @ladder[stage].action is :hold { @rungs.size + 1 } else { @latest_hold(balances) }
+  days_left = @ladder[stage].wait_days
+  @rungs.push(Rung { stage, date: @today, invoices, sent, held_at, days_left })
   for done, balance in balances {
     invariant every invoice: Text {
       @rung_of.get(invoice)

@@ -164,7 +164,8 @@ pub spec fn ends_no_sooner(policy: Policy, each: Standing, entries: [Entry], tod
 }
 
 // Every debt on a notice is past its own last notice, and has had that one's wait. If its hold was
-// lifted, it can go back as far as that hold.
+// lifted, it can go back as far as that hold. A hold that's repeated for one debt can take the
+// others back too, and cut short the wait of an earlier hold.
 pub spec fn repeats_no_stage(
   policy: Policy,
   each: Standing,
@@ -172,11 +173,19 @@ pub spec fn repeats_no_stage(
   today: Date,
 ) -> Bool {
   :send(notice) = each.next else return true
+  is_repeat = any balance in notice.demand.balances {
+    facts.listing(policy, entries, balance.invoice) is some(last)
+      and last.was_lifted
+      and is_last_hold(policy.ladder, notice.stage, last.stage)
+  }
+
   every balance in notice.demand.balances {
     if facts.listing(policy, entries, balance.invoice) is some(last) {
-      (last.stage < notice.stage and has_waited(policy, last, today))
-        or (last.was_lifted
-          and any hold in 0..=notice.stage { is_last_hold(policy.ladder, hold, last.stage) })
+      ((last.stage < notice.stage or is_repeat) and has_waited(policy, last, today))
+        or (is_repeat and policy.ladder.get(last.stage)?.action is some(:hold))
+        or (last.was_lifted and any hold in 0..=last.stage {
+          is_last_hold(policy.ladder, hold, last.stage) and (hold <= notice.stage or is_repeat)
+        })
     }
   }
 }
