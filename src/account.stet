@@ -6,7 +6,7 @@ import ./facts { Listing }
 import ./ledger { Balance, Ledger, Payment, asks_no_more, is_fair }
 import ./money { Amount, Total }
 import ./policy { Days, Policy }
-import ./progress { Progress, Rung, is_after_release, only_counts_stops }
+import ./progress { Progress, Rung, are_all_in, is_after_release, only_counts_stops, was_sent }
 import ./rules
 import ./stops { Paid }
 
@@ -134,10 +134,6 @@ pub spec fn sends(policy: Policy, event: Event, stage: Int) -> Bool {
   event is :sent(name) and policy.find_stage(name) is some(found) and found == stage
 }
 
-pub spec fn was_sent(rungs: [Rung], stage: Int, date: Date) -> Bool {
-  any rung in rungs { rung.sent.get(stage) == date }
-}
-
 // Whether this is the invoice's last notice, as the progress has it.
 pub spec fn is_at(progress: Progress, invoice: Text, listing: Listing?) -> Bool {
   rung = progress.rung(invoice) else return listing is none
@@ -235,6 +231,8 @@ pub fn Account.record(edit self, event: Event) {
     @held == old @held
   }
 
+  claim event is :released or @progress.lifts == old @progress.lifts
+
   // If it's lifted, it's due again for each of those that has gone away. No other invoice moves.
   claim if event is :released { (old self).is_released_to(@progress) }
 
@@ -300,6 +298,12 @@ pub fn Account.record(edit self, event: Event) {
     :sent(name) => @record_notice(@policy.find_stage(name) else fail Refusal.unknown_stage(name))
     :released => @record_release()
   }
+
+  prove every invoice, _ in old @progress.rung_of {
+    event is :bounce(_)
+      or (event is :resolved(number) and number == invoice)
+      or (@ledger.is_listed(invoice) and @ledger.unpaid(invoice) <= (old @ledger).unpaid(invoice))
+  }
 }
 
 // The pause runs to its end even if the money comes early. Otherwise a customer who kept a promise
@@ -357,7 +361,8 @@ fn Account.demandable(self) -> Set<Text> {
 // The hold is due again for each of its invoices that has gone away, should that come back, as it
 // does when a check bounces. One that can still be demanded is being let off.
 fn Account.record_release(edit self) {
-  claim (old self).is_released_to(@progress)
+  claim (old self).is_released_to(@progress) and are_all_in(@progress.rungs, old @progress.rungs)
+  claim not @is_on_hold and if old @is_on_hold { @held.is_empty() } else { @held == old @held }
 
   if not @is_on_hold { return }
   @is_on_hold = false

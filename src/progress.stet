@@ -100,11 +100,14 @@ pub data Position { sent: List<Date> = [], days_left: Days = 0 }
 // Whether a release sent this invoice back to a hold, and none of these stands at or past a hold
 // that was placed since.
 pub spec fn Progress.is_due_again(self, invoice: Text, balances: [Balance]) -> Bool {
-  @rung(invoice) is some(rung) and rung.is_hold_due_again() and every balance in balances {
-    if @rung(balance.invoice) is some(other) and not other.is_hold_due_again() {
-      other.held_at <= (@lifts.get(invoice) else 0)
-    }
-  }
+  @rung(invoice) is some(rung)
+    and rung.is_hold_due_again()
+    and every balance in balances { @held_at(balance.invoice) <= (@lifts.get(invoice) else 0) }
+}
+
+// When the hold that the invoice stands at or past was placed, or 0 if there's none.
+pub spec fn Progress.held_at(self, invoice: Text) -> Int {
+  if @rung(invoice) is some(rung) and not rung.is_hold_due_again() { rung.held_at } else { 0 }
 }
 
 // Whether the invoice's wait is that of a hold.
@@ -177,6 +180,10 @@ pub fn Progress.due_again(self, balances: [Balance]) -> List<Balance> {
 
 // The `held_at` of the latest hold that one of these stands at or past.
 fn Progress.latest_hold(self, balances: [Balance]) -> Size {
+  claim result <= @rungs.size
+  claim every balance in balances { @held_at(balance.invoice) <= result }
+  claim result == 0 or any balance in balances { @held_at(balance.invoice) == result }
+
   var latest: Size = 0
   for balance in balances {
     at = @rung_of.get(balance.invoice) else continue
@@ -237,6 +244,9 @@ pub fn Progress.binds(self, at: Size, invoice: Text) -> Bool {
 fn Progress.lifted_at(self, invoice: Text) -> Size { @lifts.get(invoice) else 0 }
 
 fn last_hold(ladder: Stages, stage: Size) -> Size? {
+  claim (result is none) == every each in ladder[..stage + 1] { each.action is not :hold }
+  claim if result is some(hold) { is_last_hold(ladder, hold, stage) }
+
   ladder[..stage + 1].find_last_where(each => each.action is :hold)
 }
 
@@ -315,6 +325,14 @@ pub fn Progress.climb(edit self, balances: [Balance]) {
   claim @rungs[@rungs.size - 1].stage == (old self).position(balances).sent.size
   claim @rungs[@rungs.size - 1].days_left == @ladder[@rungs[@rungs.size - 1].stage].wait_days
 
+  // A hold is later than every release so far. Any other notice follows only the holds that its
+  // invoices stood at or past.
+  claim if @ladder[@rungs[@rungs.size - 1].stage].action is :hold {
+    @rungs[@rungs.size - 1].held_at == @rungs.size
+  } else {
+    @rungs[@rungs.size - 1].held_at == (old self).latest_hold(balances)
+  }
+
   claim every invoice: Text {
     @rung_of.get(invoice)
       == if balances.any(balance => balance.invoice == invoice) {
@@ -383,11 +401,23 @@ pub spec fn is_after_release(
   if is_lifted and any stage in before.ladder[..was.stage + 1] { stage.action is :hold } {
     now.stage == was.stage
       and now.is_hold_due_again()
+      and every stage, date in now.sent { was.sent.get(stage) == date }
       and now.days_left == (if was.is_hold_due_again() { was.days_left } else { 0 })
       and after.lifts.get(invoice) is some(count)
       and count >= before.rungs.size
   } else {
     identical(now, was) and after.lifts.get(invoice) == before.lifts.get(invoice)
+  }
+}
+
+pub spec fn was_sent(rungs: [Rung], stage: Int, date: Date) -> Bool {
+  any rung in rungs { rung.sent.get(stage) == date }
+}
+
+// Whether each notice that these rungs have was already in the earlier ones.
+pub spec fn are_all_in(rungs: [Rung], earlier: [Rung]) -> Bool {
+  every rung in rungs {
+    every stage, date in rung.sent { was_sent(earlier, stage, date) }
   }
 }
 
@@ -397,8 +427,19 @@ pub fn Progress.return_to_hold(edit self, invoices: Set<Text>) {
     is_after_release(old self, self, invoice, invoices.has(invoice))
   }
 
+  claim are_all_in(@rungs, old @rungs)
+
   last_notices = Set.of(invoices.filter_map(invoice => @rung_of.get(invoice)))
   for at in 0..@rungs.size {
+    invariant @rungs.size >= old @rungs.size and are_all_in(@rungs, old @rungs)
+    invariant every invoice: Text {
+      before = (old @rung_of).get(invoice)
+      is_lifted = invoices.has(invoice) and before is some(was) and was < at
+      is_after_release(old self, self, invoice, is_lifted)
+        and (@rung_of.get(invoice) == before
+          or (is_lifted and @rung_of.get(invoice) is some(now) and now >= old @rungs.size))
+    }
+
     if last_notices.has(at) { @return_notice_to_hold(at, invoices) }
   }
 }
@@ -406,6 +447,14 @@ pub fn Progress.return_to_hold(edit self, invoices: Set<Text>) {
 // Does that for those whose last notice is this one, with nothing to wait for. They only go back
 // once, or a ladder with two holds would lose a stage at each release.
 fn Progress.return_notice_to_hold(edit self, at: Size, invoices: Set<Text>) {
+  claim @rungs.size >= old @rungs.size and are_all_in(@rungs, old @rungs)
+  claim every invoice: Text {
+    is_lifted = invoices.has(invoice) and (old @rung_of).get(invoice) == at
+    is_after_release(old self, self, invoice, is_lifted)
+      and (@rung_of.get(invoice) == (old @rung_of).get(invoice)
+        or (is_lifted and @rung_of.get(invoice) == old @rungs.size))
+  }
+
   hold = last_hold(@ladder, @rungs[at].stage) else return
   var rung = copy @rungs[at]
   if not rung.is_hold_due_again() {
@@ -414,9 +463,23 @@ fn Progress.return_notice_to_hold(edit self, at: Size, invoices: Set<Text>) {
   }
 
   lifted = rung.invoices.filter(invoice => invoices.has(invoice) and @rung_of.get(invoice) == at)
+  prove every invoice: Text {
+    lifted.has(invoice) == (invoices.has(invoice) and @rung_of.get(invoice) == at)
+  }
+
   to = if lifted.has_all(rung.invoices) { at } else { @rungs.size }
+  prove to != at or every invoice, last in @rung_of { last != at or lifted.has(invoice) }
   if to == at { @rungs[at] = rung } else { @rungs.push(rung) }
   for invoice in lifted {
+    invariant every each: Text {
+      if lifted.has(each) and not _rest.has(each) {
+        @rung_of.get(each) == to and @lifts.get(each) == @rungs.size
+      } else {
+        @rung_of.get(each) == (old @rung_of).get(each)
+          and @lifts.get(each) == (old @lifts).get(each)
+      }
+    }
+
     @rung_of[invoice] = to
     @lifts[invoice] = @rungs.size
   }

@@ -173,12 +173,7 @@ pub spec fn repeats_no_stage(
   today: Date,
 ) -> Bool {
   :send(notice) = each.next else return true
-  is_repeat = any balance in notice.demand.balances {
-    facts.listing(policy, entries, balance.invoice) is some(last)
-      and last.was_lifted
-      and is_last_hold(policy.ladder, notice.stage, last.stage)
-  }
-
+  is_repeat = repeats_a_hold(policy, notice.stage, notice.demand.balances, entries)
   every balance in notice.demand.balances {
     if facts.listing(policy, entries, balance.invoice) is some(last) {
       ((last.stage < notice.stage or is_repeat) and has_waited(policy, last, today))
@@ -187,6 +182,20 @@ pub spec fn repeats_no_stage(
           is_last_hold(policy.ladder, hold, last.stage) and (hold <= notice.stage or is_repeat)
         })
     }
+  }
+}
+
+// Whether this stage is the last hold that one of these debts had, and a hold was lifted since.
+pub spec fn repeats_a_hold(
+  policy: Policy,
+  stage: Int,
+  balances: [Balance],
+  entries: [Entry],
+) -> Bool {
+  any balance in balances {
+    facts.listing(policy, entries, balance.invoice) is some(last)
+      and last.was_lifted
+      and is_last_hold(policy.ladder, stage, last.stage)
   }
 }
 

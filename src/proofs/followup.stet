@@ -45,16 +45,44 @@ proof fn stage_is_right(account: Account, each: Standing, entries: [Entry]) {
   claim rules.ends_no_sooner(account.policy, each, entries, account.today())
   claim rules.repeats_no_stage(account.policy, each, entries, account.today())
 
-  if each.next is :send(notice) {
-    // The last hold that a lifted debt had is the stage that's next for it.
-    prove every balance in notice.demand.balances {
-      if facts.listing(account.policy, entries, balance.invoice) is some(last) {
-        next_stage = account.progress.next_stage(balance.invoice)
-        0 <= next_stage <= notice.stage
-          and ((last.stage < next_stage and rules.has_waited(account.policy, last, account.today()))
+  // What's next for a debt is the stage after its last notice, or the last hold that it had.
+  prove every balance in account.chased() {
+    next_stage = account.progress.next_stage(balance.invoice)
+    if facts.listing(account.policy, entries, balance.invoice) is some(last) {
+      (next_stage == last.stage + 1
+          and (account.progress.days_left(balance.invoice) > 0
+            or rules.has_waited(account.policy, last, account.today())))
+        or (last.was_lifted
+          and progress.is_last_hold(account.policy.ladder, next_stage, last.stage))
+    } else {
+      next_stage == 0
+    }
+  }
+
+  spec chased = account.chased()
+  spec stage = account.progress.position(chased).sent.size
+  if account.progress.goes_back(chased) {
+    prove rules.repeats_a_hold(account.policy, stage, chased, entries)
+    if each.next is :send(notice) {
+      prove notice.stage == stage and notice.demand.balances == chased
+      prove rules.repeats_a_hold(account.policy, notice.stage, notice.demand.balances, entries)
+      prove every balance in notice.demand.balances {
+        if facts.listing(account.policy, entries, balance.invoice) is some(last) {
+          next_stage = account.progress.next_stage(balance.invoice)
+          rules.has_waited(account.policy, last, account.today())
+            or account.policy.ladder.get(last.stage)?.action is some(:hold)
             or (last.was_lifted
-              and progress.is_last_hold(account.policy.ladder, next_stage, last.stage)))
+              and 0 <= next_stage <= last.stage
+              and progress.is_last_hold(account.policy.ladder, next_stage, last.stage))
+        }
       }
+    }
+  } else {
+    prove stage == 0
+      or any balance in chased { account.progress.next_stage(balance.invoice) == stage }
+
+    prove if each.next is :send(_) | :ladder_finished(_) {
+      every balance in chased { account.progress.days_left(balance.invoice) == 0 }
     }
   }
 }
@@ -63,6 +91,10 @@ proof fn pay_by_dates_are_past(account: Account, each: Standing, entries: [Entry
   require has_listings(account, entries), each.next == account.next()
 
   claim rules.heeds_pay_by_dates(account.policy, each, entries, account.today())
+
+  prove every invoice, at in account.progress.rung_of {
+    account.progress.rungs[at].is_hold_due_again() or account.progress.binds(at, invoice)
+  }
 }
 
 proof fn previous_was_sent(account: Account, entries: [Entry]) {
@@ -76,7 +108,7 @@ proof fn previous_was_sent(account: Account, entries: [Entry]) {
 
   if account.next() is :send(notice) and notice.stage > 0 {
     prove any rung in account.progress.rungs {
-      rung.sent.size == notice.stage and rung.days_left == 0
+      rung.sent.size == notice.stage and (rung.days_left == 0 or rung.is_hold_due_again())
     }
   }
 }
