@@ -82,3 +82,25 @@ echo '2016-12-01,C0,invoice,paused,1000.00,2016-12-10,,' >> history.csv
 echo '2016-12-02,C0,dispute,paused,0.01,,,' >> history.csv
 "$PROGRAM" pausing.json history.csv --today 2026-12-31 --aging > out
 grep -q ' 100,010\.00 .* 999\.99 .* Call today$' out
+
+# Each month for ten years, a hold for 1,000 invoices is lifted once a check has paid all but two.
+# One of those stays in dispute, and the other is let off. Then the last check bounces.
+sed 's/"Call", "action": "call"/"Hold", "action": "hold"/' policy.json > holding.json
+awk 'BEGIN {
+  print "date,customer,event,invoice,amount,due,check,stage"
+  for (month = 0; month < 120; month++) {
+    m = sprintf("%d-%02d", 2017 + int(month / 12), month % 12 + 1)
+    for (i = 0; i < 1000; i++) print m "-01,C0,invoice," month "/" i ",100," m "-01,,"
+    print m "-02,C0,sent,,,,,Reminder"
+    print m "-12,C0,sent,,,,,Hold"
+    print m "-13,C0,dispute," month "/0,,,,"
+    for (i = 2; i < 1000; i++) print m "-13,C0,payment," month "/" i ",100,," month ","
+    print m "-13,C0,released,,,,,"
+    if (month < 119) print m "-25,C0,payment," month "/1,100,,,"
+  }
+  print "2026-12-15,C0,bounce,,,,119,"
+}' > history.csv
+"$PROGRAM" holding.json history.csv --today 2026-12-15 > out
+grep -q '^C0: Hold$' out
+grep -q 'Total  *99,900\.00$' out
+test "$(grep -c '^C0: invoice .* has been in dispute since ' out)" = 119
