@@ -3,8 +3,8 @@
 ## Open questions
 Each has the answer that the program gives today.
 
-- **Should the next notice wait for a pay-by date that `closed_days` has moved?** It does. The ticket only moves the date in the letter, but rule 14 says that nothing is due until after that date. So a letter of Thursday 2027-03-04 with a wait of 10 says Monday the 15th, and the call is due on the 16th, and not the 14th.
-- **Should a `sent` row count if it's dated after the wait, but on or before such a pay-by date?** It does, though the list didn't have it due and `--done` refuses it. Otherwise adding the setting would void the calls that were made on Mondays in the past, and send those customers back down the ladder.
+- **Is a hold for an invoice that looked paid when it was placed, but shared its last notice with one that didn't?** It isn't, since a release is judged invoice by invoice. Say A and B are let off, a check pays B, and the hold is put back for A, out of turn. Once A is paid and that hold is lifted, B's bounce makes no hold due.
+- **With two holds, does the first one's wait put off the second, when that's due again and no invoice stands further?** It does. That's taken as a hold that's "next anyway", which keeps all the usual waits.
 
 ## Rules that must always hold
 1. No customer reaches a stage until the previous notice has been sent and its waiting period has passed.
@@ -20,7 +20,7 @@ Each has the answer that the program gives today.
 11. A hold is never listed for lifting while an undisputed balance is past its grace.
 12. A letter is printed only when the list has it due, and has just that notice's balances and total.
 13. Recording adds just the notices printed or named, each counting as sent in turn, and changes nothing else. Running it again that day adds nothing.
-14. Under one policy, no invoice on a recorded letter is due another notice until after its pay-by date, unless a hold is lifted meanwhile, or a row that's typed late puts the letter out of turn (see README.md's limits).
+14. Under one policy, no invoice on a recorded letter is due another notice until after its pay-by date, unless a hold is lifted meanwhile, or a row that's typed late puts the letter out of turn or takes that invoice off it (see README.md's limits).
 15. Every byte of the history stays. A run adds all of its rows or none, even if it's killed, and none if its letters were lost. Runs at the same time never lose a row or record a notice twice. Only `--record` and `--done` change a file.
 16. No letter asks for payment by a closed day.
 17. A pay-by date is never earlier than it would be without `closed_days`, and moves no further than the first open day.
@@ -32,6 +32,7 @@ Each has the answer that the program gives today.
 - Each invoice keeps the last notice, sent in turn, that listed it, also while it's paid or disputed. Unless a lifted hold is due again, the customer stands at the furthest such notice among the invoices that can be demanded today, and newly late invoices join the next one. If none has a notice, the first stage is next.
 - The next notice is due once the waits of all those invoices' notices are over, and the pay-by dates of their letters have passed. The aging table shows the most days left of any of them. Its Stage is where the customer stands, or else the furthest notice among their open invoices, or else "-".
 - Closed days lengthen no wait. They only put off what's next after a letter whose `text` has `{pay_by}`, even if that line was left out, and not after a call, a hold or any other letter. A promise or a dispute doesn't move that date.
+- A `sent` row counts as in turn once the waits are over, even on or before a pay-by date that closed days have moved, though the list doesn't have it due and `--done` refuses it.
 - A notice that's sent out of turn is accepted, but moves nobody along, and restarts the wait of every notice. The right one still has to be sent, even if it's the same one.
 - Days are calendar days. A notice sent on the 1st with a wait of 10 days allows the next on the 11th.
 - A payment that names an invoice pays its undisputed part first. If several name it, it's the latest money that's left over.

@@ -1,4 +1,5 @@
 # Reviews
+Each review describes the commit that it names. Bugs 1, 3 and 4 have since been fixed, and the list now points out an old dispute. For the other findings, the owner has decided that the program's answers stand. Bugs 2 and 5 are still slow.
 
 ## 2027-01-07, of commit 7bc0087
 Three bugs, none of them in `closed_days`. Every case uses example/policy.json, and the columns `date,customer,event,invoice,amount,due,check,stage` unless it shows its own.
