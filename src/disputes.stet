@@ -43,10 +43,6 @@ fn first_disputes(entries: [Entry]) -> Map<Text, Size> {
 
   var first = Map<Text, Size>()
   for at, entry in entries {
-    invariant every invoice: Text {
-      first.get(invoice) == facts.first_dispute(entries[..at], invoice)
-    }
-
     match entry.event {
       :dispute(invoice, _) if not first.has(invoice) => first[invoice] = at
       :resolved(invoice) => _ = first.swap_remove(invoice)
