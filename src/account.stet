@@ -331,6 +331,12 @@ pub fn Account.broken_promise(self) -> BrokenPromise? {
 // Only the notice that's next by the waits moves the customer along. Any other may have reached
 // them too, so they get a full waiting period before the next one.
 fn Account.record_notice(edit self, stage: Size) {
+  claim every invoice: Text {
+    if (old @ledger).is_listed(invoice) {
+      @ledger.is_listed(invoice) and @ledger.unpaid(invoice) <= (old @ledger).unpaid(invoice)
+    }
+  }
+
   claim every rung in @progress.rungs {
     every each, date in rung.sent {
       was_sent(old @progress.rungs, each, date) or (date == @today() and each == stage)
