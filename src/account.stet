@@ -6,7 +6,7 @@ import ./facts { Listing }
 import ./ledger { Balance, Ledger, Payment, asks_no_more, is_fair }
 import ./money { Amount, Total }
 import ./policy { Days, Policy }
-import ./progress { Progress, Rung, are_all_in, is_after_release, only_counts_stops, was_sent }
+import ./progress { PastNotice, Progress, is_after_release, only_counts_stops, stay_put, was_sent }
 import ./rules
 import ./stops { Paid }
 
@@ -72,18 +72,17 @@ pub fn Account.advance(edit self, to: Date) {
   claim @is_on_hold == old @is_on_hold
   claim @progress.paused_days == max(old @progress.paused_days - days, 0)
   claim @progress.rung_of == old @progress.rung_of
-  claim @progress.rungs.size == old @progress.rungs.size
+  claim identical(@progress.notices, old @progress.notices)
+  claim stay_put(old @progress.rungs, @progress.rungs)
   claim every at, before in old @progress.rungs {
     after = @progress.rungs[at]
-    after.sent == before.sent
-      and after.stage == before.stage
-      and after.days_left >= before.days_left - max(days - old @progress.paused_days, 0)
+    after.days_left >= before.days_left - max(days - old @progress.paused_days, 0)
       and after.days_left <= before.days_left
   }
 
   // Every other day does count, unless a dispute stops that wait.
   claim every at, before in old @progress.rungs {
-    counted = if (old self).is_stopped(before) {
+    counted = if (old self).is_stopped(@progress.notices[before.notice]) {
       0
     } else {
       max(days - old @progress.paused_days, 0)
@@ -101,30 +100,31 @@ pub fn Account.advance(edit self, to: Date) {
   chased = balances.filter(balance => is_chased(@policy, balance, @today()))
 
   prove every rung in @progress.rungs {
+    notice = @progress.notices[rung.notice]
     rung.days_left == 0
-      or @is_stopped(rung)
-        == (is_paused or (rung.lists_any(disputed) and not rung.lists_any(chased)))
+      or @is_stopped(notice)
+        == (is_paused or (notice.lists_any(disputed) and not notice.lists_any(chased)))
   }
 
   // A notice's wait stops while disputes leave nothing on it to demand.
   @progress.advance(
     to,
-    rung => is_paused or (rung.lists_any(disputed) and not rung.lists_any(chased)),
-    rung => if is_paused { Paid {} } else { paid_on(rung, @policy, @ledger) },
+    notice => is_paused or (notice.lists_any(disputed) and not notice.lists_any(chased)),
+    notice => if is_paused { Paid {} } else { paid_on(notice, @policy, @ledger) },
   )
 }
 
 // What has paid a notice's invoices, except those that the policy pauses whole for a dispute.
-fn paid_on(rung: Rung, policy: Policy, ledger: Ledger) -> Paid {
-  listed = ledger.placement.find_overdue(rung.invoices, rung.date)
+fn paid_on(notice: PastNotice, policy: Policy, ledger: Ledger) -> Paid {
+  listed = ledger.placement.find_overdue(notice.invoices, notice.date)
   unpaused = listed.filter(invoice => policy.dispute_pauses is :amount or invoice.disputed == 0)
   Paid.new(unpaused, ledger.placement, ledger.payments)
 }
 
 // Whether disputes pause the whole customer, or leave nothing on this notice to demand.
-spec fn Account.is_stopped(self, rung: Rung) -> Bool {
+spec fn Account.is_stopped(self, notice: PastNotice) -> Bool {
   open = @ledger.statement().balances
-  listed = open.filter(balance => rung.invoices.has(balance.invoice))
+  listed = open.filter(balance => notice.invoices.has(balance.invoice))
   (@policy.dispute_pauses is :customer and any balance in open { balance.disputed > 0 })
     or (any balance in listed { balance.disputed > 0 }
       and every balance in listed { not rules.is_late(@policy, balance, @today()) })
@@ -137,21 +137,14 @@ pub spec fn sends(policy: Policy, event: Event, stage: Int) -> Bool {
 // Whether this is the invoice's last notice, as the progress has it.
 pub spec fn is_at(progress: Progress, invoice: Text, listing: Listing?) -> Bool {
   rung = progress.rung(invoice) else return listing is none
+  notice = progress.notices[rung.notice]
   listing is some(last)
-    and rung.stage == last.stage
-    and if rung.sent.size > rung.stage {
-      rung.sent[rung.stage] == last.date
-    } else {
-      last.was_lifted
-    }
+    and notice.stage == last.stage
+    and if rung.is_set_back() { last.was_lifted } else { notice.date == last.date }
 }
 
 pub spec fn Account.chased(self) -> [Balance] {
   @ledger.statement().balances.filter(balance => rules.is_late(@policy, balance, @today()))
-}
-
-spec fn Account.is_hold_due_again(self) -> Bool {
-  any balance in @chased() { @progress.is_due_again(balance.invoice, @chased()) }
 }
 
 spec fn Account.can_demand(self, invoice: Text) -> Bool {
@@ -160,10 +153,10 @@ spec fn Account.can_demand(self, invoice: Text) -> Bool {
   }
 }
 
-// Whether a release has sent back just the invoices that the hold was for and that can't be
+// Whether a release has set back just the invoices that the hold was for and that can't be
 // demanded.
 spec fn Account.is_released_to(self, after: Progress) -> Bool {
-  every invoice: Text {
+  identical(after.notices, @progress.notices) and every invoice: Text {
     is_lifted = @is_on_hold and @held.has(invoice) and not @can_demand(invoice)
     is_after_release(@progress, after, invoice, is_lifted)
   }
@@ -183,9 +176,9 @@ pub fn Account.record(edit self, event: Event) {
   }
 
   // A stage is only reached by sending its notice.
-  claim every rung in @progress.rungs {
-    every stage, date in rung.sent {
-      was_sent(old @progress.rungs, stage, date)
+  claim every notice in @progress.notices {
+    every stage, date in notice.sent {
+      was_sent(old @progress.notices, stage, date)
         or (date == @today() and sends(@policy, event, stage))
     }
   }
@@ -195,7 +188,9 @@ pub fn Account.record(edit self, event: Event) {
   claim every invoice: Text {
     @progress.next_stage(invoice) >= (old self).progress.next_stage(invoice)
       or (event is :released and @policy.ladder[@progress.next_stage(invoice)].action is :hold)
-      or (event is :sent(_) and (old self).is_hold_due_again() and @progress.follows_hold(invoice))
+      or (event is :sent(_)
+        and (old @progress).is_any_due_again((old self).chased())
+        and @progress.follows_hold(invoice))
   }
 
   // A notice that's sent in turn moves every invoice on it past that stage.
@@ -215,9 +210,7 @@ pub fn Account.record(edit self, event: Event) {
       and facts.notice_in_turn(old self)?.stage != stage {
     @out_of_turn == SentNotice { stage, date: @today() }
       and @progress.rung_of == old @progress.rung_of
-      and every rung in @progress.rungs {
-        rung.sent.is_empty() or rung.days_left == @policy.ladder[rung.sent.size - 1].wait_days
-      }
+      and @progress.has_full_waits()
   }
 
   // A hold is for the invoices that could be demanded when it, or a notice during it, was sent.
@@ -231,9 +224,9 @@ pub fn Account.record(edit self, event: Event) {
     @held == old @held
   }
 
-  claim event is :released or @progress.lifts == old @progress.lifts
+  claim event is :released or @progress.set_back_after == old @progress.set_back_after
 
-  // If it's lifted, it's due again for each of those that has gone away. No other invoice moves.
+  // If it's lifted, each of those that has gone away is set back. No other invoice moves.
   claim if event is :released { (old self).is_released_to(@progress) }
 
   // A bounce changes no stage, and can only take off a wait the days that disputes stopped it for.
@@ -241,6 +234,8 @@ pub fn Account.record(edit self, event: Event) {
     @progress.rung_of == old @progress.rung_of
       and only_counts_stops(old @progress.rungs, @progress.rungs)
   }
+
+  claim event is :sent(_) or identical(@progress.notices, old @progress.notices)
 
   // Otherwise only a notice or a release changes a stage or a wait.
   claim event is :sent(_) | :released | :bounce(_)
@@ -337,9 +332,9 @@ fn Account.record_notice(edit self, stage: Size) {
     }
   }
 
-  claim every rung in @progress.rungs {
-    every each, date in rung.sent {
-      was_sent(old @progress.rungs, each, date) or (date == @today() and each == stage)
+  claim every notice in @progress.notices {
+    every each, date in notice.sent {
+      was_sent(old @progress.notices, each, date) or (date == @today() and each == stage)
     }
   }
 
@@ -364,15 +359,15 @@ fn Account.demandable(self) -> Set<Text> {
   Set.of(demand.balances.map(balance => balance.invoice))
 }
 
-// The hold is due again for each of its invoices that has gone away, should that come back, as it
-// does when a check bounces. One that can still be demanded is being let off.
+// Each of the hold's invoices that has gone away is set back, as release.stet describes. One that
+// can still be demanded is being let off.
 fn Account.record_release(edit self) {
-  claim (old self).is_released_to(@progress) and are_all_in(@progress.rungs, old @progress.rungs)
+  claim (old self).is_released_to(@progress)
   claim not @is_on_hold and if old @is_on_hold { @held.is_empty() } else { @held == old @held }
 
   if not @is_on_hold { return }
   @is_on_hold = false
-  @progress.return_to_hold(@held.difference(@demandable()))
+  @progress.set_back(@held.difference(@demandable()))
   @held = Set()
 }
 
@@ -384,7 +379,7 @@ pub fn Account.last_notice(self) -> SentNotice? {
   balances = @ledger.statement().balances
   chased = Demand.new(@policy, balances, @today()).balances
   var sent = @progress.position(chased).sent
-  if sent.is_empty() and @progress.due_again(chased).is_empty() {
+  if sent.is_empty() and @progress.balances_due_again(chased).is_empty() {
     sent = @progress.furthest(balances).sent
   }
 
@@ -397,7 +392,7 @@ pub fn Account.next(self) -> Next {
   spec chased = @chased()
 
   // While a lifted hold is due again, no letter or call is due, and the ladder doesn't end.
-  claim if @is_hold_due_again() {
+  claim if @progress.is_any_due_again(chased) {
     result is not :ladder_finished(_)
       and if result is :send(notice) { @policy.ladder[notice.stage].action is :hold }
   }
@@ -429,10 +424,9 @@ pub fn Account.next(self) -> Next {
 // Whether, that many days from now, the pay-by date of each letter that listed one of these is
 // past.
 spec fn Account.is_past_pay_by(self, balances: [Balance], days: Int) -> Bool {
-  every at, rung in @progress.rungs {
-    if rung.sent.get(rung.stage) is some(sent)
-        and any balance in balances { @progress.binds(at, balance.invoice) } {
-      rules.is_past_pay_by(@policy, rung.stage, sent, @today().day_number() + days)
+  every number, notice in @progress.notices {
+    if any balance in balances { @progress.binds(number, balance.invoice) } {
+      rules.is_past_pay_by(@policy, notice.stage, notice.date, @today().day_number() + days)
     }
   }
 }
@@ -444,10 +438,10 @@ fn Account.days_to_pay(self, balances: [Balance]) -> Days {
   claim result == 0 or not @is_past_pay_by(balances, result - 1)
 
   var days: Days = 0
-  for at, rung in @progress.rungs {
-    if rung.is_hold_due_again() { continue }
-    if not balances.any(balance => @progress.binds(at, balance.invoice)) { continue }
-    pay_by = @policy.pay_by(rung.stage, rung.sent[rung.stage]) else continue
+  for number, notice in @progress.notices {
+    if @policy.ladder[notice.stage].text is none { continue }  // This saves the search below.
+    if not balances.any(balance => @progress.binds(number, balance.invoice)) { continue }
+    pay_by = @policy.pay_by(notice.stage, notice.date) else continue
     days = max(days, pay_by.day_number() + 1 - @today().day_number())
   }
 
@@ -464,7 +458,7 @@ pub fn Account.next_by_waits(self) -> Next {
   // a lifted hold is due again. That only cuts short the wait of another hold.
   claim if result is :send(notice) {
     every balance in notice.demand.balances {
-      if @progress.goes_back(chased) {
+      if @progress.hold_cuts_in(chased) {
         @progress.days_left(balance.invoice) == 0 or @progress.follows_hold(balance.invoice)
       } else {
         @progress.next_stage(balance.invoice) <= notice.stage

@@ -11,7 +11,7 @@ import ./events { Entry }
 import ./facts
 import ./ledger { Statement }
 import ./policy { Policy }
-import ./progress { Rung }
+import ./progress { PastNotice }
 import ./rules
 
 pub data Standing {
@@ -176,7 +176,7 @@ fn replay(policy: Policy, entries: [Entry], today: Date) -> Account {
       and has_recorded(result, entries)
       and has_listings(result, entries)
       and identical(facts.account_on(policy, entries, today), result)
-      and is_on_record(policy, result.progress.rungs, entries)
+      and is_on_record(policy, result.progress.notices, entries)
   }
 
   var account = Account.new(policy, entries[0].date)
@@ -191,7 +191,7 @@ fn replay(policy: Policy, entries: [Entry], today: Date) -> Account {
 
     // An account only reaches a stage by recording an entry that sends that stage's notice.
     invariant identical(account.policy, policy)
-      and is_on_record(policy, account.progress.rungs, entries)
+      and is_on_record(policy, account.progress.notices, entries)
 
     account.advance(entry.date)
     prove at == 0 or identical(facts.account_on(policy, entries[..at], entry.date), account)

@@ -18,9 +18,9 @@ spec fn has_listings(account: Account, entries: [Entry]) -> Bool {
 }
 
 // Whether each stage's notice is among the entries, on the date given for it.
-spec fn is_on_record(policy: Policy, rungs: [Rung], entries: [Entry]) -> Bool {
-  every rung in rungs {
-    every stage, date in rung.sent {
+spec fn is_on_record(policy: Policy, notices: [PastNotice], entries: [Entry]) -> Bool {
+  every notice in notices {
+    every stage, date in notice.sent {
       any entry in entries { entry.date == date and sends(policy, entry.event, stage) }
     }
   }
@@ -61,7 +61,7 @@ proof fn stage_is_right(account: Account, each: Standing, entries: [Entry]) {
 
   spec chased = account.chased()
   spec stage = account.progress.position(chased).sent.size
-  if account.progress.goes_back(chased) {
+  if account.progress.hold_cuts_in(chased) {
     prove rules.repeats_a_hold(account.policy, stage, chased, entries)
     if each.next is :send(notice) {
       prove notice.stage == stage and notice.demand.balances == chased
@@ -93,12 +93,13 @@ proof fn pay_by_dates_are_past(account: Account, each: Standing, entries: [Entry
   claim rules.heeds_pay_by_dates(account.policy, each, entries, account.today())
 
   prove every invoice, at in account.progress.rung_of {
-    account.progress.rungs[at].is_hold_due_again() or account.progress.binds(at, invoice)
+    rung = account.progress.rungs[at]
+    rung.is_set_back() or account.progress.binds(rung.notice, invoice)
   }
 }
 
 proof fn previous_was_sent(account: Account, entries: [Entry]) {
-  require is_on_record(account.policy, account.progress.rungs, entries)
+  require is_on_record(account.policy, account.progress.notices, entries)
 
   claim if account.next() is :send(notice) and notice.stage > 0 {
     any entry in entries {
@@ -108,7 +109,15 @@ proof fn previous_was_sent(account: Account, entries: [Entry]) {
 
   if account.next() is :send(notice) and notice.stage > 0 {
     prove any rung in account.progress.rungs {
-      rung.sent.size == notice.stage and (rung.days_left == 0 or rung.is_hold_due_again())
+      rung.next_stage(account.progress.notices) == notice.stage
+        and (rung.days_left == 0 or rung.is_set_back())
+    }
+
+    // The calendar has caught up with that rung's countdown, or else with the hold that came next.
+    prove any past in account.progress.notices {
+      notice.stage <= past.sent.size
+        and progress.wait_ends(account.policy.ladder, past.sent, notice.stage - 1)
+          <= account.today().day_number()
     }
   }
 }
