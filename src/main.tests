@@ -1,5 +1,7 @@
 // These tests run the real main on a simulated machine.
+import json
 import server/scenarios { CommandResult, read_file, run_command, start_command, write_file }
+import ./policy { Policy, Stage }
 
 const example_policy: [u8] = embed "../example/policy.json"
 const example_history: [u8] = embed "../example/history.csv"
@@ -18,17 +20,38 @@ fn run_on(rows: Str, options: Str = "--today 2027-03-01") -> CommandResult {
   run_command("policy history {options}")
 }
 
-fn let_disputes_pause(scope: Str) {
-  write_file("policy", example_policy.utf8_lossy().replace(`"amount"`, "\"{scope}\""))
+// The customers' rows of the aging table, with one space between their cells.
+fn aging_rows(rows: Str, today: Str) -> List<Text> {
+  printed = run_on(rows, "--today {today} --aging").stdout.lines()
+  printed[3..].map(line => line.words().list().join(" "))
 }
 
-fn stay_open_every_day() {
-  write_file("policy", example_policy.utf8_lossy().replace(`"Saturday", "Sunday"`, ""))
+const weekends = `"Saturday", "Sunday"`
+
+// Replaces the policy with one that has three days of grace. `closed_days` is the entries as
+// they're typed, so that a test can get them wrong. A setting that's none is left out.
+fn write_policy(ladder: [Stage], dispute_pauses: Str? = none, closed_days: Str? = none) {
+  stages = json.parse(json.encode(Policy { ladder })).at("ladder").json()
+  var settings: List<Text> = [`"grace_days": 3`, `"ladder": ` + stages]
+  if dispute_pauses is some(scope) { settings.push("\"dispute_pauses\": \"{scope}\"") }
+  if closed_days is some(days) { settings.push(`"closed_days": [` + days + "]") }
+  write_file("policy", "\{{settings.join(", ")}}")
 }
 
-// The first customer's row of the aging table, with one space between its cells.
-fn aging_row(rows: Str, today: Str) -> Text {
-  run_on(rows, "--today {today} --aging").stdout.lines()[3].words().list().join(" ")
+fn example_ladder() -> List<Stage> { policy.parse(example_policy.utf8_lossy()).ladder }
+
+// The example's stages, with only the wording that's given here.
+fn worded_ladder(
+  first_name: Str = "Friendly reminder",
+  reminder: List<Text>? = none,
+  final_notice: List<Text>? = none,
+) -> List<Stage> {
+  [
+    Stage { name: first_name, action: :letter, wait_days: 10, text: reminder },
+    Stage { name: "Phone call", action: :call, wait_days: 7 },
+    Stage { name: "Final notice", action: :letter, wait_days: 7, text: final_notice },
+    Stage { name: "Credit hold", action: :hold, wait_days: 30 },
+  ]
 }
 
 test "the example's list and aging table" with scenarios {
@@ -75,20 +98,14 @@ test "holds to lift, finished ladders, unknown names and later rows are pointed 
 
 test "the aging table shows credit, waits and holds" with scenarios {
   with_example(() => {
-    write_file(
-      "history",
-      header + """
-        2026-01-01,Ash,invoice,1,10,2026-01-01,,
-        2027-02-20,Ash,sent,,,,,Friendly reminder
-        2027-02-20,Box,invoice,1,10,2027-02-20,,
-        2027-02-25,Box,sent,,,,,Credit hold
-        2027-02-26,Box,payment,1,12,,,
-        """,
-    )
-    rows = run_command("policy history --today 2027-03-01 --aging").stdout
-      .lines()
-      .map(line => line.words().list().join(" "))
-    expect rows[3..] == [
+    rows = """
+      2026-01-01,Ash,invoice,1,10,2026-01-01,,
+      2027-02-20,Ash,sent,,,,,Friendly reminder
+      2027-02-20,Box,invoice,1,10,2027-02-20,,
+      2027-02-25,Box,sent,,,,,Credit hold
+      2027-02-26,Box,payment,1,12,,,
+      """
+    expect aging_rows(rows, "2027-03-01") == [
       "Ash 0.00 0.00 0.00 0.00 10.00 0.00 0.00 Friendly reminder wait 1 more day",
       "Box 0.00 0.00 0.00 0.00 0.00 0.00 2.00 - (on hold) lift the hold",
     ]
@@ -118,14 +135,14 @@ const oak_hold_for_both = """
 
 test "a bounced debt is back at its stage, after a reminder for another invoice" with scenarios {
   with_example(() => {
-    stay_open_every_day()
+    write_policy(example_ladder(), closed_days: "")
     rows = oak_at_final_notice + """
       2027-01-27,Oak,payment,1,5000.00,,77,
       2027-01-29,Oak,sent,,,,,Friendly reminder
       2027-02-03,Oak,bounce,,,,77,
       """
-    expect aging_row(rows, "2027-02-03")
-      == "Oak 0.00 80.00 5,000.00 0.00 0.00 0.00 0.00 Final notice wait 5 more days"
+    expect aging_rows(rows, "2027-02-03")
+      == ["Oak 0.00 80.00 5,000.00 0.00 0.00 0.00 0.00 Final notice wait 5 more days"]
     expect run_on(rows, "--today 2027-02-08") == CommandResult { stdout: oak_hold_for_both }
   })
 }
@@ -137,14 +154,14 @@ test "a resolved debt is back at its stage, with the rest of its own wait" with 
       2027-01-29,Oak,sent,,,,,Friendly reminder
       2027-02-06,Oak,resolved,1,,,,
       """
-    expect aging_row(rows, "2027-02-08")
-      == "Oak 0.00 80.00 5,000.00 0.00 0.00 0.00 0.00 Final notice wait 2 more days"
+    expect aging_rows(rows, "2027-02-08")
+      == ["Oak 0.00 80.00 5,000.00 0.00 0.00 0.00 0.00 Final notice wait 2 more days"]
   })
 }
 
 test "a lifted hold is due again, after a reminder for another invoice" with scenarios {
   with_example(() => {
-    stay_open_every_day()
+    write_policy(example_ladder(), closed_days: "")
     rows = oak_at_final_notice + """
       2027-01-28,Oak,sent,,,,,Credit hold
       2027-01-28,Oak,payment,1,5000.00,,77,
@@ -211,8 +228,8 @@ test "a dispute frees the money that had stayed on its invoice" with scenarios {
       2027-01-08,Ash,payment,,500.00,,12,
       2027-01-09,Ash,dispute,1,,,,
       """
-    expect aging_row(rows, "2027-01-20")
-      == "Ash 0.00 0.00 0.00 0.00 0.00 500.00 0.00 Friendly reminder -"
+    expect aging_rows(rows, "2027-01-20")
+      == ["Ash 0.00 0.00 0.00 0.00 0.00 500.00 0.00 Friendly reminder -"]
   })
 }
 
@@ -225,7 +242,7 @@ test "money on an invoice that no notice has listed is placed afresh" with scena
       2027-01-20,Elm,payment,,500.00,,30,
       2027-01-21,Elm,resolved,1,,,,
       """
-    expect aging_row(rows, "2027-01-22") == "Elm 700.00 0.00 0.00 0.00 0.00 0.00 0.00 - -"
+    expect aging_rows(rows, "2027-01-22") == ["Elm 700.00 0.00 0.00 0.00 0.00 0.00 0.00 - -"]
   })
 }
 
@@ -308,7 +325,7 @@ const fir_reminded_of_one_invoice = """
 
 test "paying a notice's total pays what it listed, and not a paused invoice" with scenarios {
   with_example(() => {
-    let_disputes_pause("invoice")
+    write_policy(example_ladder(), dispute_pauses: "invoice", closed_days: weekends)
     rows = fir_reminded_of_one_invoice + "2027-01-08,Fir,payment,,400.00,,55,\n"
     expect run_on(rows, "--today 2027-01-14").stdout == """
       Follow-up for 2027-01-14
@@ -332,7 +349,7 @@ test "paying a notice's total pays what it listed, and not a paused invoice" wit
 
 test "money that came before the notice stays with the paused invoice" with scenarios {
   with_example(() => {
-    let_disputes_pause("invoice")
+    write_policy(example_ladder(), dispute_pauses: "invoice", closed_days: weekends)
     rows = fir_reminded_of_one_invoice + "2026-12-28,Fir,payment,,900.00,,54,"
     expect run_on(rows, "--today 2027-01-14").stdout == """
       Follow-up for 2027-01-14
@@ -351,23 +368,10 @@ test "money that came before the notice stays with the paused invoice" with scen
   })
 }
 
-fn put_on_hold(customers: [Str]) -> Text {
-  customers
-    .map(name => """
-      2026-12-01,{name},invoice,1,1000.00,2026-12-31,,
-      2027-01-04,{name},sent,,,,,Friendly reminder
-      2027-01-14,{name},sent,,,,,Phone call
-      2027-01-21,{name},sent,,,,,Final notice
-      2027-01-28,{name},sent,,,,,Credit hold
-
-      """)
-    .join("")
-}
-
 test "a hold stays while a paused invoice has an undisputed part" with scenarios {
   with_example(() => {
-    let_disputes_pause("invoice")
-    rows = put_on_hold(["Gum", "Haw", "Ivy"]) + """
+    write_policy(example_ladder(), dispute_pauses: "invoice", closed_days: weekends)
+    rows = ["Gum", "Haw", "Ivy"].map(name => held_for(name, ["1,1000.00"])).join("") + """
       2027-02-01,Gum,dispute,1,0.01,,,
       2027-02-01,Haw,dispute,1,,,,
       2027-01-20,Ivy,invoice,2,500.00,2027-02-19,,
@@ -381,8 +385,8 @@ test "a hold stays while a paused invoice has an undisputed part" with scenarios
 
 test "the aging table says when disputes pause all that's overdue" with scenarios {
   with_example(() => {
-    let_disputes_pause("customer")
-    rows = put_on_hold(["Gum", "Haw", "Koa"]) + """
+    write_policy(example_ladder(), dispute_pauses: "customer", closed_days: weekends)
+    rows = ["Gum", "Haw", "Koa"].map(name => held_for(name, ["1,1000.00"])).join("") + """
       2027-02-01,Gum,dispute,1,0.01,,,
       2027-02-01,Haw,dispute,1,,,,
       2026-12-01,Jay,invoice,1,1000.00,2026-12-31,,
@@ -391,8 +395,7 @@ test "the aging table says when disputes pause all that's overdue" with scenario
       2027-01-30,Koa,released,,,,,
       2027-02-01,Koa,resolved,1,,,,
       """
-    printed = run_on(rows, "--today 2027-02-02 --aging").stdout.lines()
-    expect printed[3..].map(line => line.words().list().join(" ")) == [
+    expect aging_rows(rows, "2027-02-02") == [
       "Gum 0.00 0.00 999.99 0.00 0.00 0.01 0.00 Credit hold (on hold) paused by a dispute",
       "Haw 0.00 0.00 0.00 0.00 0.00 1,000.00 0.00 Credit hold (on hold) lift the hold",
       "Jay 0.00 0.00 900.00 0.00 0.00 100.00 0.00 - paused by a dispute",
@@ -459,24 +462,33 @@ test "the example's letters, which change no file" with scenarios {
   })
 }
 
-const short_letters = """
-  \{"grace_days": 3, "ladder": [
-    \{"name": "Reminder", "action": "letter", "wait_days": 10, "text": [
-      "\{date}", "", "Dear \{customer},", "We last wrote on \{last_date}.",
-      "These invoices are overdue:", "\{invoices}",
-      "We aren't asking for the \{disputed} in dispute.", "Please pay $\{total} by \{pay_by}."]},
-    \{"name": "Phone call", "action": "call", "wait_days": 7},
-    \{"name": "Final notice", "action": "letter", "wait_days": 7, "text": [
-      "FINAL NOTICE to \{customer}", "We called you on \{last_date}.",
-      "You promised \{promised} by \{promised_by}.", "\{invoices}",
-      "We aren't asking for the \{disputed} in dispute.",
-      "Unless we have $\{total} by \{pay_by}, we will hold your orders."]},
-    \{"name": "Credit hold", "action": "hold", "wait_days": 30}]}
-  """
+fn short_letters() -> List<Stage> {
+  reminder: List<Text> = [
+    `{date}`,
+    "",
+    `Dear {customer},`,
+    `We last wrote on {last_date}.`,
+    "These invoices are overdue:",
+    `{invoices}`,
+    `We aren't asking for the {disputed} in dispute.`,
+    `Please pay ${total} by {pay_by}.`,
+  ]
+
+  final_notice: List<Text> = [
+    `FINAL NOTICE to {customer}`,
+    `We called you on {last_date}.`,
+    `You promised {promised} by {promised_by}.`,
+    `{invoices}`,
+    `We aren't asking for the {disputed} in dispute.`,
+    `Unless we have ${total} by {pay_by}, we will hold your orders.`,
+  ]
+
+  worded_ladder("Reminder", reminder, final_notice)
+}
 
 test "letters come in the list's order, and later rows are pointed out apart" with scenarios {
   with_example(() => {
-    write_file("policy", short_letters)
+    write_policy(short_letters())
     rows = """
       2026-12-01,Alder Cafe,invoice,1001,2200.00,2026-12-31,,
       2027-01-05,Alder Cafe,sent,,,,,Reminder
@@ -533,17 +545,9 @@ test "--customer limits the letters to a customer that the history has" with sce
   })
 }
 
-const only_reminder_worded = """
-  \{"ladder": [
-    \{"name": "Friendly reminder", "action": "letter", "wait_days": 10, "text": ["\{invoices}"]},
-    \{"name": "Phone call", "action": "call", "wait_days": 7},
-    \{"name": "Final notice", "action": "letter", "wait_days": 7},
-    \{"name": "Credit hold", "action": "hold", "wait_days": 30}]}
-  """
-
 test "no letter is printed if one of them has no text" with scenarios {
   with_example(() => {
-    write_file("policy", only_reminder_worded)
+    write_policy(worded_ladder(reminder: [`{invoices}`]))
     expect run_today("--letters")
       == refusal("policy: the text of Final notice is missing, so its letter can't be printed")
     expect run_today("--letters --customer 'Elm Grocer'").stdout.contains("99.99")
@@ -552,7 +556,11 @@ test "no letter is printed if one of them has no text" with scenarios {
 
 test "a mistake in a letter stops every run" with scenarios {
   with_example(() => {
-    write_file("policy", short_letters.replace(`we have ${total}`, `we have {totl}`))
+    var ladder = short_letters()
+    ladder[2].text = ladder[2].text.map(
+      lines => lines.map(line => line.replace(`we have ${total}`, `we have {totl}`))
+    )
+    write_policy(ladder)
     for options in ["", "--aging", "--letters"] {
       expect run_on("", options)
         == refusal(`policy: the text of Final notice has an unknown field, {totl}`)
@@ -619,7 +627,7 @@ test "a later sent or released row stops the recording of its customer" with sce
 
 test "a missing text or an unknown customer records nothing" with scenarios {
   with_example(() => {
-    write_file("policy", only_reminder_worded)
+    write_policy(worded_ladder(reminder: [`{invoices}`]))
     for command in ["{record_all}", "{record_all} --customer Elm"] {
       expect run_command(command) is CommandResult { exit_code: 1, stdout: "", .. }
       expect_added("")
@@ -689,7 +697,7 @@ test "a day's letters and call move everyone along, in a spreadsheet's own layou
       Birch Market,,2027-02-10,Reminder,sent,,,,
       Fir Bakery,,2027-01-25,,invoice,23,75.00,2027-02-24,
       """
-    write_file("policy", short_letters)
+    write_policy(short_letters())
     write_file("history", before.replace("\n", "\r\n"))
     fir_letter = """
       2027-03-01
@@ -758,7 +766,7 @@ test "a day's letters and call move everyone along, in a spreadsheet's own layou
 
 test "--done records a hold, or a letter with no text, and only once" with scenarios {
   with_example(() => {
-    write_file("policy", only_reminder_worded)
+    write_policy(worded_ladder(reminder: [`{invoices}`]))
     for command in [done("Final notice", "Alder Cafe"), done(" credit HOLD", "cedar deli ")] {
       expect run_command(command).exit_code == 0
       expect run_command(command).stderr.contains("isn't due")
@@ -811,30 +819,29 @@ test "--done beside another run loses no row, and records no call twice" with sc
   })
 }
 
-const pay_by_ladder = """
-  [\{"name": "Reminder", "action": "letter", "wait_days": 10, "text": [
-    "\{date}", "Dear \{customer},", "\{invoices}", "Please pay $\{total} by \{pay_by}."]},
-  \{"name": "Phone call", "action": "call", "wait_days": 7},
-  \{"name": "Final notice", "action": "letter", "wait_days": 7, "text": [
-    "FINAL NOTICE to \{customer}, \{date}", "We called you on \{last_date}.",
-    "You promised \{promised} by \{promised_by}.", "\{invoices}",
-    "Unless we have $\{total} by \{pay_by}, we will hold your orders."]},
-  \{"name": "Credit hold", "action": "hold", "wait_days": 30}]
-  """
+fn dated_letters() -> List<Stage> {
+  reminder: List<Text> = [
+    `{date}`,
+    `Dear {customer},`,
+    `{invoices}`,
+    `Please pay ${total} by {pay_by}.`,
+  ]
+  final_notice: List<Text> = [
+    `FINAL NOTICE to {customer}, {date}`,
+    `We called you on {last_date}.`,
+    `You promised {promised} by {promised_by}.`,
+    `{invoices}`,
+    `Unless we have ${total} by {pay_by}, we will hold your orders.`,
+  ]
 
-const weekends = `"Saturday", "Sunday"`
-const fir_invoice = "2027-01-25,Fir Bakery,invoice,1012,75.00,2027-02-24,,\n"
-
-fn close_on(days: Str) {
-  write_file(
-    "policy",
-    `{"grace_days": 3, "closed_days": [` + days + `], "ladder": ` + pay_by_ladder + "}",
-  )
+  worded_ladder("Reminder", reminder, final_notice)
 }
+
+const fir_invoice = "2027-01-25,Fir Bakery,invoice,1012,75.00,2027-02-24,,\n"
 
 test "a letter that would be paid by a Saturday says Monday" with scenarios {
   with_example(() => {
-    close_on(weekends)
+    write_policy(dated_letters(), closed_days: weekends)
     rows = """
       2026-12-20,Alder Cafe,invoice,1001,1200.00,2027-01-23,,
       2027-02-01,Alder Cafe,sent,,,,,Reminder
@@ -865,7 +872,7 @@ test "a letter that would be paid by a Saturday says Monday" with scenarios {
 
 test "a holiday moves a pay-by date, and a weekend doesn't lengthen a call's wait" with scenarios {
   with_example(() => {
-    close_on(weekends + `, "2027-03-15"`)
+    write_policy(dated_letters(), closed_days: weekends + `, "2027-03-15"`)
     rows = """
       2027-01-05,Birch Market,invoice,1003,845.25,2027-02-04,,
       2027-02-15,Birch Market,sent,,,,,Reminder
@@ -886,9 +893,8 @@ test "a holiday moves a pay-by date, and a weekend doesn't lengthen a call's wai
 
 test "a pay-by date passes all the closed days that come in a row" with scenarios {
   with_example(() => {
-    close_on(
-      `"2028-01-03", "SUNDAY", "2027-12-31", "saturday", "Sunday", "2028-01-01", "2027-01-04"`
-    )
+    days = `"2028-01-03", "SUNDAY", "2027-12-31", "saturday", "Sunday", "2028-01-01", "2027-01-04"`
+    write_policy(dated_letters(), closed_days: days)
     rows = "2027-11-15,Cedar Deli,invoice,2040,2300.00,2027-12-15,,"
     stdout = """
       2027-12-22
@@ -905,7 +911,7 @@ test "a pay-by date passes all the closed days that come in a row" with scenario
 
 test "a letter can be printed and recorded on a closed day" with scenarios {
   with_example(() => {
-    close_on(weekends + `, "Monday"`)
+    write_policy(dated_letters(), closed_days: weekends + `, "Monday"`)
     stdout = """
       2027-03-06
       Dear Fir Bakery,
@@ -922,7 +928,7 @@ test "a letter can be printed and recorded on a closed day" with scenarios {
 
 test "an empty list closes no day" with scenarios {
   with_example(() => {
-    close_on("")
+    write_policy(dated_letters(), closed_days: "")
     stdout = """
       2027-03-04
       Dear Fir Bakery,
@@ -944,10 +950,11 @@ test "a mistake in the closed days stops every run" with scenarios {
       "--letters --record",
       "--done Reminder --customer 'Fir Bakery'",
     ] {
-      close_on(weekends + `, "2027-02-30"`)
+      write_policy(dated_letters(), closed_days: weekends + `, "2027-02-30"`)
       expect run_on(fir_invoice, "--today 2027-03-04 {options}")
         == refusal(`policy: "closed_days": "2027-02-30" is neither a weekday nor a real date`)
-      close_on(`"Monday", "Tuesday", "Wednesday", "Thursday", "Friday", "saturday", "Sunday"`)
+      all_week = `"Monday", "Tuesday", "Wednesday", "Thursday", "Friday", "saturday", "Sunday"`
+      write_policy(dated_letters(), closed_days: all_week)
       expect run_on(fir_invoice, "--today 2027-03-04 {options}")
         == refusal(`policy: "closed_days": can't close all seven weekdays`)
     }
@@ -956,7 +963,7 @@ test "a mistake in the closed days stops every run" with scenarios {
 
 test "a customer who was given until Monday isn't called before Tuesday" with scenarios {
   with_example(() => {
-    close_on(weekends)
+    write_policy(dated_letters(), closed_days: weekends)
     expect run_on(fir_invoice, "--today 2027-03-04 --letters --record").stdout
       .contains("by 2027-03-15.")
     call = "--done 'Phone call' --customer 'Fir Bakery'"
@@ -996,7 +1003,7 @@ test "a stray quote in the header stops the run, but a heading may have two line
 
 test "a forgotten dispute that pauses the customer is pointed out" with scenarios {
   with_example(() => {
-    let_disputes_pause("customer")
+    write_policy(example_ladder(), dispute_pauses: "customer", closed_days: weekends)
     rows = """
       2026-12-01,Acme,invoice,A,100.00,2027-01-01,,
       2027-01-02,Acme,dispute,A,5.00,,,
@@ -1051,20 +1058,7 @@ test "disputes over 30 days old follow the other remarks, unless resolved or pai
   })
 }
 
-fn add_lawyers_letter() {
-  write_file(
-    "policy",
-    """
-      \{"grace_days": 3, "ladder": [
-        \{"name": "Friendly reminder", "action": "letter", "wait_days": 10},
-        \{"name": "Phone call", "action": "call", "wait_days": 7},
-        \{"name": "Final notice", "action": "letter", "wait_days": 7},
-        \{"name": "Credit hold", "action": "hold", "wait_days": 30},
-        \{"name": "Lawyer's letter", "action": "letter", "wait_days": 14}
-      ]}
-      """,
-  )
-}
+const lawyers_letter = Stage { name: "Lawyer's letter", action: :letter, wait_days: 14 }
 
 // Each of these invoices was due on 2027-01-01, and the hold was placed on the 29th.
 fn held_for(name: Str, invoices: [Str]) -> Text {
@@ -1079,7 +1073,7 @@ fn held_for(name: Str, invoices: [Str]) -> Text {
 
 test "a bad check's hold is due again, after a later letter for another invoice" with scenarios {
   with_example(() => {
-    add_lawyers_letter()
+    write_policy(worded_ladder() + [lawyers_letter])
     rows = held_for("Fir", ["A,100.00", "B,5000.00"]) + """
       2027-02-26,Fir,payment,B,5000.00,,77,
       2027-03-01,Fir,sent,,,,,Lawyer's letter
@@ -1154,7 +1148,7 @@ test "a bad check's hold is due again, though a resolved debt had an earlier one
 
 test "the aging table shows which lifted holds are due again, and when" with scenarios {
   with_example(() => {
-    add_lawyers_letter()
+    write_policy(worded_ladder() + [lawyers_letter])
     rows = held_for("Gum", ["A,100.00", "B,5000.00"])
       + held_for("Hop", ["B,5000.00"])
       + held_for("Ivy", ["B,5000.00"])
@@ -1185,8 +1179,7 @@ test "the aging table shows which lifted holds are due again, and when" with sce
         2027-02-26,Kale,released,,,,,
         2027-03-05,Kale,resolved,B,,,,
         """
-    printed = run_on(rows, "--today 2027-03-08 --aging").stdout.lines()
-    expect printed[3..].map(line => line.words().list().join(" ")) == [
+    expect aging_rows(rows, "2027-03-08") == [
       "Gum 0.00 0.00 0.00 5,100.00 0.00 0.00 0.00 Final notice wait 7 more days",
       "Hop 0.00 0.00 0.00 5,000.00 0.00 0.00 0.00 Credit hold Lawyer's letter today",
       "Ivy 0.00 0.00 70.00 5,000.00 0.00 0.00 0.00 Credit hold wait 25 more days",
