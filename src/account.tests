@@ -15,6 +15,28 @@ fn reminded(policy: Policy = four_stages()) -> Account {
   account
 }
 
+// A was paid by check 7 on day 24, and B has had a reminder on day 26.
+fn reminded_of_another(take account: Account) -> Account {
+  account.on(24, :payment(100, "A", "7"))
+  account.on(24, :invoice("B", 50, day(25)))
+  account.on(26, :sent("Reminder"))
+  account
+}
+
+// Sends the call, the final notice and the hold, each as the wait before it ends.
+fn Account.climb_to_hold(edit self, reminded_on: Int = 1, days_early: Int = 0) {
+  @on(reminded_on + 10, :sent("Call"))
+  @on(reminded_on + 17, :sent("Final"))
+  @on(reminded_on + 22 - days_early, :sent("Hold"))
+}
+
+// The hold was placed on day 23.
+fn on_hold(policy: Policy = four_stages()) -> Account {
+  var account = reminded(policy)
+  account.climb_to_hold()
+  account
+}
+
 fn Account.on(edit self, number: Int, event: Event) {
   @advance(day(number))
   @record(event)
@@ -31,6 +53,8 @@ fn Account.next_on(edit self, number: Int) -> Text {
     :nothing_to_demand => "nothing"
   }
 }
+
+// Stages and waits
 
 test "a customer who never pays goes up the ladder a stage at a time" {
   var account = late()
@@ -65,12 +89,54 @@ test "the ladder starts over when the last notice has been paid" {
   expect account.next_on(6) == "Reminder 50.00"
 }
 
+test "a notice that skips a stage, comes early or is repeated only restarts the wait" {
+  var account = reminded()
+  account.on(10, :sent(each("Final", "Call", "Reminder")))
+  expect account.next_on(19) == "wait 1"
+  expect account.next_on(20) == "Call 100.00"
+}
+
+test "a notice out of turn restarts the wait of a debt that looks paid" {
+  var account = reminded_of_another(reminded())
+  account.on(27, :sent("Final"))
+  account.on(28, :payment(50, "B", none))
+  account.on(28, :bounce("7"))
+  expect account.next_on(28) == "wait 9"
+}
+
+test "a stage that isn't on the ladder is refused" {
+  var account = late()
+  expect account.on(1, :sent("Lawyer")) fails Refusal.unknown_stage("Lawyer")
+}
+
+test "the stage is that of what can be demanded, or else that of what's open" {
+  var account = reminded()
+  account.on(11, :sent("Call"))
+  account.on(12, :dispute("A", none))
+  account.on(12, :invoice("B", 50, day(12)))
+  expect account.next_on(13) == "Reminder 50.00"
+  expect account.last_notice() == SentNotice { stage: 1, date: day(11) }
+  account.record(:sent("Reminder"))
+  expect account.last_notice() == SentNotice { stage: 0, date: day(13) }
+  account.record(:payment(50, "B", none))
+  expect account.last_notice() == SentNotice { stage: 1, date: day(11) }
+}
+
+// Bad checks
+
 test "a check that bounces wins neither time nor a fresh start" {
   var account = reminded()
   account.on(3, :payment(100, "A", "7"))
   expect account.next_on(8) == "nothing"
   account.on(9, :bounce("7"))
   expect account.next_on(11) == "Call 100.00"
+}
+
+test "a debt that comes back needn't wait for an invoice that has been paid" {
+  var account = reminded_of_another(reminded())
+  account.on(27, :payment(50, "B", none))
+  account.on(28, :bounce("7"))
+  expect account.next_on(28) == "Call 100.00"
 }
 
 test "a bad check for the undisputed part wins no time" {
@@ -112,17 +178,7 @@ test "a bad check uses up no stopped days from after it was replaced" {
   expect account.next_on(20) == "wait 6"
 }
 
-test "a notice that skips a stage, comes early or is repeated only restarts the wait" {
-  var account = reminded()
-  account.on(10, :sent(each("Final", "Call", "Reminder")))
-  expect account.next_on(19) == "wait 1"
-  expect account.next_on(20) == "Call 100.00"
-}
-
-test "a stage that isn't on the ladder is refused" {
-  var account = late()
-  expect account.on(1, :sent("Lawyer")) fails Refusal.unknown_stage("Lawyer")
-}
+// Disputes
 
 test "the undisputed part of an invoice is still chased" {
   var account = reminded()
@@ -147,6 +203,8 @@ test "a policy can pause the whole customer for any dispute" {
   account.on(40, :resolved("B"))
   expect account.next_on(40) == "wait 6"
 }
+
+// Promises
 
 test "a broken promise resumes the wait where it paused" {
   var account = reminded()
@@ -202,11 +260,7 @@ test "a promise for a day that has passed is refused" {
   expect account.on(5, :promise(100, day(4))) fails Refusal.promise_in_past
 }
 
-fn on_hold() -> Account {
-  var account = reminded()
-  for (due, name) in [(11, "Call"), (18, "Final"), (23, "Hold")] { account.on(due, :sent(name)) }
-  account
-}
+// Lifting a hold, and letting a debt off
 
 test "a hold is to be lifted once nothing can be demanded" {
   var account = on_hold()
@@ -218,12 +272,12 @@ test "a hold is to be lifted once nothing can be demanded" {
   expect not account.is_on_hold and not account.should_lift_hold()
 }
 
-test "a hold is due again if the check that lifted it bounces" {
-  var account = on_hold()
-  account.on(24, :payment(100, "A", "7"))
-  account.on(24, :released)
-  account.on(26, :bounce("7"))
-  expect account.next_on(26) == "Hold 100.00"
+test "a hold that was placed out of turn still has to be lifted" {
+  var account = late()
+  account.on(1, :sent("Hold"))
+  expect account.next_on(1) == "Reminder 100.00"
+  account.on(2, :payment(100, none, none))
+  expect account.should_lift_hold()
 }
 
 test "a hold that was lifted as a favor isn't placed again" {
@@ -241,63 +295,11 @@ test "a release with no hold to lift doesn't undo a favor" {
   expect account.next_on(26) == "wait 27"
 }
 
-test "with two holds, a debt that had the second never goes back to the first" {
-  var policy = four_stages()
-  policy.ladder[2].action = :hold
-  var account = reminded(policy)
-  for (due, name) in [(11, "Call"), (18, "Final"), (23, "Hold")] { account.on(due, :sent(name)) }
-  account.on(24, :payment(100, "A", "7"))
-  account.on(24, :released)
-  if each(true, false) { account.on(25, :sent("Hold")) }
-  account.on(26, :released)
-  account.on(40, :bounce("7"))
-  expect account.next_on(40) == "Hold 100.00"
-}
-
-test "a hold that was placed out of turn still has to be lifted" {
-  var account = late()
-  account.on(1, :sent("Hold"))
-  expect account.next_on(1) == "Reminder 100.00"
-  account.on(2, :payment(100, none, none))
-  expect account.should_lift_hold()
-}
-
-// A was paid by check 7 on day 24, and B has had a reminder on day 26.
-fn reminded_of_another(take account: Account) -> Account {
-  account.on(24, :payment(100, "A", "7"))
-  account.on(24, :invoice("B", 50, day(25)))
-  account.on(26, :sent("Reminder"))
-  account
-}
-
-test "a hold is due again even if it was lifted after a notice for another invoice" {
-  var account = reminded_of_another(on_hold())
-  account.on(27, :released)
-  account.on(28, :bounce("7"))
-  expect account.next_on(28) == "wait 8"
-  expect account.next_on(36) == "Hold 150.00"
-}
-
-test "a debt that comes back needn't wait for an invoice that has been paid" {
-  var account = reminded_of_another(reminded())
-  account.on(27, :payment(50, "B", none))
-  account.on(28, :bounce("7"))
-  expect account.next_on(28) == "Call 100.00"
-}
-
-test "a notice out of turn restarts the wait of a debt that looks paid" {
-  var account = reminded_of_another(reminded())
-  account.on(27, :sent("Final"))
-  account.on(28, :payment(50, "B", none))
-  account.on(28, :bounce("7"))
-  expect account.next_on(28) == "wait 9"
-}
-
 test "a hold that was lifted as a favor stays lifted when a later one is lifted" {
   var account = on_hold()
   account.on(23, :released)
   account = reminded_of_another(account)
-  for (due, name) in [(36, "Call"), (43, "Final"), (48, "Hold")] { account.on(due, :sent(name)) }
+  account.climb_to_hold(reminded_on: 26)
   account.on(49, :payment(50, "B", none))
   account.on(49, :released)
   account.on(50, :bounce("7"))
@@ -308,7 +310,7 @@ test "a favor stands when another debt's hold was placed a day early" {
   var account = on_hold()
   account.on(23, :released)
   account = reminded_of_another(account)
-  for (due, name) in [(36, "Call"), (43, "Final"), (47, "Hold")] { account.on(due, :sent(name)) }
+  account.climb_to_hold(reminded_on: 26, days_early: 1)
   if each(true, false) { account.on(52, :sent("Hold")) }  // This one is in turn.
   account.on(53, :payment(50, "B", none))
   account.on(53, :released)
@@ -320,10 +322,7 @@ test "a favor ends if the hold is put back while the debt stands" {
   var account = on_hold()
   account.on(23, :released)
   account = reminded_of_another(account)
-  if each(true, false) {
-    for (due, name) in [(36, "Call"), (43, "Final"), (48, "Hold")] { account.on(due, :sent(name)) }
-  }
-
+  if each(true, false) { account.climb_to_hold(reminded_on: 26) }
   account.on(49, :payment(50, "B", none))
   account.on(49, :released)
   account.on(50, :bounce("7"))
@@ -334,18 +333,106 @@ test "a favor ends if the hold is put back while the debt stands" {
   expect account.next_on(52) == "Hold 100.00"
 }
 
-test "the stage is that of what can be demanded, or else that of what's open" {
-  var account = reminded()
-  account.on(11, :sent("Call"))
-  account.on(12, :dispute("A", none))
-  account.on(12, :invoice("B", 50, day(12)))
-  expect account.next_on(13) == "Reminder 50.00"
-  expect account.last_notice() == SentNotice { stage: 1, date: day(11) }
-  account.record(:sent("Reminder"))
-  expect account.last_notice() == SentNotice { stage: 0, date: day(13) }
-  account.record(:payment(50, "B", none))
-  expect account.last_notice() == SentNotice { stage: 1, date: day(11) }
+test "a bounce that's dated before the release leaves its invoice let off" {
+  var account = on_hold()
+  account.on(24, :payment(100, "A", "7"))
+  account.on(25, :bounce("7"))
+  account.on(26, :released)
+  expect account.next_on(26) == "wait 27"
 }
+
+// Holds that are due again
+
+test "a hold is due again if the check that lifted it bounces" {
+  var account = on_hold()
+  account.on(24, :payment(100, "A", "7"))
+  account.on(24, :released)
+  account.on(26, :bounce("7"))
+  expect account.next_on(26) == "Hold 100.00"
+}
+
+test "a hold is due again even if it was lifted after a notice for another invoice" {
+  var account = reminded_of_another(on_hold())
+  account.on(27, :released)
+  account.on(28, :bounce("7"))
+  expect account.next_on(28) == "wait 8"
+  expect account.next_on(36) == "Hold 150.00"
+}
+
+test "with two holds, a debt that had the second never goes back to the first" {
+  var policy = four_stages()
+  policy.ladder[2].action = :hold
+  var account = on_hold(policy)
+  account.on(24, :payment(100, "A", "7"))
+  account.on(24, :released)
+  if each(true, false) { account.on(25, :sent("Hold")) }
+  account.on(26, :released)
+  account.on(40, :bounce("7"))
+  expect account.next_on(40) == "Hold 100.00"
+}
+
+// B has joined A on the ladder, up to the hold of day 23. A's check 7 then got it lifted.
+fn released_with_b_let_off(policy: Policy = four_stages()) -> Account {
+  var account = reminded(policy)
+  account.record(:invoice("B", 50, day(0)))
+  account.climb_to_hold()
+  account.on(24, :payment(100, "A", "7"))
+  account.on(24, :released)
+  account
+}
+
+test "a promise or a wrong notice puts off a hold that's due again" {
+  var account = released_with_b_let_off()
+  (event, last_day) = each((Event.promise(50, day(29)), "promised 1"), (:sent("Call"), "wait 1"))
+  account.on(25, event)
+  account.on(26, :bounce("7"))
+  expect account.next_on(29) == last_day
+  expect account.next_on(30) == "Hold 150.00"
+}
+
+test "a second hold that's next anyway keeps the wait of the first" {
+  var policy = four_stages()
+  policy.ladder.push(Stage { name: "Stop", action: :hold, wait_days: 1 })
+  var account = released_with_b_let_off(policy)
+  account.on(26, :bounce("7"))
+  expect account.next_on(26) == "wait 27"
+  expect account.next_on(53) == "Stop 150.00"
+}
+
+test "a hold that's placed again is followed by the later stages, for every invoice" {
+  var policy = four_stages()
+  policy.ladder.push(Stage { name: "Lawyer", action: :letter, wait_days: 14 })
+  var account = released_with_b_let_off(policy)
+  account.on(53, :sent("Lawyer"))
+  account.on(70, :bounce("7"))
+  expect account.next_on(70) == "Hold 150.00"
+  account.record(:sent("Hold"))
+  account.on(71, :payment(100, "A", none))
+  expect account.next_on(100) == "Lawyer 50.00"
+}
+
+test "a letter's pay-by date puts off a lifted hold only for an invoice that was let off" {
+  var policy = four_stages()
+  policy.ladder.push(Stage {
+    name: "Lawyer",
+    action: :letter,
+    wait_days: 14,
+    text: [`{pay_by}`, `{invoices}`],
+  })
+
+  var account = reminded(policy)
+  account.record(:invoice("B", 50, day(0)))
+  account.climb_to_hold()
+  account.on(53, :sent("Lawyer"))
+  account.on(54, :payment(100, "A", "7"))
+  account.on(54, :released)
+  account.on(55, :bounce("7"))
+  expect account.next_on(55) == "wait 12"
+  account.record(:payment(50, "B", none))
+  expect account.next_on(55) == "Hold 100.00"
+}
+
+// Pay-by dates
 
 // The reminder of day 1 would be paid by day 10, but we're closed from then until day `reopens`.
 fn closed_until(reopens: Int) -> Policy {
@@ -399,75 +486,4 @@ test "a call between the wait's end and the pay-by date counts, and the date sti
   expect account.out_of_turn is none
   expect account.next_on(30) == "wait 1"
   expect account.next_on(31) == "Final 100.00"
-}
-
-test "a letter's pay-by date puts off a lifted hold only for an invoice that was let off" {
-  var policy = four_stages()
-  policy.ladder.push(Stage {
-    name: "Lawyer",
-    action: :letter,
-    wait_days: 14,
-    text: [`{pay_by}`, `{invoices}`],
-  })
-
-  var account = reminded(policy)
-  account.record(:invoice("B", 50, day(0)))
-  for (due, name) in [(11, "Call"), (18, "Final"), (23, "Hold"), (53, "Lawyer")] {
-    account.on(due, :sent(name))
-  }
-
-  account.on(54, :payment(100, "A", "7"))
-  account.on(54, :released)
-  account.on(55, :bounce("7"))
-  expect account.next_on(55) == "wait 12"
-  account.record(:payment(50, "B", none))
-  expect account.next_on(55) == "Hold 100.00"
-}
-
-// B has joined A on the ladder, up to the hold of day 23. A's check 7 then got it lifted.
-fn released_with_b_let_off(policy: Policy = four_stages()) -> Account {
-  var account = reminded(policy)
-  account.record(:invoice("B", 50, day(0)))
-  for (due, name) in [(11, "Call"), (18, "Final"), (23, "Hold")] { account.on(due, :sent(name)) }
-  account.on(24, :payment(100, "A", "7"))
-  account.on(24, :released)
-  account
-}
-
-test "a promise or a wrong notice puts off a hold that's due again" {
-  var account = released_with_b_let_off()
-  (event, last_day) = each((Event.promise(50, day(29)), "promised 1"), (:sent("Call"), "wait 1"))
-  account.on(25, event)
-  account.on(26, :bounce("7"))
-  expect account.next_on(29) == last_day
-  expect account.next_on(30) == "Hold 150.00"
-}
-
-test "a second hold that's next anyway keeps the wait of the first" {
-  var policy = four_stages()
-  policy.ladder.push(Stage { name: "Stop", action: :hold, wait_days: 1 })
-  var account = released_with_b_let_off(policy)
-  account.on(26, :bounce("7"))
-  expect account.next_on(26) == "wait 27"
-  expect account.next_on(53) == "Stop 150.00"
-}
-
-test "a hold that's placed again is followed by the later stages, for every invoice" {
-  var policy = four_stages()
-  policy.ladder.push(Stage { name: "Lawyer", action: :letter, wait_days: 14 })
-  var account = released_with_b_let_off(policy)
-  account.on(53, :sent("Lawyer"))
-  account.on(70, :bounce("7"))
-  expect account.next_on(70) == "Hold 150.00"
-  account.record(:sent("Hold"))
-  account.on(71, :payment(100, "A", none))
-  expect account.next_on(100) == "Lawyer 50.00"
-}
-
-test "a bounce that's dated before the release leaves its invoice let off" {
-  var account = on_hold()
-  account.on(24, :payment(100, "A", "7"))
-  account.on(25, :bounce("7"))
-  account.on(26, :released)
-  expect account.next_on(26) == "wait 27"
 }
