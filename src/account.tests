@@ -390,6 +390,20 @@ test "a promise or a wrong notice puts off a hold that's due again" {
   expect account.next_on(30) == "Hold 150.00"
 }
 
+test "a wrong notice doesn't put off a hold that follows another and cuts in" {
+  var policy = four_stages()
+  policy.ladder[2].action = :hold
+  policy.ladder.push(Stage { name: "Lawyer", action: :letter, wait_days: 14 })
+  var account = released_with_b_let_off(policy)
+  account.on(26, :bounce("7"))
+  account.on(26, :sent("Call"))
+  expect account.next_on(26) == "Hold 150.00"
+
+  // With B paid, that hold is next anyway, so the wait that was restarted counts.
+  account.record(:payment(50, "B", none))
+  expect account.next_on(26) == "wait 5"
+}
+
 test "a second hold that's next anyway keeps the wait of the first" {
   var policy = four_stages()
   policy.ladder.push(Stage { name: "Stop", action: :hold, wait_days: 1 })

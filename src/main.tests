@@ -36,12 +36,22 @@ pub fn refusal(message: Str) -> CommandResult {
 pub const weekends = `"Saturday", "Sunday"`
 
 // Replaces the policy with one that has three days of grace. `closed_days` is the entries as
-// they're typed, so that a test can get them wrong. A setting that's none is left out.
-pub fn write_policy(ladder: [Stage], dispute_pauses: Str? = none, closed_days: Str? = none) {
+// they're typed, so that a test can get them wrong. `promise_days` is a promise's grace and its
+// limit. A setting that's none is left out.
+pub fn write_policy(
+  ladder: [Stage],
+  dispute_pauses: Str? = none,
+  closed_days: Str? = none,
+  promise_days: (Int, Int)? = none,
+) {
   stages = json.parse(json.encode(Policy { ladder })).at("ladder").json()
   var settings: List<Text> = [`"grace_days": 3`, `"ladder": ` + stages]
   if dispute_pauses is some(scope) { settings.push("\"dispute_pauses\": \"{scope}\"") }
   if closed_days is some(days) { settings.push(`"closed_days": [` + days + "]") }
+  if promise_days is some((grace, limit)) {
+    settings.push("\"promise_grace_days\": {grace}, \"max_promise_days\": {limit}")
+  }
+
   write_file("policy", "\{{settings.join(", ")}}")
 }
 

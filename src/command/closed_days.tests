@@ -1,6 +1,6 @@
 // Pay-by dates that closed days move.
 import server/scenarios { CommandResult, run_command }
-import ../main { refusal, run_on, weekends, with_example, worded_ladder, write_policy }
+import ../main { aging_rows, refusal, run_on, weekends, with_example, worded_ladder, write_policy }
 import ../policy { Stage }
 
 fn dated_letters() -> List<Stage> {
@@ -160,5 +160,26 @@ test "a customer who was given until Monday isn't called before Tuesday" with sc
 
     expect run_command("policy history --today 2027-03-16 {call}")
       == CommandResult { stdout: "Recorded: Fir Bakery: Phone call on 2027-03-16\n" }
+  })
+}
+
+test "a call that's typed before a moved pay-by date still counts" with scenarios {
+  with_example(() => {
+    ladder = worded_ladder(reminder: [`{invoices}`, `Please pay by {pay_by}.`])
+    write_policy(ladder, closed_days: weekends)
+    rows = """
+      2026-12-01,Jay,invoice,1,75.00,2027-02-24,,
+      2027-03-04,Jay,sent,,,,,Friendly reminder
+      2026-12-01,Koa,invoice,1,75.00,2027-02-24,,
+      2027-03-03,Koa,sent,,,,,Friendly reminder
+      2026-12-01,Lime,invoice,1,75.00,2027-02-24,,
+      2027-03-04,Lime,sent,,,,,Friendly reminder
+      2027-03-14,Lime,sent,,,,,Phone call
+      """
+    expect aging_rows(rows, "2027-03-15") == [
+      "Jay 0.00 75.00 0.00 0.00 0.00 0.00 0.00 Friendly reminder wait 1 more day",
+      "Koa 0.00 75.00 0.00 0.00 0.00 0.00 0.00 Friendly reminder Phone call today",
+      "Lime 0.00 75.00 0.00 0.00 0.00 0.00 0.00 Phone call wait 6 more days",
+    ]
   })
 }

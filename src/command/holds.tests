@@ -186,3 +186,49 @@ test "the aging table shows which lifted holds are due again, and when" with sce
     ]
   })
 }
+
+test "a hold isn't due again for an invoice that looked paid, or if it was early" with scenarios {
+  with_example(() => {
+    write_policy(worded_ladder())
+    rows = held_for("Mace", ["A,100.00", "B,5000.00"]) + """
+      2027-01-30,Mace,released,,,,,
+      2027-02-01,Mace,payment,B,5000.00,,77,
+      2027-02-02,Mace,sent,,,,,Credit hold
+      2027-02-03,Mace,payment,A,100.00,,,
+      2027-02-03,Mace,released,,,,,
+      2027-02-05,Mace,bounce,,,,77,
+      2026-12-01,Nut,invoice,A,100.00,2027-01-01,,
+      2027-01-05,Nut,sent,,,,,Friendly reminder
+      2027-01-08,Nut,sent,,,,,Credit hold
+      2027-01-30,Nut,payment,A,100.00,,77,
+      2027-01-30,Nut,released,,,,,
+      2027-02-05,Nut,bounce,,,,77,
+      """
+    expect aging_rows(rows, "2027-02-05") == [
+      "Mace 0.00 0.00 5,000.00 0.00 0.00 0.00 0.00 Credit hold wait 27 more days",
+      "Nut 0.00 0.00 100.00 0.00 0.00 0.00 0.00 Friendly reminder Phone call today",
+    ]
+  })
+}
+
+test "the second of two holds is due again, unless a wrong notice starts a wait" with scenarios {
+  with_example(() => {
+    write_policy(worded_ladder() + [Stage { name: "Cash only", action: :hold, wait_days: 14 }])
+    rows = held_for("Oak", ["A,100.00", "B,5000.00"]) + held_for("Pine", ["A,100.00"]) + """
+      2027-02-27,Oak,dispute,A,,,,
+      2027-02-28,Oak,sent,,,,,Cash only
+      2027-03-01,Oak,payment,B,5000.00,,77,
+      2027-03-01,Oak,released,,,,,
+      2027-03-04,Oak,bounce,,,,77,
+      2027-02-28,Pine,sent,,,,,Cash only
+      2027-03-01,Pine,payment,A,100.00,,77,
+      2027-03-01,Pine,released,,,,,
+      2027-03-02,Pine,sent,,,,,Phone call
+      2027-03-04,Pine,bounce,,,,77,
+      """
+    expect aging_rows(rows, "2027-03-04") == [
+      "Oak 0.00 0.00 0.00 5,000.00 0.00 100.00 0.00 Credit hold Cash only today",
+      "Pine 0.00 0.00 0.00 100.00 0.00 0.00 0.00 Credit hold wait 28 more days",
+    ]
+  })
+}

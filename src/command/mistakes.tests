@@ -22,6 +22,18 @@ test "a mistake in a file prints no list" with scenarios {
   })
 }
 
+test "a bounce of a check that never came prints no list" with scenarios {
+  with_example(() => {
+    rows = """
+      2026-12-01,Rye,invoice,1,100.00,2027-01-01,,
+      2027-01-10,Rye,payment,1,100.00,,41,
+      2027-01-14,Rye,bounce,,,,14,
+      """
+    answer = run_on(rows, "--today 2027-02-01")
+    expect answer.exit_code == 1 and answer.stdout == "" and answer.stderr.contains("line 4")
+  })
+}
+
 fn lime_with_note(heading: Str, note: Str) -> CommandResult {
   write_file(
     "history",

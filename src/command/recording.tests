@@ -4,7 +4,6 @@ import ../main {
   example_history, example_letters, header, refusal, run_on, run_today, short_letters, with_example,
   worded_ladder, write_policy,
 }
-import ../policy { Stage }
 
 const record_all = "policy history --today 2027-03-01 --letters --record"
 const alder_row = "2027-03-01,Alder Cafe,sent,,,,,Final notice,\n"
