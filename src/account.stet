@@ -1,6 +1,6 @@
 // Follows one customer through their history, and decides what should happen next.
 import time { Date }
-import ./demand { Demand, is_chased, is_past_grace }
+import ./demand { Demand, is_past_grace }
 import ./events { Event }
 import ./facts { Listing }
 import ./ledger { Balance, Ledger, Payment, asks_no_more, is_fair }
@@ -62,6 +62,25 @@ pub fn Account.new(policy: Policy, opened: Date) -> Account {
 
 pub fn Account.today(self) -> Date { @progress.today }
 
+// The balances that can be demanded today, being past their grace and not paused by a dispute.
+pub spec fn Account.demandable(self) -> [Balance] {
+  @ledger.statement().balances.filter(balance => rules.is_demandable(@policy, balance, @today()))
+}
+
+spec fn Account.is_demandable(self, invoice: Text) -> Bool {
+  any balance in @demandable() { balance.invoice == invoice }
+}
+
+// All of the open balances, and a demand for those that are demandable.
+data Debts { open: List<Balance>, demand: Demand }
+
+fn Account.debts(self) -> Debts {
+  claim result.open == @ledger.statement().balances and result.demand.balances == @demandable()
+
+  statement = @ledger.statement()
+  Debts { demand: Demand.new(@policy, statement.balances, @today()), open: statement.balances }
+}
+
 pub fn Account.advance(edit self, to: Date) {
   require to.day_number() >= @today().day_number()
 
@@ -94,22 +113,23 @@ pub fn Account.advance(edit self, to: Date) {
   if to == @today() { return }
 
   // The balances are only worked out when they could make a difference.
-  balances: List<Balance> = if @progress.is_waiting() { @ledger.statement().balances } else { [] }
-  is_paused = @is_customer_paused(balances)
-  disputed = balances.filter(balance => balance.disputed > 0)
-  chased = balances.filter(balance => is_chased(@policy, balance, @today()))
+  if not @progress.is_waiting() { return @progress.advance(to, _ => false, _ => Paid {}) }
+  debts = @debts()
+  is_paused = @is_customer_paused(debts.open)
+  disputed = debts.open.filter(balance => balance.disputed > 0)
+  demandable = debts.demand.balances
 
   prove every rung in @progress.rungs {
     notice = @progress.notices[rung.notice]
     rung.days_left == 0
       or @is_stopped(notice)
-        == (is_paused or (notice.lists_any(disputed) and not notice.lists_any(chased)))
+        == (is_paused or (notice.lists_any(disputed) and not notice.lists_any(demandable)))
   }
 
   // A notice's wait stops while disputes leave nothing on it to demand.
   @progress.advance(
     to,
-    notice => is_paused or (notice.lists_any(disputed) and not notice.lists_any(chased)),
+    notice => is_paused or (notice.lists_any(disputed) and not notice.lists_any(demandable)),
     notice => if is_paused { Paid {} } else { paid_on(notice, @policy, @ledger) },
   )
 }
@@ -127,7 +147,7 @@ spec fn Account.is_stopped(self, notice: PastNotice) -> Bool {
   listed = open.filter(balance => notice.invoices.has(balance.invoice))
   (@policy.dispute_pauses is :customer and any balance in open { balance.disputed > 0 })
     or (any balance in listed { balance.disputed > 0 }
-      and every balance in listed { not rules.is_late(@policy, balance, @today()) })
+      and every balance in listed { not rules.is_demandable(@policy, balance, @today()) })
 }
 
 pub spec fn sends(policy: Policy, event: Event, stage: Int) -> Bool {
@@ -143,21 +163,11 @@ pub spec fn is_at(progress: Progress, invoice: Text, listing: Listing?) -> Bool 
     and if rung.is_set_back() { last.was_lifted } else { notice.date == last.date }
 }
 
-pub spec fn Account.chased(self) -> [Balance] {
-  @ledger.statement().balances.filter(balance => rules.is_late(@policy, balance, @today()))
-}
-
-spec fn Account.can_demand(self, invoice: Text) -> Bool {
-  any balance in @ledger.statement().balances {
-    balance.invoice == invoice and rules.is_late(@policy, balance, @today())
-  }
-}
-
 // Whether a release has set back just the invoices that the hold was for and that can't be
 // demanded.
 spec fn Account.is_released_to(self, after: Progress) -> Bool {
   identical(after.notices, @progress.notices) and every invoice: Text {
-    is_lifted = @is_on_hold and @held.has(invoice) and not @can_demand(invoice)
+    is_lifted = @is_on_hold and @held.has(invoice) and not @is_demandable(invoice)
     is_after_release(@progress, after, invoice, is_lifted)
   }
 }
@@ -189,7 +199,7 @@ pub fn Account.record(edit self, event: Event) {
     @progress.next_stage(invoice) >= (old self).progress.next_stage(invoice)
       or (event is :released and @policy.ladder[@progress.next_stage(invoice)].action is :hold)
       or (event is :sent(_)
-        and (old @progress).is_any_due_again((old self).chased())
+        and (old @progress).is_any_due_again((old self).demandable())
         and @progress.follows_hold(invoice))
   }
 
@@ -216,7 +226,7 @@ pub fn Account.record(edit self, event: Event) {
   // A hold is for the invoices that could be demanded when it, or a notice during it, was sent.
   claim if succeeds and event is :sent(_) and @is_on_hold {
     every invoice: Text {
-      @held.has(invoice) == ((old @held).has(invoice) or @can_demand(invoice))
+      @held.has(invoice) == ((old @held).has(invoice) or @is_demandable(invoice))
     }
   } else if event is :released and old @is_on_hold {
     @held.is_empty()
@@ -349,14 +359,7 @@ fn Account.record_notice(edit self, stage: Size) {
     @progress.restart_waits()
   }
 
-  if @is_on_hold { @held.add_all(@demandable()) }
-}
-
-fn Account.demandable(self) -> Set<Text> {
-  claim every invoice: Text { result.has(invoice) == @can_demand(invoice) }
-
-  demand = Demand.new(@policy, @ledger.statement().balances, @today())
-  Set.of(demand.balances.map(balance => balance.invoice))
+  if @is_on_hold { @held.add_all(@debts().demand.invoices()) }
 }
 
 // Each of the hold's invoices that has gone away is set back, as release.stet describes. One that
@@ -367,7 +370,7 @@ fn Account.record_release(edit self) {
 
   if not @is_on_hold { return }
   @is_on_hold = false
-  @progress.set_back(@held.difference(@demandable()))
+  @progress.set_back(@held.difference(@debts().demand.invoices()))
   @held = Set()
 }
 
@@ -376,11 +379,11 @@ pub fn Account.should_lift_hold(self) -> Bool { @is_on_hold and @next() is :noth
 // The customer's stage: where they stand by the invoices that can be demanded, or failing that, the
 // furthest notice among those that are open. A first stage that's due again has none before it.
 pub fn Account.last_notice(self) -> SentNotice? {
-  balances = @ledger.statement().balances
-  chased = Demand.new(@policy, balances, @today()).balances
-  var sent = @progress.position(chased).sent
-  if sent.is_empty() and @progress.balances_due_again(chased).is_empty() {
-    sent = @progress.furthest(balances).sent
+  debts = @debts()
+  demandable = debts.demand.balances
+  var sent = @progress.position(demandable).sent
+  if sent.is_empty() and @progress.balances_due_again(demandable).is_empty() {
+    sent = @progress.furthest(debts.open).sent
   }
 
   sent.last().map(date => SentNotice { stage: sent.size - 1, date })
@@ -389,23 +392,23 @@ pub fn Account.last_notice(self) -> SentNotice? {
 // What should happen today. Closed days can put a pay-by date past the end of its letter's wait,
 // and the customer is left alone until then.
 pub fn Account.next(self) -> Next {
-  spec chased = @chased()
+  spec demandable = @demandable()
 
   // While a lifted hold is due again, no letter or call is due, and the ladder doesn't end.
-  claim if @progress.is_any_due_again(chased) {
+  claim if @progress.is_any_due_again(demandable) {
     result is not :ladder_finished(_)
       and if result is :send(notice) { @policy.ladder[notice.stage].action is :hold }
   }
 
   // Nothing more is done about an invoice until each of its letters' pay-by dates has passed.
-  claim if result is :send(_) | :ladder_finished(_) { @is_past_pay_by(chased, 0) }
+  claim if result is :send(_) | :ladder_finished(_) { @is_past_pay_by(demandable, 0) }
 
   // That's the only thing that changes what's next, and it only makes a wait, or a longer one.
-  claim if @is_past_pay_by(chased, 0) { result == @next_by_waits() }
+  claim if @is_past_pay_by(demandable, 0) { result == @next_by_waits() }
   claim result == @next_by_waits()
     or (result is :wait(days)
-      and @is_past_pay_by(chased, days)
-      and not @is_past_pay_by(chased, days - 1)
+      and @is_past_pay_by(demandable, days)
+      and not @is_past_pay_by(demandable, days - 1)
       and match @next_by_waits() {
         :send(_) | :ladder_finished(_) => days > 0
         :wait(days_left) => days > days_left
@@ -413,7 +416,7 @@ pub fn Account.next(self) -> Next {
       })
 
   by_waits = @next_by_waits()
-  days = @days_to_pay(Demand.new(@policy, @ledger.statement().balances, @today()).balances)
+  days = @days_to_pay(@debts().demand.balances)
   match by_waits {
     :send(_) | :ladder_finished(_) if days > 0 => :wait(days)
     :wait(days_left) => :wait(max(days_left, days))
@@ -452,13 +455,13 @@ fn Account.days_to_pay(self, balances: [Balance]) -> Days {
 // closing a day never voids one that has gone out.
 pub fn Account.next_by_waits(self) -> Next {
   spec open = @ledger.statement().balances
-  spec chased = @chased()
+  spec demandable = @demandable()
 
   // No invoice on a notice goes back to a stage that it has had, or has its wait cut short, unless
   // a lifted hold is due again. That only cuts short the wait of another hold.
   claim if result is :send(notice) {
     every balance in notice.demand.balances {
-      if @progress.hold_cuts_in(chased) {
+      if @progress.hold_cuts_in(demandable) {
         @progress.days_left(balance.invoice) == 0 or @progress.follows_hold(balance.invoice)
       } else {
         @progress.next_stage(balance.invoice) <= notice.stage
@@ -469,14 +472,14 @@ pub fn Account.next_by_waits(self) -> Next {
 
   // A stage comes straight after the notice that the customer stands at, once the waits are over.
   claim if result is :send(notice) {
-    notice.stage == @progress.position(chased).sent.size < @policy.ladder.size
-      and @progress.position(chased).days_left == 0
+    notice.stage == @progress.position(demandable).sent.size < @policy.ladder.size
+      and @progress.position(demandable).days_left == 0
   }
 
   claim if @progress.paused_days > 0 { result is not :send(_) }
 
-  // A notice asks for nothing that's disputed or paid, and leaves off nothing that can be chased.
-  claim if result is :send(notice) { notice.demand.balances == chased }
+  // A notice asks for nothing that's disputed or paid, and leaves off nothing that can be demanded.
+  claim if result is :send(notice) { notice.demand.balances == demandable }
   claim if result is :send(notice) {
     every balance in notice.demand.balances {
       any invoice in @ledger.placement.invoices { is_fair(balance, invoice) }
@@ -484,32 +487,33 @@ pub fn Account.next_by_waits(self) -> Next {
   }
 
   claim if result is :ladder_finished(demand) {
-    demand.balances == chased
-      and @progress.position(chased).sent.size == @policy.ladder.size
-      and @progress.position(chased).days_left == 0
+    demand.balances == demandable
+      and @progress.position(demandable).sent.size == @policy.ladder.size
+      and @progress.position(demandable).days_left == 0
   }
 
-  claim if result is :wait(days) { days == @progress.position(chased).days_left and days > 0 }
+  claim if result is :wait(days) {
+    days == @progress.position(demandable).days_left and days > 0
+  }
 
   // A debt that a dispute pauses is still a debt.
   spec owes = any balance in open { rules.is_past_grace(@policy, balance, @today()) }
-  spec is_paused = chased.is_empty()
+  spec is_paused = demandable.is_empty()
     or (@policy.dispute_pauses is :customer and any balance in open { balance.disputed > 0 })
 
   claim (result is :nothing_to_demand) == not owes
   claim (result is :paused_by_dispute) == (owes and is_paused)
 
   // A late payer whose wait is over is only left alone if something pauses them.
-  claim if chased.size > 0
-      and @progress.position(chased).days_left == 0
+  claim if demandable.size > 0
+      and @progress.position(demandable).days_left == 0
       and @progress.paused_days == 0 {
     result is :send(_) | :ladder_finished(_)
       or (@policy.dispute_pauses is :customer and open.any(balance => balance.disputed > 0))
   }
 
-  balances = @ledger.statement().balances
+  Debts { open: balances, demand } = @debts()
   if not balances.any(each => is_past_grace(@policy, each, @today())) { return :nothing_to_demand }
-  demand = Demand.new(@policy, balances, @today())
   if demand.is_empty() or @is_customer_paused(balances) { return :paused_by_dispute }
   if @progress.paused_days > 0 { return :paused_by_promise(@progress.paused_days) }
 

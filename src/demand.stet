@@ -11,7 +11,7 @@ pub type Demand { pub readonly balances: List<Balance>, pub readonly total: Tota
   claim every balance in @balances { balance.payable > 0 }
 
 pub fn Demand.new(policy: Policy, balances: [Balance], today: Date) -> Demand {
-  claim result.balances == balances.filter(balance => rules.is_late(policy, balance, today))
+  claim result.balances == balances.filter(balance => rules.is_demandable(policy, balance, today))
 
   // No overdue debt is left off, unless the policy pauses it for a dispute.
   claim every balance in balances {
@@ -31,12 +31,12 @@ pub fn Demand.new(policy: Policy, balances: [Balance], today: Date) -> Demand {
     every balance in result.balances { balance.disputed == 0 }
   }
 
-  chased = balances.filter(balance => is_chased(policy, balance, today))
-  Demand { total: chased.sum(balance => balance.payable), balances: chased }
+  demandable = balances.filter(balance => is_demandable(policy, balance, today))
+  Demand { total: demandable.sum(balance => balance.payable), balances: demandable }
 }
 
-pub fn is_chased(policy: Policy, balance: Balance, today: Date) -> Bool {
-  claim result == rules.is_late(policy, balance, today)
+fn is_demandable(policy: Policy, balance: Balance, today: Date) -> Bool {
+  claim result == rules.is_demandable(policy, balance, today)
 
   is_paused = balance.disputed > 0 and policy.dispute_pauses is :invoice | :customer
   is_past_grace(policy, balance, today) and not is_paused
@@ -45,6 +45,14 @@ pub fn is_chased(policy: Policy, balance: Balance, today: Date) -> Bool {
 // Whether it has an undisputed part whose grace is over, even if a dispute pauses it.
 pub fn is_past_grace(policy: Policy, balance: Balance, today: Date) -> Bool {
   balance.payable > 0 and balance.days_overdue(today) > policy.grace_days
+}
+
+pub fn Demand.invoices(self) -> Set<Text> {
+  claim every invoice: Text {
+    result.has(invoice) == any balance in @balances { balance.invoice == invoice }
+  }
+
+  Set.of(@balances.map(balance => balance.invoice))
 }
 
 pub fn Demand.is_empty(self) -> Bool { @balances.is_empty() }

@@ -160,7 +160,7 @@ fn standing(policy: Policy, entries: [Entry], today: Date) -> Standing {
   prove rules.shows_the_hold(policy, found, entries, today)
   proof stage_is_right(account, found, entries)
   proof pay_by_dates_are_past(account, found, entries)
-  proof previous_was_sent(account, entries)
+  proof previous_was_sent(account, found, entries)
   found
 }
 

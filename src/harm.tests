@@ -84,20 +84,20 @@ fn Books.send(edit self, stage: Int) {
 
   @write(:sent(@policy.ladder[stage].name))
   if not @standing().is_on_hold { return }
-  unpaid = @unpaid()
+  demandable = @demandable()
   for invoice, edit listing in @listings {
-    if unpaid.has(invoice) { listing.is_held = true }
+    if demandable.has(invoice) { listing.is_held = true }
   }
 }
 
 // The invoices that can be demanded.
-fn Books.unpaid(self) -> List<Text> {
+fn Books.demandable(self) -> List<Text> {
   Demand.new(@policy, @standing().statement.balances, day(@today)).balances
     .map(balance => balance.invoice)
 }
 
-fn Books.unpaid_listings(self) -> List<Listing> {
-  @unpaid().filter_map(invoice => @listings.get(invoice))
+fn Books.demandable_listings(self) -> List<Listing> {
+  @demandable().filter_map(invoice => @listings.get(invoice))
 }
 
 fn Books.invoice(self, back: Few) -> Text { "{@invoices - back % @invoices}" }
@@ -136,9 +136,9 @@ fn Books.take_step(edit self, step: Step) {
     :promise(days_ahead) => @write(:promise(1, day(@today + days_ahead)))
     :send(stage) => @send(stage)
     :release => {
-      unpaid = @unpaid()
+      demandable = @demandable()
       for invoice, edit listing in @listings {
-        if listing.is_held and not unpaid.has(invoice) { listing.lifted_by = @history.size }
+        if listing.is_held and not demandable.has(invoice) { listing.lifted_by = @history.size }
         listing.is_held = false
       }
 
@@ -201,12 +201,12 @@ test "a lifted hold comes back with its own debt, and with no other" (steps: [Ho
       :release => :release
     })
 
-    unpaid = books.unpaid_listings()
-    if unpaid.is_empty() { continue }
+    demandable = books.demandable_listings()
+    if demandable.is_empty() { continue }
     is_past_the_hold = books.standing().last_notice?.stage == 3
 
     // A hold stands unless one that was lifted after it has come back.
-    held = unpaid.filter(listing => listing.stage == 3)
+    held = demandable.filter(listing => listing.stage == 3)
     expect is_past_the_hold == held.any(listing => {
       listing.lifted_by is none and held.all(other => (other.lifted_by else -1) < listing.entry)
     })
@@ -215,7 +215,7 @@ test "a lifted hold comes back with its own debt, and with no other" (steps: [Ho
 
 // Whether a debt is back whose hold was lifted, with no hold of any kind since.
 fn Books.has_escaped_a_hold(self) -> Bool {
-  @unpaid_listings().any(listing => {
+  @demandable_listings().any(listing => {
     release = listing.lifted_by else return false
     @hold_to_repeat(listing) is not none and not @history[release..].any(entry => {
       entry.event is :sent(name) and @policy.find_stage(name) is some(stage) and @is_hold(stage)

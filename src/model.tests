@@ -151,7 +151,7 @@ fn Model.overdue(self) -> List<Int> {
   @by_due().filter(at => owed[at].payable > 0 and @today > @bills[at].due + @settings.grace)
 }
 
-fn Model.chased(self) -> List<Int> {
+fn Model.demandable(self) -> List<Int> {
   owed = @owed()
   @overdue().filter(at => @settings.scope is :amount or owed[at].disputed == 0)
 }
@@ -164,29 +164,30 @@ fn Model.furthest(self, bills: [Int]) -> Int? { @notices_of(bills).map(sent => s
 
 // The entry that placed the latest hold that an invoice that can be demanded stands at or past.
 fn Model.latest_hold(self) -> Int? {
-  @notices_of(@chased().filter(at => @bills[at].release is none))
+  @notices_of(@demandable().filter(at => @bills[at].release is none))
     .filter_map(sent => sent.hold)
     .max()
 }
 
 fn Model.due_again(self) -> List<Int> {
   latest = @latest_hold() else -1
-  @chased().filter(at => @bills[at].release is some(release) and release > latest)
+  @demandable().filter(at => @bills[at].release is some(release) and release > latest)
 }
 
 // Whether a hold that's due again comes before what would be next otherwise.
 fn Model.goes_back(self) -> Bool {
-  next = (@furthest(@chased()) else -1) + 1
+  next = (@furthest(@demandable()) else -1) + 1
   not @due_again().is_empty() and not (next < waits.size and @settings.is_hold[next])
 }
 
 fn Model.stands_at(self) -> Int? {
-  @furthest(if @goes_back() { @due_again() } else { @chased() })
+  @furthest(if @goes_back() { @due_again() } else { @demandable() })
 }
 
 fn Model.days_left(self) -> Int {
   goes_back = @goes_back()
-  waiting = @notices_of(@chased()).filter(sent => not (goes_back and @settings.is_hold[sent.stage]))
+  waiting =
+    @notices_of(@demandable()).filter(sent => not (goes_back and @settings.is_hold[sent.stage]))
   waiting.map(sent => waits[sent.stage] - sent.days_waited).max() else 0
 }
 
@@ -212,9 +213,9 @@ fn Settings.pay_by(self, stage: Int, sent: Int) -> Int? {
 }
 
 fn Model.days_to_pay(self) -> Int {
-  chased = @chased()
+  demandable = @demandable()
   dates = @notices
-    .filter(sent => sent.has_any(chased.filter(at => not sent.excused.has(at))))
+    .filter(sent => sent.has_any(demandable.filter(at => not sent.excused.has(at))))
     .filter_map(sent => sent.pay_by)
   dates.map(number => number + 1 - @today).max() else 0
 }
@@ -225,7 +226,7 @@ fn Model.due_stage(self) -> Int? {
 }
 
 fn Model.stage_in_turn(self) -> Int? {
-  if @chased().is_empty() or @is_all_paused() or @today <= @paused_through { return none }
+  if @demandable().is_empty() or @is_all_paused() or @today <= @paused_through { return none }
   if @days_left() > 0 { return none }
   @stands_at().map(stage => stage + 1) else 0
 }
@@ -261,11 +262,11 @@ fn Model.is_short(self, at: Int) -> Bool {
 
 fn Model.end_day(edit self) {
   owed = @owed()
-  chased = @chased()
+  demandable = @demandable()
   is_paused = @today <= @paused_through or @is_all_paused()
   books = StoppedDay { bills: @bills, cents: @cents }
   for edit sent in @notices {
-    is_disputed = not sent.has_any(chased) and sent.listed.any(at => owed[at].disputed > 0)
+    is_disputed = not sent.has_any(demandable) and sent.listed.any(at => owed[at].disputed > 0)
     if not (is_paused or is_disputed) { sent.days_waited += 1 }
     if is_disputed and not is_paused { sent.stopped_days.push(books) }
   }
@@ -279,10 +280,10 @@ fn Model.write(edit self, take event: Event) {
 }
 
 fn Model.send(edit self, stage: Int) {
-  chased = @chased()
+  demandable = @demandable()
   if @stage_in_turn() == stage {
     hold: Int? = if @settings.is_hold[stage] { @history.size } else { @latest_hold() }
-    for at in chased {
+    for at in demandable {
       @bills[at].notice = @notices.size
       @bills[at].release = none
     }
@@ -290,7 +291,7 @@ fn Model.send(edit self, stage: Int) {
     @notices.push(Sent {
       stage,
       day: @today,
-      listed: chased,
+      listed: demandable,
       pay_by: @settings.pay_by(stage, @today),
       hold,
     })
@@ -306,7 +307,7 @@ fn Model.send(edit self, stage: Int) {
   }
 
   if @settings.is_hold[stage] { @is_on_hold = true }
-  for at in chased {
+  for at in demandable {
     if @is_on_hold { @bills[at].is_held = true }
   }
 
@@ -460,9 +461,9 @@ fn Model.return_to_hold(edit self, at: Int) {
 }
 
 fn Model.release(edit self) {
-  chased = @chased()
+  demandable = @demandable()
   for at in 0..@bills.size {
-    if replace(edit @bills[at].is_held, false) and not chased.has(at) { @return_to_hold(at) }
+    if replace(edit @bills[at].is_held, false) and not demandable.has(at) { @return_to_hold(at) }
   }
 
   @is_on_hold = false
@@ -517,11 +518,11 @@ fn Model.expect_standing(self, standing: Standing) {
   match standing.next {
     :send(notice) => {
       expect @due_stage() == notice.stage
-      expect notice.demand.balances.map(each => each.invoice) == @chased().map(at => "{at}")
-      expect notice.demand.total.units == @chased().sum(at => owed[at].payable)
+      expect notice.demand.balances.map(each => each.invoice) == @demandable().map(at => "{at}")
+      expect notice.demand.total.units == @demandable().sum(at => owed[at].payable)
 
       // A letter can give the date of the notice before it.
-      previous = @notices_of(@chased()).filter(sent => sent.stage == notice.stage - 1)
+      previous = @notices_of(@demandable()).filter(sent => sent.stage == notice.stage - 1)
       if not @settings.is_hold[notice.stage]
           and previous.map(sent => sent.day).max() is some(latest) {
         expect standing.last_notice?.date == day(latest)
@@ -529,7 +530,7 @@ fn Model.expect_standing(self, standing: Standing) {
     }
     :ladder_finished(demand) => {
       expect @due_stage() == waits.size
-      expect demand.total.units == @chased().sum(at => owed[at].payable)
+      expect demand.total.units == @demandable().sum(at => owed[at].payable)
     }
     :wait(days) => {
       expect @due_stage() is none and days == max(@days_left(), @days_to_pay()) and days > 0
@@ -537,11 +538,11 @@ fn Model.expect_standing(self, standing: Standing) {
     }
     :paused_by_promise(days) => {
       expect days > 0 and @today + days - 1 == @paused_through
-      expect not @is_all_paused() and not @chased().is_empty()
+      expect not @is_all_paused() and not @demandable().is_empty()
     }
     :paused_by_dispute => {
       expect not @overdue().is_empty()
-      expect @is_all_paused() or @chased().is_empty()
+      expect @is_all_paused() or @demandable().is_empty()
     }
     :nothing_to_demand => expect @overdue().is_empty()
   }

@@ -130,7 +130,12 @@ pub fn Progress.position(self, balances: [Balance]) -> Position {
     result == @furthest(balances)
   }
 
+  // Its notices were really sent, and with no days left, the calendar's wait is over too.
   claim every stage, date in result.sent { was_sent(@notices, stage, date) }
+  claim result.sent.size <= @ladder.size
+  claim if result.days_left == 0 and result.sent.size > 0 {
+    wait_ends(@ladder, result.sent, result.sent.size - 1) <= @today.day_number()
+  }
 
   furthest = @furthest(balances)
   due_again = @balances_due_again(balances)
@@ -313,7 +318,9 @@ pub fn Progress.climb(edit self, balances: [Balance]) {
   invoices = Set.of(balances.map(balance => balance.invoice))
   notice: NoticeNumber = @notices.size
   latest_hold = if @ladder[stage].action is :hold { some(notice) } else { @latest_hold(balances) }
-  @notices.push(PastNotice { stage, date: @today, invoices, sent, latest_hold })
+  past = PastNotice { stage, date: @today, invoices, sent, latest_hold }
+  prove is_in_order(@ladder, past, @today)
+  @notices.push(past)
   @rungs.push(Rung { notice, days_left: @ladder[stage].wait_days })
   for done, balance in balances {
     invariant every invoice: Text {

@@ -107,13 +107,13 @@ pub spec fn heeds_promises(policy: Policy, each: Standing, entries: [Entry], tod
 // pause them all, the standing says so.
 pub spec fn forgets_no_debt(policy: Policy, each: Standing, today: Date) -> Bool {
   balances = each.statement.balances
-  late = balances.filter(balance => is_late(policy, balance, today))
+  demandable = balances.filter(balance => is_demandable(policy, balance, today))
   owes = any balance in balances { is_past_grace(policy, balance, today) }
-  is_paused = late.is_empty()
+  is_paused = demandable.is_empty()
     or (policy.dispute_pauses is :customer and any balance in balances { balance.disputed > 0 })
   match each.next {
-    :send(notice) => notice.demand.balances == late and not is_paused
-    :ladder_finished(demand) => demand.balances == late and not is_paused
+    :send(notice) => notice.demand.balances == demandable and not is_paused
+    :ladder_finished(demand) => demand.balances == demandable and not is_paused
     :nothing_to_demand => not owes
     :paused_by_dispute => owes and is_paused
     :wait(_) | :paused_by_promise(_) => not is_paused
@@ -124,7 +124,8 @@ pub spec fn is_past_grace(policy: Policy, balance: Balance, today: Date) -> Bool
   balance.payable > 0 and balance.due.day_number() + policy.grace_days < today.day_number()
 }
 
-pub spec fn is_late(policy: Policy, balance: Balance, today: Date) -> Bool {
+// Whether a notice asks for this balance: it's past its grace, and no dispute of its own pauses it.
+pub spec fn is_demandable(policy: Policy, balance: Balance, today: Date) -> Bool {
   is_past_grace(policy, balance, today)
     and (policy.dispute_pauses is :amount or balance.disputed == 0)
 }

@@ -29,7 +29,7 @@ spec fn is_on_record(policy: Policy, notices: [PastNotice], entries: [Entry]) ->
 proof fn total_is_owed(policy: Policy, statement: Statement, demand: Demand, today: Date) {
   require demand.balances.size > 0
   require demand.balances
-    == statement.balances.filter(balance => rules.is_late(policy, balance, today))
+    == statement.balances.filter(balance => rules.is_demandable(policy, balance, today))
   require statement.credit == 0 or statement.balances.all(balance => balance.payable == 0)
 
   claim statement.credit == 0
@@ -46,7 +46,7 @@ proof fn stage_is_right(account: Account, each: Standing, entries: [Entry]) {
   claim rules.repeats_no_stage(account.policy, each, entries, account.today())
 
   // What's next for a debt is the stage after its last notice, or the last hold that it had.
-  prove every balance in account.chased() {
+  prove every balance in account.demandable() {
     next_stage = account.progress.next_stage(balance.invoice)
     if facts.listing(account.policy, entries, balance.invoice) is some(last) {
       (next_stage == last.stage + 1
@@ -59,12 +59,12 @@ proof fn stage_is_right(account: Account, each: Standing, entries: [Entry]) {
     }
   }
 
-  spec chased = account.chased()
-  spec stage = account.progress.position(chased).sent.size
-  if account.progress.hold_cuts_in(chased) {
-    prove rules.repeats_a_hold(account.policy, stage, chased, entries)
+  spec demandable = account.demandable()
+  spec stage = account.progress.position(demandable).sent.size
+  if account.progress.hold_cuts_in(demandable) {
+    prove rules.repeats_a_hold(account.policy, stage, demandable, entries)
     if each.next is :send(notice) {
-      prove notice.stage == stage and notice.demand.balances == chased
+      prove notice.stage == stage and notice.demand.balances == demandable
       prove rules.repeats_a_hold(account.policy, notice.stage, notice.demand.balances, entries)
       prove every balance in notice.demand.balances {
         if facts.listing(account.policy, entries, balance.invoice) is some(last) {
@@ -79,10 +79,10 @@ proof fn stage_is_right(account: Account, each: Standing, entries: [Entry]) {
     }
   } else {
     prove stage == 0
-      or any balance in chased { account.progress.next_stage(balance.invoice) == stage }
+      or any balance in demandable { account.progress.next_stage(balance.invoice) == stage }
 
     prove if each.next is :send(_) | :ladder_finished(_) {
-      every balance in chased { account.progress.days_left(balance.invoice) == 0 }
+      every balance in demandable { account.progress.days_left(balance.invoice) == 0 }
     }
   }
 }
@@ -98,26 +98,19 @@ proof fn pay_by_dates_are_past(account: Account, each: Standing, entries: [Entry
   }
 }
 
-proof fn previous_was_sent(account: Account, entries: [Entry]) {
+proof fn previous_was_sent(account: Account, each: Standing, entries: [Entry]) {
   require is_on_record(account.policy, account.progress.notices, entries)
+  require each.next == account.next()
 
-  claim if account.next() is :send(notice) and notice.stage > 0 {
+  claim if each.next is :send(notice) and notice.stage > 0 {
     any entry in entries {
       has_waited_since(account.policy, entry, notice.stage - 1, account.today())
     }
   }
 
-  if account.next() is :send(notice) and notice.stage > 0 {
-    prove any rung in account.progress.rungs {
-      rung.next_stage(account.progress.notices) == notice.stage
-        and (rung.days_left == 0 or rung.is_set_back())
-    }
-
-    // The calendar has caught up with that rung's countdown, or else with the hold that came next.
-    prove any past in account.progress.notices {
-      notice.stage <= past.sent.size
-        and progress.wait_ends(account.policy.ladder, past.sent, notice.stage - 1)
-          <= account.today().day_number()
-    }
+  if each.next is :send(notice) and notice.stage > 0 {
+    spec sent = account.progress.position(account.demandable()).sent
+    prove sent.size == notice.stage
+    prove progress.was_sent(account.progress.notices, notice.stage - 1, sent[notice.stage - 1])
   }
 }
