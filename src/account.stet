@@ -1,4 +1,6 @@
 // Follows one customer through their history, and decides what should happen next.
+part account_rules
+
 import time { Date }
 import ./demand { Demand, is_past_grace }
 import ./events { Event }
@@ -154,139 +156,33 @@ pub spec fn sends(policy: Policy, event: Event, stage: Int) -> Bool {
   event is :sent(name) and policy.find_stage(name) is some(found) and found == stage
 }
 
-// Whether this is the invoice's last notice, as the progress has it.
-pub spec fn is_at(progress: Progress, invoice: Text, listing: Listing?) -> Bool {
-  rung = progress.rung(invoice) else return listing is none
-  notice = progress.notices[rung.notice]
-  listing is some(last)
-    and notice.stage == last.stage
-    and if rung.is_set_back() { last.was_lifted } else { notice.date == last.date }
-}
-
-// Whether a release has set back just the invoices that the hold was for and that can't be
-// demanded.
-spec fn Account.is_released_to(self, after: Progress) -> Bool {
-  identical(after.notices, @progress.notices) and every invoice: Text {
-    is_lifted = @is_on_hold and @held.has(invoice) and not @is_demandable(invoice)
-    is_after_release(@progress, after, invoice, is_lifted)
-  }
-}
-
-// Records something that happened today.
+// Records something that happened today. The rules that it keeps are in account_rules.stet.
 pub fn Account.record(edit self, event: Event) {
   claim @today() == (old self).today() and identical(@policy, old @policy)
 
-  // Each entry reaches the ledger, and no other changes what it has recorded.
-  claim if succeeds {
-    @ledger.placement.billed() == (old @ledger).placement.billed() + facts.billed_by(event)
-      and @ledger.payments == facts.payments_after(old @ledger.payments, @today(), event)
-      and every invoice: Text {
-        @ledger.terms(invoice) == facts.terms_after((old @ledger).terms(invoice), event, invoice)
-      }
-  }
+  // Money
+  claim if succeeds { reaches_the_ledger(old self, self, event) }
+  claim if succeeds { pays_the_named_invoice(old self, self, event) }
+  claim raises_no_listed_invoice(old self, self, event)
 
-  // A stage is only reached by sending its notice.
-  claim every notice in @progress.notices {
-    every stage, date in notice.sent {
-      was_sent(old @progress.notices, stage, date)
-        or (date == @today() and sends(@policy, event, stage))
-    }
-  }
+  // Stages and waits
+  claim invents_no_notice(old self, self, event)
+  claim loses_no_stage(old self, self, event)
+  claim if succeeds { climbs_if_in_turn(old self, self, event) }
+  claim if succeeds { restarts_if_out_of_turn(old self, self, event) }
+  claim if succeeds { keeps_last_notices(old self, self, event) }
+  claim leaves_waits_alone(old self, self, event)
 
-  // No invoice loses a stage, whether it's paid, disputed or left off a notice. Only a release
-  // takes one back, and then to a hold, or else that hold when it's placed again.
-  claim every invoice: Text {
-    @progress.next_stage(invoice) >= (old self).progress.next_stage(invoice)
-      or (event is :released and @policy.ladder[@progress.next_stage(invoice)].action is :hold)
-      or (event is :sent(_)
-        and (old @progress).is_any_due_again((old self).demandable())
-        and @progress.follows_hold(invoice))
-  }
-
-  // A notice that's sent in turn moves every invoice on it past that stage.
-  claim if succeeds
-      and (old self).next_by_waits() is :send(notice)
-      and sends(@policy, event, notice.stage) {
-    every balance in notice.demand.balances {
-      @progress.next_stage(balance.invoice) == notice.stage + 1
-        and @progress.days_left(balance.invoice) == @policy.ladder[notice.stage].wait_days
-    }
-  }
-
-  // Any other is noted, moves nobody along, and restarts every wait.
-  claim if succeeds
-      and event is :sent(name)
-      and @policy.find_stage(name) is some(stage)
-      and facts.notice_in_turn(old self)?.stage != stage {
-    @out_of_turn == SentNotice { stage, date: @today() }
-      and @progress.rung_of == old @progress.rung_of
-      and @progress.has_full_waits()
-  }
-
-  // A hold is for the invoices that could be demanded when it, or a notice during it, was sent.
-  claim if succeeds and event is :sent(_) and @is_on_hold {
-    every invoice: Text {
-      @held.has(invoice) == ((old @held).has(invoice) or @is_demandable(invoice))
-    }
-  } else if event is :released and old @is_on_hold {
-    @held.is_empty()
-  } else {
-    @held == old @held
-  }
-
-  claim event is :released or @progress.set_back_after == old @progress.set_back_after
-
-  // If it's lifted, each of those that has gone away is set back. No other invoice moves.
-  claim if event is :released { (old self).is_released_to(@progress) }
-
-  // A bounce changes no stage, and can only take off a wait the days that disputes stopped it for.
-  claim if event is :bounce(_) {
-    @progress.rung_of == old @progress.rung_of
-      and only_counts_stops(old @progress.rungs, @progress.rungs)
-  }
-
-  claim event is :sent(_) or identical(@progress.notices, old @progress.notices)
-
-  // Otherwise only a notice or a release changes a stage or a wait.
-  claim event is :sent(_) | :released | :bounce(_)
-    or (identical(@progress.rungs, old @progress.rungs)
-      and @progress.rung_of == old @progress.rung_of)
-
+  // Holds
   claim if succeeds {
     @is_on_hold == facts.is_on_hold_after(@policy, old @is_on_hold, event)
   }
 
-  // An invoice's last notice only changes when another is sent in turn, or a hold is lifted.
-  claim if succeeds {
-    every invoice: Text {
-      every listing: Listing? {
-        not is_at(old @progress, invoice, listing)
-          or is_at(@progress, invoice, facts.listing_after(listing, old self, event, invoice))
-      }
-    }
-  }
+  claim tracks_what_is_held(old self, self, event, succeeds)
+  claim sets_back_by_release(old self, self, event)
 
-  // A payment that names an invoice comes off what's left to pay on that one.
-  claim if succeeds and event is :payment(amount, some(invoice), _) {
-    @ledger.unpaid(invoice) <= max((old @ledger).unpaid(invoice) - amount, 0)
-  }
-
-  // An invoice that we've chased only grows by a bounce, or by the end of its own dispute.
-  claim every invoice, _ in old @progress.rung_of {
-    event is :bounce(_)
-      or (event is :resolved(number) and number == invoice)
-      or asks_no_more((old @ledger).statement(), @ledger.statement(), invoice)
-  }
-
-  // A promise pauses from today through its date and days of grace, up to the policy's limit. It
-  // changes neither the stage nor the days left to wait.
-  claim if succeeds and event is :promise(_, by) {
-    @progress.rungs == old @progress.rungs
-      and @progress.rung_of == old @progress.rung_of
-      and @progress.paused_days == facts.pause_for(@policy, @today(), by)
-  }
-
-  // Nothing else starts or ends a pause.
+  // Promises
+  claim if succeeds { pauses_for_a_promise(old self, self, event) }
   claim event is :promise(_, _) or @progress.paused_days == old @progress.paused_days
 
   match event {
@@ -346,6 +242,23 @@ fn Account.record_notice(edit self, stage: Size) {
     every each, date in notice.sent {
       was_sent(old @progress.notices, each, date) or (date == @today() and each == stage)
     }
+  }
+
+  claim every invoice: Text {
+    @progress.next_stage(invoice) >= (old @progress).next_stage(invoice)
+      or ((old @progress).is_any_due_again((old self).demandable())
+        and @progress.follows_hold(invoice))
+  }
+
+  claim if facts.notice_in_turn(old self) is some(notice) and notice.stage == stage {
+    every balance in notice.demand.balances {
+      @progress.next_stage(balance.invoice) == stage + 1
+        and @progress.days_left(balance.invoice) == @policy.ladder[stage].wait_days
+    }
+  } else {
+    @out_of_turn == SentNotice { stage, date: @today() }
+      and @progress.rung_of == old @progress.rung_of
+      and @progress.has_full_waits()
   }
 
   if @policy.ladder[stage].action is :hold { @is_on_hold = true }
