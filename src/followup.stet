@@ -33,13 +33,7 @@ pub data BadEntry { line: Size, reason: Text }
 // Returns one standing for each customer, in order of name. The history can be in any order, but
 // one day's entries are taken in the order given. Entries after today are left out.
 pub fn review(policy: Policy, history: [Entry], today: Date) -> List<Standing> {
-  // Nobody gets a later notice unless the history shows that they were sent the one before it, and
-  // its waiting period has passed.
-  claim if succeeds {
-    every each in result { is_in_turn(policy, each, history, today) }
-  }
-
-  // Each standing keeps the rules, by what that customer's own entries say.
+  // Each standing keeps the rules of rules.stet, by what that customer's own entries say.
   claim if succeeds {
     every each in result { keeps_the_rules(policy, each, history, today) }
   }
@@ -62,7 +56,6 @@ pub fn review(policy: Policy, history: [Entry], today: Date) -> List<Standing> {
         == if customers.has(name) and not _rest.has(name) { 1 } else { 0 }
     }
 
-    invariant every each in standings { is_in_turn(policy, each, history, today) }
     invariant every each in standings { keeps_the_rules(policy, each, history, today) }
 
     in_order = entries.sorted_by(entry => entry.date.day_number())
@@ -83,7 +76,15 @@ pub fn review(policy: Policy, history: [Entry], today: Date) -> List<Standing> {
     standings.push(found)
   }
 
-  standings.sorted_by(each => unicode.name_key(each.customer))
+  // Every customer has had their turn, and sorting loses none.
+  prove every entry in past { customers.has(unicode.name_key(entry.customer)) }
+  by_name = standings.sorted_by(each => unicode.name_key(each.customer))
+  prove every name: Text {
+    by_name.count(each => unicode.name_key(each.customer) == name)
+      == if customers.has(name) { 1 } else { 0 }
+  }
+
+  by_name
 }
 
 spec fn keeps_the_rules(policy: Policy, each: Standing, history: [Entry], today: Date) -> Bool {
@@ -98,28 +99,10 @@ spec fn entries_of(history: [Entry], key: Text, today: Date) -> [Entry] {
     .sorted_by(entry => entry.date.day_number())
 }
 
-spec fn is_in_turn(policy: Policy, each: Standing, history: [Entry], today: Date) -> Bool {
-  :send(notice) = each.next else return true
-  notice.stage == 0 or any entry in history {
-    unicode.name_key(entry.customer) == unicode.name_key(each.customer)
-      and has_waited_since(policy, entry, notice.stage - 1, today)
-  }
-}
-
-// Whether the entry is the sending of this stage's notice, at least its waiting period ago.
-spec fn has_waited_since(policy: Policy, entry: Entry, stage: Int, today: Date) -> Bool {
-  0 <= stage < policy.ladder.size
-    and sends(policy, entry.event, stage)
-    and entry.date.day_number() + policy.ladder[stage].wait_days <= today.day_number()
-}
-
 // Takes one customer's entries, in order of date.
 fn standing(policy: Policy, entries: [Entry], today: Date) -> Standing {
   claim if succeeds { result.customer == entries[0].customer }
   claim if succeeds { rules.are_kept(policy, result, entries, today) }
-  claim if succeeds and result.next is :send(notice) and notice.stage > 0 {
-    any entry in entries { has_waited_since(policy, entry, notice.stage - 1, today) }
-  }
 
   account = replay(policy, entries, today)
   statement = account.ledger.statement()

@@ -1,6 +1,7 @@
 // The rules that `review` is proved to keep. Each sets a customer's standing beside their entries,
 // which are in order of date. Nothing here is run.
 import time { Date }
+import ./account { sends }
 import ./disputes { OldDispute }
 import ./events { Entry }
 import ./facts { Listing }
@@ -18,6 +19,7 @@ pub spec fn are_kept(policy: Policy, each: Standing, entries: [Entry], today: Da
     and heeds_promises(policy, each, entries, today)
     and forgets_no_debt(policy, each, today)
     and reports_the_account(policy, each, entries, today)
+    and follows_a_sent_notice(policy, each, entries, today)
     and skips_no_stage(policy, each, entries, today)
     and ends_no_sooner(policy, each, entries, today)
     and repeats_no_stage(policy, each, entries, today)
@@ -143,8 +145,30 @@ pub spec fn reports_the_account(
     and if each.next is :send(notice) { facts.notice_in_turn(account) == notice }
 }
 
+// Nobody gets a later notice unless an entry shows that they were sent the one before it, and its
+// waiting period has passed. Unlike `skips_no_stage`, this also holds for a hold that's due again,
+// and rests on the entries alone, so no mistake in telling what was in turn can get past it.
+pub spec fn follows_a_sent_notice(
+  policy: Policy,
+  each: Standing,
+  entries: [Entry],
+  today: Date,
+) -> Bool {
+  :send(notice) = each.next else return true
+  notice.stage == 0
+    or any entry in entries { has_waited_since(policy, entry, notice.stage - 1, today) }
+}
+
+// Whether the entry is the sending of this stage's notice, at least its waiting period ago.
+spec fn has_waited_since(policy: Policy, entry: Entry, stage: Int, today: Date) -> Bool {
+  0 <= stage < policy.ladder.size
+    and sends(policy, entry.event, stage)
+    and entry.date.day_number() + policy.ladder[stage].wait_days <= today.day_number()
+}
+
 // A later notice is only for a debt whose last notice was the one before it, and has had its wait,
-// or for a debt whose hold was lifted.
+// or for a debt whose hold was lifted. What this adds is that the earlier notice was in turn, and
+// listed one of the same invoices.
 pub spec fn skips_no_stage(policy: Policy, each: Standing, entries: [Entry], today: Date) -> Bool {
   :send(notice) = each.next else return true
   notice.stage == 0 or any balance in notice.demand.balances {

@@ -102,11 +102,7 @@ proof fn previous_was_sent(account: Account, each: Standing, entries: [Entry]) {
   require is_on_record(account.policy, account.progress.notices, entries)
   require each.next == account.next()
 
-  claim if each.next is :send(notice) and notice.stage > 0 {
-    any entry in entries {
-      has_waited_since(account.policy, entry, notice.stage - 1, account.today())
-    }
-  }
+  claim rules.follows_a_sent_notice(account.policy, each, entries, account.today())
 
   if each.next is :send(notice) and notice.stage > 0 {
     spec sent = account.progress.position(account.demandable()).sent
