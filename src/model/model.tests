@@ -1,37 +1,26 @@
-// Compares `review` with a slow model of README.md and NOTES.md. The model lives through each day,
-// hands out money a cent at a time, and calls none of the library's code.
-import ./account { BrokenPromise, SentNotice }
-import ./closed_days { ClosedDay, Weekday }
-import ./events { Entry, Event }
-import ./followup { Standing }
-import ./helpers { closed_on, day }
-import ./money { Amount, Total }
-import ./policy { DisputeScope, Policy, Stage }
+// A slow model of README.md and NOTES.md. It lives through each day, hands out money a cent at a
+// time, and calls none of the library's code until the two are compared, at the end of this file.
+// The tests are in this folder's other files. One that needs a narrower mix of steps than
+// `ModelStep` has a type of its own, just above it.
+import ../account { BrokenPromise, SentNotice }
+import ../closed_days { ClosedDay, Weekday }
+import ../events { Entry, Event }
+import ../followup { Standing }
+import ../helpers { closed_on, day }
+import ../money { Amount, Total }
+import ../policy { DisputeScope, Policy, Stage }
 
-type Few = Int where 0 <= it <= 3
-type Term = Int where -4 <= it <= 3  // An invoice can be billed after it was due.
-type Pick = Int where 0 <= it <= 11
-type Cents = Int where 1 <= it <= 9
+pub type UpToThree = Int where 0 <= it <= 3
+pub type Pick = Int where 0 <= it <= 11
+pub type Cents = Int where 1 <= it <= 9
 
 // A check's number that's used again on the same day is the same check, and on a later day another.
-type Means = new_check | last_check | earlier_check(Pick) | credit_note
+pub type Means = new_check | last_check | earlier_check(Pick) | credit_note
 
-type Step =
-  | idle(days: Few)
-  | follow_the_list(days: Cents)
-  | bill(cents: Cents, due_in: Term)
-  | pay(cents: Cents, invoice: Few?, means: Means)
-  | bounce(check: Pick)
-  | dispute(invoice: Few, cents: Cents?)
-  | resolve(invoice: Few)
-  | promise(cents: Cents, days_ahead: Few)
-  | send(stage: Few)
-  | release
-
-data Settings {
-  grace: Few,
-  promise_grace: Few,
-  promise_limit: Few?,
+pub data Settings {
+  grace: UpToThree,
+  promise_grace: UpToThree,
+  promise_limit: UpToThree?,
   scope: DisputeScope,
   is_hold: [Bool; 4],  // For each stage.
   omits_pay_by: [Bool; 4] = [false; 4],
@@ -41,7 +30,7 @@ data Settings {
 
 const waits = [2, 1, 3, 2]
 
-data Bill {
+pub data Bill {
   cents: Int,
   due: Int,
   disputed: Int = 0,
@@ -50,13 +39,13 @@ data Bill {
   release: Int? = none,  // The entry that has made its hold due again, until its next notice.
 }
 
-data Paid { day: Int, invoice: Int?, check: Int?, has_bounced: Bool = false }
-data Cent { payment: Int, stays_on: Int? = none }
-data Promised { cents: Int, by: Int, payments: List<Int> = [] }  // Those that came in time.
-data Owed { payable: Int, disputed: Int }
-data StoppedDay { bills: List<Bill>, cents: List<Cent> }
+pub data Paid { day: Int, invoice: Int?, check: Int?, has_bounced: Bool = false }
+pub data Cent { payment: Int, stays_on: Int? = none }
+pub data Promised { cents: Int, by: Int, payments: List<Int> = [] }  // Those that came in time.
+pub data Owed { payable: Int, disputed: Int }
+pub data StoppedDay { bills: List<Bill>, cents: List<Cent> }
 
-data Sent {
+pub data Sent {
   stage: Int,  // This is -1 if the first stage is a hold, and is due again.
   day: Int,
   listed: List<Int>,
@@ -67,7 +56,7 @@ data Sent {
   excused: List<Int> = [],  // The bills that a release has freed from its pay-by date.
 }
 
-data Model {
+pub data Model {
   settings: Settings,
   today: Int = 0,
   bills: List<Bill> = [],
@@ -231,7 +220,7 @@ fn Model.stage_in_turn(self) -> Int? {
   @stands_at().map(stage => stage + 1) else 0
 }
 
-fn Model.open(self) -> List<Int> {
+pub fn Model.open(self) -> List<Int> {
   owed = @owed()
   @by_due().filter(at => owed[at].payable + owed[at].disputed > 0)
 }
@@ -260,7 +249,7 @@ fn Model.is_short(self, at: Int) -> Bool {
   (bill.disputed == 0 or @settings.scope is :amount) and on_it < bill.cents - bill.disputed
 }
 
-fn Model.end_day(edit self) {
+pub fn Model.end_day(edit self) {
   owed = @owed()
   demandable = @demandable()
   is_paused = @today <= @paused_through or @is_all_paused()
@@ -400,7 +389,58 @@ fn Model.bounce(edit self, choice: Int) {
   @write(:bounce("{check}"))
 }
 
-fn Model.take_step(edit self, step: Step) {
+fn Settings.last_hold(self, stage: Int) -> Int? {
+  @is_hold[..stage + 1].find_last_where(is_hold => is_hold)
+}
+
+// The bill gets a notice of its own, for the stage before its last hold.
+fn Model.return_to_hold(edit self, at: Int) {
+  last = @notices[@bills[at].notice else return]
+  if @bills[at].release is not none {
+    @bills[at].release = @history.size
+    return
+  }
+
+  hold = @settings.last_hold(last.stage) else return
+  @bills[at].release = @history.size
+  @bills[at].notice = @notices.size
+  @notices.push(Sent { ..last, stage: hold - 1, days_waited: waits.max() else 0, pay_by: none })
+  for edit sent in @notices {
+    if @settings.last_hold(sent.stage) is not none { sent.excused.push(at) }
+  }
+}
+
+pub fn Model.release(edit self) {
+  demandable = @demandable()
+  for at in 0..@bills.size {
+    if replace(edit @bills[at].is_held, false) and not demandable.has(at) { @return_to_hold(at) }
+  }
+
+  @is_on_hold = false
+  @write(:released)
+}
+
+pub fn plain_settings(is_hold: [Bool; 4]) -> Settings {
+  Settings { grace: 0, promise_grace: 0, promise_limit: none, scope: :amount, is_hold }
+}
+
+// Taking a step
+
+pub type Term = Int where -4 <= it <= 3  // An invoice can be billed after it was due.
+
+pub type ModelStep =
+  | idle(days: UpToThree)
+  | follow_the_list(days: Cents)
+  | bill(cents: Cents, due_in: Term)
+  | pay(cents: Cents, invoice: UpToThree?, means: Means)
+  | bounce(check: Pick)
+  | dispute(invoice: UpToThree, cents: Cents?)
+  | resolve(invoice: UpToThree)
+  | promise(cents: Cents, days_ahead: UpToThree)
+  | send(stage: UpToThree)
+  | release
+
+pub fn Model.take_step(edit self, step: ModelStep) {
   match step {
     :idle(days) => for _ in 0..days { @end_day() }
     :follow_the_list(days) => for _ in 0..days {
@@ -439,42 +479,9 @@ fn Model.take_step(edit self, step: Step) {
   }
 }
 
-fn Settings.last_hold(self, stage: Int) -> Int? {
-  @is_hold[..stage + 1].find_last_where(is_hold => is_hold)
-}
+// Comparing `review` with the model
 
-// The bill gets a notice of its own, for the stage before its last hold.
-fn Model.return_to_hold(edit self, at: Int) {
-  last = @notices[@bills[at].notice else return]
-  if @bills[at].release is not none {
-    @bills[at].release = @history.size
-    return
-  }
-
-  hold = @settings.last_hold(last.stage) else return
-  @bills[at].release = @history.size
-  @bills[at].notice = @notices.size
-  @notices.push(Sent { ..last, stage: hold - 1, days_waited: waits.max() else 0, pay_by: none })
-  for edit sent in @notices {
-    if @settings.last_hold(sent.stage) is not none { sent.excused.push(at) }
-  }
-}
-
-fn Model.release(edit self) {
-  demandable = @demandable()
-  for at in 0..@bills.size {
-    if replace(edit @bills[at].is_held, false) and not demandable.has(at) { @return_to_hold(at) }
-  }
-
-  @is_on_hold = false
-  @write(:released)
-}
-
-fn plain_settings(is_hold: [Bool; 4]) -> Settings {
-  Settings { grace: 0, promise_grace: 0, promise_limit: none, scope: :amount, is_hold }
-}
-
-fn Settings.policy(self) -> Policy {
+pub fn Settings.policy(self) -> Policy {
   Policy {
     ladder: List.filled_by(waits.size, at => Stage {
       name: "stage {at}",
@@ -497,13 +504,13 @@ fn Settings.policy(self) -> Policy {
   }
 }
 
-fn Model.expect_agreement(self) {
+pub fn Model.expect_agreement(self) {
   [standing] =
     followup.review(@settings.policy(), @history, day(@today)) else panic("there's one customer")
   @expect_standing(standing)
 }
 
-fn Model.expect_standing(self, standing: Standing) {
+pub fn Model.expect_standing(self, standing: Standing) {
   owed = @owed()
   expect standing.statement.balances.map(
     each => (each.invoice, each.payable.units, each.disputed.units)
@@ -546,239 +553,4 @@ fn Model.expect_standing(self, standing: Standing) {
     }
     :nothing_to_demand => expect @overdue().is_empty()
   }
-}
-
-// The head start puts some runs high on the ladder before their first step.
-test "review agrees with the model" (settings: Settings, head_start: Cents, steps: [Step; 20]) {
-  var model = Model { settings }
-  model.take_step(:bill(5, 0))
-  model.take_step(:follow_the_list(head_start))
-  for step in steps {
-    model.take_step(step)
-    model.expect_agreement()
-  }
-}
-
-type MoneyStep =
-  | pay(Few, Few?, Means)
-  | bounce(Pick)
-  | dispute(Few, Few)
-  | resolve(Few)
-  | bill
-  | remind
-
-// Small amounts on a few invoices are often left over, kept, freed and taken back in one run.
-test "review agrees with the model when money moves about" (
-  scope: DisputeScope,
-  steps: [MoneyStep; 24],
-) {
-  var model = Model { settings: Settings { ..plain_settings([false, false, true, false]), scope } }
-  for step in [Step.bill(1, 0), :bill(2, 0), :bill(3, 0), :follow_the_list(1), :bill(3, -1)] {
-    model.take_step(step)
-  }
-
-  for step in steps {
-    model.take_step(match step {
-      :pay(cents, invoice, means) => :pay(cents + 1, invoice, means)
-      :bounce(choice) => :bounce(choice)
-      :dispute(invoice, cents) => :dispute(invoice, cents + 1)
-      :resolve(invoice) => :resolve(invoice)
-      :bill => :bill(2, 0)
-      :remind => :follow_the_list(2)
-    })
-
-    model.expect_agreement()
-  }
-}
-
-type PromiseStep = pay(Few, Means) | bounce(Pick) | promise(Cents, Few) | idle | bill | send(Few)
-
-// Small payments a day apart often fall just short of a promise, or come just too late for it.
-test "review agrees with the model about promises" (settings: Settings, steps: [PromiseStep; 16]) {
-  var model = Model { settings }
-  model.take_step(:bill(9, 0))
-  for step in steps {
-    model.take_step(match step {
-      :pay(cents, means) => :pay(cents + 1, none, means)
-      :bounce(choice) => :bounce(choice)
-      :promise(cents, days_ahead) => :promise(cents, days_ahead)
-      :idle => :idle(1)
-      :bill => :bill(9, 0)
-      :send(stage) => :send(stage)
-    })
-
-    model.expect_agreement()
-    model.end_day()
-    model.expect_agreement()
-  }
-}
-
-type StopStep = pay(Few, Few?) | bounce(Pick) | dispute(Few) | resolve(Few) | idle | promise | send
-
-// With little to pay and some of it disputed, a wait often stops, and a bounce often follows.
-test "review agrees with the model about stopped waits" (
-  settings: Settings,
-  steps: [StopStep; 20],
-) {
-  var model = Model { settings }
-  for step in [Step.bill(3, -4), :bill(1, -4), :send(0), :dispute(0, 1)] { model.take_step(step) }
-  for step in steps {
-    model.take_step(match step {
-      :pay(cents, invoice) => :pay(cents + 1, invoice, :new_check)
-      :bounce(choice) => :bounce(choice)
-      :dispute(invoice) => :dispute(invoice, 1)
-      :resolve(invoice) => :resolve(invoice)
-      :idle => :idle(1)
-      :promise => :promise(1, 0)
-      :send => :send(3)
-    })
-
-    model.expect_agreement()
-  }
-}
-
-type ReplacingStep = pay(Few, Few) | replace(Few) | bounce(Pick) | idle
-
-// Each invoice has a notice of its own, and what's left over from the first often stops their
-// waits.
-test "review agrees with the model about waits that left-over money stopped" (
-  steps: [ReplacingStep; 8],
-) {
-  var model = Model { settings: plain_settings([false; 4]) }
-  for step in [Step.bill(3, -4), :pay(1, 0, :new_check), :pay(2, 0, :new_check)] {
-    model.take_step(step)
-  }
-
-  for invoice in 1..=3 {
-    for step in [Step.bill(2, -1), :send(0), :dispute(invoice, none)] { model.take_step(step) }
-  }
-
-  for invoice in 1..=3 {
-    for step in [Step.resolve(invoice), :dispute(invoice, 1)] { model.take_step(step) }
-  }
-
-  for step in steps {
-    model.take_step(match step {
-      :pay(cents, invoice) => :pay(cents + 1, invoice, :new_check)
-      :replace(cents) => :pay(cents + 1, 0, :new_check)
-      :bounce(choice) => :bounce(choice)
-      :idle => :idle(1)
-    })
-  }
-
-  // A wait only shows once its invoice can be demanded.
-  for invoice in 1..=3 {
-    var resolved = copy model
-    resolved.take_step(:resolve(invoice))
-    resolved.expect_agreement()
-  }
-}
-
-type HoldStep = follow_the_list(Cents) | bill | pay_all | bounce(Pick) | send(Few) | release
-
-// Debts that come and go whole lift holds and bring them back, several times in one run.
-test "review agrees with the model about holds" (is_hold: [Bool; 4], steps: [HoldStep; 24]) {
-  var model = Model { settings: plain_settings(is_hold) }
-  model.take_step(:bill(1, 0))
-  for step in steps {
-    model.take_step(match step {
-      :follow_the_list(days) => :follow_the_list(days)
-      :bill => :bill(1, 0)
-      :pay_all => :pay(model.open().size.clamp(1, 9), none, :new_check)
-      :bounce(choice) => :bounce(choice)
-      :send(stage) => :send(stage)
-      :release => :release
-    })
-
-    model.expect_agreement()
-  }
-}
-
-type LiftStep =
-  | follow_the_list(Cents)
-  | bill
-  | pay(Few)
-  | pay_and_release(Few)
-  | bounce(Pick)
-  | dispute_and_release(Few)
-  | resolve(Few)
-  | send(Few)
-  | release
-
-// Invoices that share a hold come and go one at a time, so a release often lets off just some.
-test "review agrees with the model about holds for several invoices" (
-  settings: Settings,
-  hold: Few,
-  head_start: Cents,
-  steps: [LiftStep; 16],
-) {
-  var model = Model { settings: Settings { ..settings, grace: 0 } }
-  model.settings.is_hold[hold] = true
-  for step in [Step.bill(1, 0), :bill(1, 0), :bill(1, 0), :follow_the_list(head_start)] {
-    model.take_step(step)
-  }
-
-  for step in steps {
-    model.take_step(match step {
-      :follow_the_list(days) => :follow_the_list(days)
-      :bill => :bill(1, 0)
-      :pay(invoice) | :pay_and_release(invoice) => :pay(1, invoice, :new_check)
-      :bounce(choice) => :bounce(choice)
-      :dispute_and_release(invoice) => :dispute(invoice, none)
-      :resolve(invoice) => :resolve(invoice)
-      :send(stage) => :send(stage)
-      :release => :release
-    })
-
-    if step is :pay_and_release(_) | :dispute_and_release(_) { model.release() }
-    model.expect_agreement()
-  }
-}
-
-type Customer = ash | box | elm
-type Spelling = plain | capitals | spaced
-
-fn spelled(name: Str, spelling: Spelling) -> Text {
-  match spelling {
-    :plain => name
-    :capitals => name.upper_ascii()
-    :spaced => " {name} "
-  }
-}
-
-// The customers use the same invoice and check numbers, so an entry that reached the wrong account
-// would often be accepted there.
-test "review keeps customers apart, however their entries are mixed" (
-  settings: Settings,
-  steps: [(Customer, Spelling, Step); 24],
-  day_order: [Pick; 7],
-) {
-  var models = List.filled(Customer.all.size, Model { settings })
-  var history = List<Entry>()
-  first_bills = Customer.all.reversed().map(each => (each, Spelling.plain, Step.bill(5, 0)))
-  for (customer, spelling, step) in first_bills + steps {
-    edit model = models[Int(customer)]
-    model.take_step(step)
-    name = spelled(customer.name, spelling)
-    for entry in model.history[history.count(each => is_for(each, customer))..] {
-      history.push(Entry { ..entry, customer: name })
-    }
-  }
-
-  today = models.map(model => model.today).max() else 0
-  history.push(Entry { date: day(today + 1), customer: "ash", event: :payment(1, none, none) })
-  history.push(Entry { date: day(today + 1), customer: "fir", event: :released })
-
-  // The days are shuffled, and each keeps its own entries in order.
-  history.sort_by(entry => day_order[entry.date.day_number() % 7])
-  standings = followup.review(settings.policy(), history, day(today))
-  expect standings.map(standing => standing.customer) == ["ash", "box", "elm"]
-  for at, edit model in models {
-    while model.today < today { model.end_day() }
-    model.expect_standing(standings[at])
-  }
-}
-
-fn is_for(entry: Entry, customer: Customer) -> Bool {
-  entry.customer.trim().lower_ascii() == customer.name
 }
