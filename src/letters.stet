@@ -3,10 +3,11 @@ import printf
 import time { Date }
 import ./account { Notice }
 import ./aging
+import ./demand_table
 import ./followup { Standing }
+import ./money
 import ./policy { BadText, Policy }
 import ./wording { Field }
-import ./worklist { demand_table, dollars }
 
 pub data Letter { customer: Text, stage: Size, text: Text }
 
@@ -48,7 +49,7 @@ fn write(policy: Policy, standing: Standing, notice: Notice, today: Date) -> Let
     else fail BadText { stage: stage.name, reason: "is missing, so its letter can't be printed" }
 
   filled = words.fill(
-    demand_table(notice.demand, today),
+    demand_table.text(notice.demand, today),
     field => value(field, policy, standing, notice, today),
   )
   Letter { customer: standing.customer, stage: notice.stage, text: filled }
@@ -58,15 +59,15 @@ fn value(field: Field, policy: Policy, standing: Standing, notice: Notice, today
   match field {
     :customer => printf.replace_control_chars(standing.customer)
     :date => "{today}"
-    :total => dollars(notice.demand.total)
+    :total => money.format(notice.demand.total)
     :pay_by => "{try policy.pay_by(notice.stage, today)}"
     // Before the first stage, `last_notice` can only be that of an invoice that isn't demanded.
     :last_date => if notice.stage > 0 { "{try standing.last_notice?.date}" } else { none }
     :disputed => {
       disputed = aging.total_disputed(standing.statement.balances)
-      if disputed > 0 { dollars(disputed) } else { none }
+      if disputed > 0 { money.format(disputed) } else { none }
     }
-    :promised => dollars(try standing.broken_promise?.amount)
+    :promised => money.format(try standing.broken_promise?.amount)
     :promised_by => "{try standing.broken_promise?.by}"
   }
 }

@@ -7,3 +7,6 @@ pub type Amount = Money where it > 0, "must be more than 0"
 
 // A sum of amounts, or what's left of one.
 pub type Total = Money where it >= 0
+
+// As in 1,200.50. A letter's wording gives any currency sign.
+pub fn format(amount: Money) -> Text { amount.text().with_commas() }

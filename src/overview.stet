@@ -3,8 +3,8 @@ import time { Date }
 import unicode
 import ./aging { Age }
 import ./followup { Standing }
+import ./money
 import ./policy { Policy }
-import ./worklist { dollars }
 
 pub fn text(policy: Policy, standings: [Standing], today: Date) -> Text {
   var header: List<Text> = ["Customer"]
@@ -21,9 +21,12 @@ pub fn text(policy: Policy, standings: [Standing], today: Date) -> Text {
 fn row(policy: Policy, standing: Standing, today: Date) -> List<Text> {
   balances = standing.statement.balances
   var cells: List<Text> = [standing.customer]
-  for age in Age.all { cells.push(dollars(aging.total_at(age, balances, today))) }
-  cells.push(dollars(aging.total_disputed(balances)))
-  cells.push(dollars(standing.statement.credit))
+  for age in Age.all {
+    cells.push(money.format(aging.total_at(age, balances, today)))
+  }
+
+  cells.push(money.format(aging.total_disputed(balances)))
+  cells.push(money.format(standing.statement.credit))
   cells.push(stage(policy, standing))
   cells.push(next_step(policy, standing))
   cells

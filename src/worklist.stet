@@ -1,12 +1,11 @@
 // Writes today's list of letters, calls and credit holds.
 import printf
 import time { Date }
-import unicode
 import ./account { Notice }
 import ./aging
-import ./demand { Demand }
+import ./demand_table
 import ./followup { Standing }
-import ./money { Money }
+import ./money
 import ./policy { Action, Policy }
 
 table heading(action: Action) -> Str {
@@ -35,8 +34,6 @@ pub fn text(policy: Policy, standings: [Standing], today: Date) -> Text {
   "Follow-up for {today}\n{sections}"
 }
 
-pub fn dollars(amount: Money) -> Text { amount.text().with_commas() }
-
 fn section(title: Str, body: Str) -> Text {
   if body.is_empty() { "" } else { "\n{title}\n{body}" }
 }
@@ -44,41 +41,17 @@ fn section(title: Str, body: Str) -> Text {
 // Names come from the history, so one could hold a line break or a terminal's escape.
 fn line(words: Str) -> Text { printf.replace_control_chars(words) + "\n" }
 
-// A heading, a row for each balance, and the total. An amount is the last cell of its row.
-fn demand_rows(demand: Demand, today: Date) -> List<List<Text>> {
-  claim result.size == demand.balances.size + 2
-  claim every row in result { row.size == 4 }
-  claim every at, balance in demand.balances {
-    result[at + 1][0] == balance.invoice and result[at + 1][3] == dollars(balance.payable)
-  }
-
-  // The total is for just those rows.
-  claim result[result.size - 1][3] == dollars(demand.balances.sum(balance => balance.payable))
-
-  var rows: List<List<Text>> = [["Invoice", "Due", "Days late", "Balance"]]
-  for balance in demand.balances {
-    days_late = balance.days_overdue(today)
-    rows.push([balance.invoice, "{balance.due}", "{days_late}", dollars(balance.payable)])
-  }
-
-  rows.push(["Total", "", "", dollars(demand.total)])
-  rows
-}
-
-// A letter has the same table as the list.
-pub fn demand_table(demand: Demand, today: Date) -> Text {
-  rows = unicode.format_table(demand_rows(demand, today), [:left, :left, :right, :right])
-  rows.lines().map(row => "  {row}\n").join("")
-}
-
 fn notice_text(policy: Policy, standing: Standing, notice: Notice, today: Date) -> Text {
   var block = line("{standing.customer}: {policy.ladder[notice.stage].name}")
-  block += demand_table(notice.demand, today)
+  block += demand_table.text(notice.demand, today)
   disputed = aging.total_disputed(standing.statement.balances)
-  if disputed > 0 { block += "  Not included: {dollars(disputed)} in dispute.\n" }
+  if disputed > 0 {
+    block += "  Not included: {money.format(disputed)} in dispute.\n"
+  }
+
   if standing.broken_promise is some(promise) {
-    block += "  Promised {dollars(promise.amount)} by {promise.by}"
-    block += ", and had paid {dollars(promise.received)} of it in time.\n"
+    block += "  Promised {money.format(promise.amount)} by {promise.by}"
+    block += ", and had paid {money.format(promise.received)} of it in time.\n"
   }
 
   block
@@ -90,7 +63,7 @@ fn hold_to_lift(standing: Standing) -> Text? {
 
 fn end_of_ladder(standing: Standing) -> Text? {
   :ladder_finished(demand) = standing.next else return none
-  line("{standing.customer}: {dollars(demand.total)} is still overdue.")
+  line("{standing.customer}: {money.format(demand.total)} is still overdue.")
 }
 
 fn doubts(policy: Policy, standing: Standing) -> List<Text> {
