@@ -1,4 +1,6 @@
 // Reads a history from CSV, as a spreadsheet saves it, and adds rows to one.
+part stray_quotes
+
 import csv
 import time { Date }
 import ./events { Entry, Event }
@@ -52,13 +54,7 @@ pub fn parse(text: Str) -> List<Entry> {
 fn column_name(heading: Str) -> Text { heading.trim().lower_ascii() }
 
 fn read_header(text: Str) -> csv.Reader {
-  // The header is first read as a plain row, since a stray quote can garble its names.
-  var plain = csv.reader(text, ',')
-  if plain.next() {
-    refuse_stray_quotes(plain)
-    if spills_a_row(plain.row) { fail BadRow { line: plain.line, reason: quote_runs_on } }
-  }
-
+  refuse_stray_quotes_in_header(text)
   var reader = csv.named_reader(text, ',')
   reader.rename_columns(column_name)
   for column in all_columns {
@@ -91,33 +87,6 @@ fn read_entries(text: Str) -> List<Entry> {
   }
 
   entries
-}
-
-const quote_runs_on = "a quote runs on into a later row"
-
-fn refuse_stray_quotes(reader: csv.Reader) {
-  if reader.row.any(cell => hides_a_row(cell, reader.row.size)) {
-    fail BadRow { line: reader.line, reason: quote_runs_on }
-  }
-}
-
-// Stray quotes in two rows, such as ditto marks, make one cell of all that's between them. That's
-// valid CSV, and only differs from a note of several lines by holding a whole row's cells.
-fn hides_a_row(cell: Str, columns: Size) -> Bool {
-  if not cell.has('\n') { return false }
-  parts = cell.replace("\n", ",").split(',').map(part => "{part.trim()}")
-  parts.size > columns and parts.any(part => Kind.from_name(part) is not none)
-}
-
-// If the second quote is in an earlier column than the first, the rest of its row makes extra
-// cells. Any other row is then too long, but the header just seems to have more headings after
-// ours.
-fn spills_a_row(headings: [Text]) -> Bool {
-  names = headings.map(column_name)
-  last = all_columns.filter_map(column => names.find(column)).max() else return false
-  rest = headings[last + 1..].join(",")
-  hides_a_row(rest, all_columns.size)
-    and rest.replace("\n", ",").split(',').any(part => Date.parse(part.trim()) is not none)
 }
 
 data Missing { column: Text }
