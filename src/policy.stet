@@ -37,9 +37,8 @@ pub fn Stage.wording(self) -> Wording? {
   wording.parse(lines) catch e { fail BadText { stage: @name, reason: "{e}" } }
 }
 
-// In wording that's been accepted, a brace is always part of a field.
 pub fn Stage.gives_pay_by(self) -> Bool {
-  @text is some(lines) and lines.any(line => line.contains(`{pay_by}`))
+  @text is some(lines) and wording.has_field(lines, :pay_by)
 }
 
 pub type Stages = List<Stage>

@@ -33,13 +33,27 @@ fn parse_line(line: Str) -> Line {
   parts = line.split('{').list()
   var pieces: List<Piece> = [parse_words(parts[0])]
   for part in parts[1..] {
-    (name, some(after)) = part.cut('}') else fail Mistake.stray_brace
-    if name == "invoices" { fail Mistake.invoices_not_alone }
-    pieces.push(:field(Field.from_name(name) else fail Mistake.unknown_field(name)))
+    (field, after) = parse_field(part)
+    pieces.push(:field(field))
     pieces.push(parse_words(after))
   }
 
   :pieces(pieces)
+}
+
+// Takes what follows an opening brace, and returns its field and the words after that.
+fn parse_field(part: Str) -> (Field, Str) {
+  (name, some(after)) = part.cut('}') else fail Mistake.stray_brace
+  if name == "invoices" { fail Mistake.invoices_not_alone }
+  (Field.from_name(name) else fail Mistake.unknown_field(name), after)
+}
+
+// Mistakes are passed over, since a policy that's built in code hasn't been checked for them.
+pub fn has_field(text: [Text], wanted: Field) -> Bool {
+  text.any(line => {
+    (_, some(rest)) = line.cut('{') else return false
+    rest.split('{').any(part => (parse_field(part).0 == wanted) catch _ { false })
+  })
 }
 
 fn parse_words(words: Str) -> Piece {

@@ -34,3 +34,11 @@ test "the invoices come once, alone on their line" {
   expect parse([line]) fails :invoices_not_alone
   expect parse([`{invoices}`, line]) fails :invoices_not_alone
 }
+
+test "a field is found on any line, whatever mistakes are beside it" {
+  expect has_field(
+    [`{invoices}`, each(`{pay_by}`, `{total}{pay_by}.`, `{totl} {{pay_by}}`)],
+    :pay_by,
+  )
+  expect not has_field([`{invoices}`, each(`pay_by}`, `{pay_by`, `{total} pay_by}`)], :pay_by)
+}
