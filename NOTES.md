@@ -58,7 +58,7 @@ There are none.
 ### Reading the files
 - Customers' and stages' names ignore case and the spaces around them. Invoice and check numbers have to match exactly, and belong to one customer. An entry of `closed_days` can't have spaces around it.
 - A row that can't be read, has a cell that its event doesn't use, or contradicts earlier rows stops the run with its line number, since a list made without it could be wrong. Renaming a stage means renaming it in the history too.
-- A quoted cell may have several lines, but stops the run if it holds a row's worth of cells with an event among them, as it does when two rows have stray quotes. So do the headings after the last of ours, if one has several lines and together they hold a row's worth with an event and a date.
+- A quoted cell may have several lines, in the header too, but stops the run if it holds a row's worth of cells with an event among them, as it does when two rows have stray quotes. So do the headings after the last of ours, if one has several lines and together they hold a row's worth with an event and a date.
 
 ### Letters and recording
 - `{last_date}` has no value in the first stage's letter, even if a paid or disputed invoice has had a notice. `{pay_by}` has none if it's after the year 9999.
