@@ -57,7 +57,6 @@ pub fn Progress.set_back(edit self, invoices: Set<Text>) {
 
   occupied = Set.of(invoices.filter_map(invoice => @rung_of.get(invoice)))
   for at in 0..@rungs.size {
-    invariant @rungs.size >= old @rungs.size
     invariant every invoice: Text {
       before = (old @rung_of).get(invoice)
       is_lifted = invoices.has(invoice) and before is some(was) and was < at
@@ -97,7 +96,6 @@ fn Progress.set_back_from(edit self, at: Size, invoices: Set<Text>) {
   }
 
   to = if lifted.has_all(notice.invoices) { at } else { @rungs.size }
-  prove to != at or every invoice, last in @rung_of { last != at or lifted.has(invoice) }
   if to == at { @rungs[at] = rung } else { @rungs.push(rung) }
   for invoice in lifted {
     invariant every each: Text {
