@@ -2,7 +2,7 @@
 part account_rules
 
 import time { Date }
-import ./demand { Demand, is_past_grace }
+import ./demand { Demand, find_demandable, is_past_grace }
 import ./events { Event }
 import ./facts { Listing }
 import ./ledger { Balance, Ledger, Payment, asks_no_more, is_fair }
@@ -73,14 +73,20 @@ spec fn Account.is_demandable(self, invoice: Text) -> Bool {
   any balance in @demandable() { balance.invoice == invoice }
 }
 
-// All of the open balances, and a demand for those that are demandable.
-data Debts { open: List<Balance>, demand: Demand }
+data Debts { open: List<Balance>, demandable: List<Balance> }
 
 fn Account.debts(self) -> Debts {
-  claim result.open == @ledger.statement().balances and result.demand.balances == @demandable()
+  claim result.open == @ledger.statement().balances and result.demandable == @demandable()
 
   statement = @ledger.statement()
-  Debts { demand: Demand.new(@policy, statement.balances, @today()), open: statement.balances }
+  demandable = find_demandable(@policy, statement.balances, @today())
+  Debts { open: statement.balances, demandable }
+}
+
+fn Account.demandable_invoices(self) -> Set<Text> {
+  claim every invoice: Text { result.has(invoice) == @is_demandable(invoice) }
+
+  Set.of(@debts().demandable.map(balance => balance.invoice))
 }
 
 pub fn Account.advance(edit self, to: Date) {
@@ -119,7 +125,7 @@ pub fn Account.advance(edit self, to: Date) {
   debts = @debts()
   is_paused = @is_customer_paused(debts.open)
   disputed = debts.open.filter(balance => balance.disputed > 0)
-  demandable = debts.demand.balances
+  demandable = debts.demandable
 
   prove every rung in @progress.rungs {
     notice = @progress.notices[rung.notice]
@@ -272,7 +278,7 @@ fn Account.record_notice(edit self, stage: Size) {
     @progress.restart_waits()
   }
 
-  if @is_on_hold { @held.add_all(@debts().demand.invoices()) }
+  if @is_on_hold { @held.add_all(@demandable_invoices()) }
 }
 
 // Each of the hold's invoices that has gone away is set back, as release.stet describes. One that
@@ -283,7 +289,7 @@ fn Account.record_release(edit self) {
 
   if not @is_on_hold { return }
   @is_on_hold = false
-  @progress.set_back(@held.difference(@debts().demand.invoices()))
+  @progress.set_back(@held.difference(@demandable_invoices()))
   @held = Set()
 }
 
@@ -293,7 +299,7 @@ pub fn Account.should_lift_hold(self) -> Bool { @is_on_hold and @next() is :noth
 // furthest notice among those that are open. A first stage that's due again has none before it.
 pub fn Account.last_notice(self) -> SentNotice? {
   debts = @debts()
-  demandable = debts.demand.balances
+  demandable = debts.demandable
   var sent = @progress.position(demandable).sent
   if sent.is_empty() and @progress.balances_due_again(demandable).is_empty() {
     sent = @progress.furthest(debts.open).sent
@@ -329,7 +335,7 @@ pub fn Account.next(self) -> Next {
       })
 
   by_waits = @next_by_waits()
-  days = @days_to_pay(@debts().demand.balances)
+  days = @days_to_pay(@debts().demandable)
   match by_waits {
     :send(_) | :ladder_finished(_) if days > 0 => :wait(days)
     :wait(days_left) => :wait(max(days_left, days))
@@ -425,14 +431,15 @@ pub fn Account.next_by_waits(self) -> Next {
       or (@policy.dispute_pauses is :customer and open.any(balance => balance.disputed > 0))
   }
 
-  Debts { open: balances, demand } = @debts()
+  Debts { open: balances, demandable: to_demand } = @debts()
   if not balances.any(each => is_past_grace(@policy, each, @today())) { return :nothing_to_demand }
-  if demand.is_empty() or @is_customer_paused(balances) { return :paused_by_dispute }
+  if to_demand.is_empty() or @is_customer_paused(balances) { return :paused_by_dispute }
   if @progress.paused_days > 0 { return :paused_by_promise(@progress.paused_days) }
 
-  position = @progress.position(demand.balances)
+  position = @progress.position(to_demand)
   if position.days_left > 0 { return :wait(position.days_left) }
   stage = position.sent.size
+  demand = Demand.new(to_demand)
   if stage == @policy.ladder.size { return :ladder_finished(demand) }
   :send(Notice { stage, demand })
 }

@@ -10,29 +10,36 @@ pub type Demand { pub readonly balances: List<Balance>, pub readonly total: Tota
   claim @total == @balances.sum(balance => balance.payable)
   claim every balance in @balances { balance.payable > 0 }
 
-pub fn Demand.new(policy: Policy, balances: [Balance], today: Date) -> Demand {
-  claim result.balances == balances.filter(balance => rules.is_demandable(policy, balance, today))
+pub fn Demand.new(take balances: List<Balance>) -> Demand {
+  proved require every balance in balances { balance.payable > 0 }
+
+  claim result.balances == balances
+
+  Demand { total: balances.sum(balance => balance.payable), balances }
+}
+
+pub fn find_demandable(policy: Policy, balances: [Balance], today: Date) -> List<Balance> {
+  claim result == balances.filter(balance => rules.is_demandable(policy, balance, today))
 
   // No overdue debt is left off, unless the policy pauses it for a dispute.
   claim every balance in balances {
-    result.balances.has(balance)
+    result.has(balance)
       or balance.payable == 0
       or today.day_number() <= balance.due.day_number() + policy.grace_days
       or (balance.disputed > 0 and policy.dispute_pauses is not :amount)
   }
 
   // Nobody is chased for an invoice before their time is up.
-  claim every balance in result.balances {
+  claim every balance in result {
     balance.due.day_number() + policy.grace_days < today.day_number()
   }
 
   // If a dispute pauses its whole invoice, no part of that invoice is asked for.
   claim if policy.dispute_pauses is not :amount {
-    every balance in result.balances { balance.disputed == 0 }
+    every balance in result { balance.disputed == 0 }
   }
 
-  demandable = balances.filter(balance => is_demandable(policy, balance, today))
-  Demand { total: demandable.sum(balance => balance.payable), balances: demandable }
+  balances.filter(balance => is_demandable(policy, balance, today))
 }
 
 fn is_demandable(policy: Policy, balance: Balance, today: Date) -> Bool {
@@ -46,13 +53,3 @@ fn is_demandable(policy: Policy, balance: Balance, today: Date) -> Bool {
 pub fn is_past_grace(policy: Policy, balance: Balance, today: Date) -> Bool {
   balance.payable > 0 and balance.days_overdue(today) > policy.grace_days
 }
-
-pub fn Demand.invoices(self) -> Set<Text> {
-  claim every invoice: Text {
-    result.has(invoice) == any balance in @balances { balance.invoice == invoice }
-  }
-
-  Set.of(@balances.map(balance => balance.invoice))
-}
-
-pub fn Demand.is_empty(self) -> Bool { @balances.is_empty() }

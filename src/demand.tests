@@ -8,7 +8,7 @@ fn listed(policy: Policy, today: Int) -> Text {
     Balance { invoice: "D", due: day(5), payable: 1000, disputed: 0 },
   ]
 
-  demand = Demand.new(policy, balances, day(today))
+  demand = Demand.new(find_demandable(policy, balances, day(today)))
   "{demand.balances.map(balance => balance.invoice).join("")} {demand.total}"
 }
 

@@ -2,7 +2,7 @@
 // happen. Unlike the model, they don't work out the right answer, so they can't share a mistake in
 // the rules. This file keeps the books that they all write in. A test that needs a narrower mix of
 // steps than `BookStep` has a type of its own, just above it.
-import ../demand { Demand }
+import ../demand { find_demandable }
 import ../events { Entry, Event }
 import ../followup { Standing }
 import ../helpers { closed_on, day, four_stages }
@@ -89,7 +89,7 @@ pub fn Books.send(edit self, stage: Int) {
 
 // The invoices that can be demanded.
 fn Books.demandable(self) -> List<Text> {
-  Demand.new(@policy, @standing().statement.balances, day(@today)).balances
+  find_demandable(@policy, @standing().statement.balances, day(@today))
     .map(balance => balance.invoice)
 }
 
